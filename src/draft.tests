@@ -1,0 +1,37 @@
+// Draws the cloth's top left corner, with a # for each crossing that `is_filled` accepts.
+fn corner(draft: Draft, size: End, is_filled: fn(Crossing) -> Bool) -> List<Text> {
+  var rows = List<Text>()
+  for end in 0..size {
+    var row = ""
+    for pick in 0..size {
+      row.add(if is_filled(draft.crossing(Spot { pick, end })) { "#" } else { "." })
+    }
+
+    rows.push(row)
+  }
+
+  rows
+}
+
+test "a straight threading weaves a twill: over two, under two, and a step along in each row" {
+  expect corner(houndstooth, 5, crossing => crossing.top is :warp)
+    == ["#..##", "##..#", ".##..", "..##.", "#..##"]
+}
+
+test "threading and treadling on opposites gives plain weave" {
+  plain = Draft { ..houndstooth, threading: [0, 2], treadling: [0, 2] }
+  expect corner(plain, 3, crossing => crossing.top is :warp) == ["#.#", ".#.", "#.#"]
+}
+
+test "four dark threads and four light ones turn a twill into houndstooth" {
+  expect corner(houndstooth, 8, crossing => crossing.upper().dye is :peat) == [
+    "#####..#",
+    "######..",
+    "####.##.",
+    "####..##",
+    ".##.....",
+    "..##....",
+    "#..#....",
+    "##......",
+  ]
+}

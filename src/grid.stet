@@ -1,0 +1,21 @@
+// Places on a length of cloth.
+//
+// The cloth lies unrolled from left to right. Its warp threads, or *ends*, run that way, and are
+// counted from the top. Its weft threads, or *picks*, cross them, and are counted from the left.
+
+pub const pick_count = 288
+pub const end_count = 144
+
+pub type Pick = Int where 0 <= it < pick_count
+pub type End = Int where 0 <= it < end_count
+
+// Where one pick crosses one end.
+pub data Spot { pick: Pick, end: End }
+
+// Returns none for a place that's off the cloth.
+pub fn Spot.at(pick: Int, end: Int) -> Spot? {
+  Spot { pick: try Pick.of(pick), end: try End.of(end) }
+}
+
+expect Spot.at(287, 143) == Spot { pick: 287, end: 143 }
+expect Spot.at(288, 0) is none and Spot.at(0, -1) is none
