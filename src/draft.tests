@@ -1,3 +1,7 @@
+import ./tweeds { Tweed }
+
+const houndstooth = Tweed { pattern: :houndstooth, colors: :moorland }.draft()
+
 // Draws the cloth's top left corner, with a # for each crossing that `is_filled` accepts.
 fn corner(draft: Draft, size: End, is_filled: fn(Crossing) -> Bool) -> List<Text> {
   var rows = List<Text>()
@@ -34,4 +38,10 @@ test "four dark threads and four light ones turn a twill into houndstooth" {
     "#..#....",
     "##......",
   ]
+}
+
+test "flecks are only in the weft, and are a small part of it" {
+  flecked = Draft { ..houndstooth, fleck: :rust }
+  expect not corner(flecked, 60, crossing => crossing.warp.dye is :rust).join("").contains("#")
+  expect 60 < corner(flecked, 60, crossing => crossing.weft.dye is :rust).join("").count("#") < 300
 }

@@ -1,23 +1,31 @@
 // The Invisible Mend: a game of inspecting secondhand tweed.
 import cli
 import io
+import random
 import screen_io { ScreenIo }
 import terminal
 import extra/term_ui as ui
-import ./draft { Draft, houndstooth }
+import ./tweeds { Pattern, Tweed }
 import ./view
 
 // Inspect old tweeds for loom faults, wear and mends, and make an offer for each.
-data Options is cli.Cli {}
+data Options {
+  seed: u32?,  // play the bundle that has this number
+}
+
+Options is cli.Cli { seed as "--seed N" }
+
+// A bundle that's chosen at random has a number that's short enough to pass on.
+const random_seeds = 1_000_000
 
 // How long the program has to finish after a signal such as SIGTERM.
 const time_to_stop = 5s
 
 // Takes over the terminal, runs the view until it ends, and then puts the terminal back.
-fn run_on_screen(edit plan: Draft) -> ui.Ending {
+fn run_on_screen(edit tweed: Tweed) -> ui.Ending {
   (ending, received) = terminal.full_screen(time_to_stop, screen => with ScreenIo = screen.io() {
     options = ui.Options { uses_mouse: false }
-    ui.run(edit plan, options, (edit state, edit provider) => with ui.View = edit provider {
+    ui.run(edit tweed, options, (edit state, edit provider) => with ui.View = edit provider {
       view.show(state)
     })
   })
@@ -28,9 +36,10 @@ fn run_on_screen(edit plan: Draft) -> ui.Ending {
 }
 
 fn main() -> u8 {
-  _ = cli.read<Options>("invisible-mend") catch e { return cli.report(e) }
-  var plan = houndstooth
-  ending = run_on_screen(edit plan) catch e {
+  options = cli.read<Options>("invisible-mend") catch e { return cli.report(e) }
+  var rng = random.new(options.seed else u32(Random.below(random_seeds)))
+  var tweed = Tweed.choose(Pattern.all[rng.below(Pattern.all.size)], edit rng)
+  ending = run_on_screen(edit tweed) catch e {
     return io.report(1, "invisible-mend: can't use the terminal: {e}")
   }
 

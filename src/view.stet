@@ -3,11 +3,12 @@ import extra/term_ui as ui
 import extra/tui { Color, Frame, Style }
 import ./draft { Draft }
 import ./grid { Spot }
+import ./tweeds { Tweed }
 
 // This runs again after every key or timer, so change the state only inside a handler.
-pub fn show(plan: Draft) {
-  ui.label("The Invisible Mend", style: Style { bold: true })
-  ui.canvas((edit frame) => paint(edit frame, plan))
+pub fn show(tweed: Tweed) {
+  ui.label("The Invisible Mend: {tweed.title()}", style: Style { bold: true })
+  ui.canvas((edit frame) => paint(edit frame, tweed.draft()))
   if ui.is_pressed(:char('q'), help: "quit") { ui.quit() }
   ui.key_help()
 }

@@ -1,8 +1,8 @@
 // A Session runs the view with no terminal.
-import ./draft { houndstooth }
 
 test "the screen shows the cloth and the keys" {
+  tweed = Tweed { pattern: :herringbone, colors: :moorland }
   var session = ui.Session.new((40, 10))
-  frame = session.render((edit provider) => with ui.View = edit provider { show(houndstooth) })
+  frame = session.render((edit provider) => with ui.View = edit provider { show(tweed) })
   expect frame.text().contains("▀▀▀▀") and frame.text().contains("quit")
 }

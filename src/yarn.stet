@@ -3,10 +3,25 @@ import ./rgb { Rgb }
 
 pub table Dye | color: Rgb {
   peat        | Rgb(0x46342a)
-  oatmeal     | Rgb(0xbfae8c)
+  moss        | Rgb(0x37462b)
+  navy        | Rgb(0x29354f)
+  charcoal    | Rgb(0x36373b)
+  heather     | Rgb(0x50384f)
+  oatmeal     | Rgb(0xb5a586)
+  straw       | Rgb(0xb49c62)
+  mist        | Rgb(0x9fa6a8)
+  rust        | Rgb(0x9c5230)
+  gorse       | Rgb(0x9a7a2e)
+  madder      | Rgb(0x933f40)
+  lovat       | Rgb(0x58796a)
 }
 
-pub data Thread { dye: Dye }
+pub type Condition =
+  | sound
+  | slub  // A thick place that was spun into the yarn. It's part of a tweed's character.
+
+// A thread, as it is at one crossing.
+pub data Thread { dye: Dye, condition: Condition = :sound }
 
 pub type Side = warp | weft
 
