@@ -12,9 +12,16 @@ pub type End = Int where 0 <= it < end_count
 // Where one pick crosses one end.
 pub data Spot { pick: Pick, end: End }
 
+pub const center = Spot { pick: pick_count / 2, end: end_count / 2 }
+
 // Returns none for a place that's off the cloth.
 pub fn Spot.at(pick: Int, end: Int) -> Spot? {
   Spot { pick: try Pick.of(pick), end: try End.of(end) }
+}
+
+// The spot on the cloth that's nearest to a place which may be off it.
+pub fn Spot.nearest(pick: Int, end: Int) -> Spot {
+  Spot { pick: pick.clamp(0, pick_count - 1), end: end.clamp(0, end_count - 1) }
 }
 
 expect Spot.at(287, 143) == Spot { pick: 287, end: 143 }

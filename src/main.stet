@@ -5,6 +5,7 @@ import random
 import screen_io { ScreenIo }
 import terminal
 import extra/term_ui as ui
+import ./app { App }
 import ./tweeds { Pattern, Tweed }
 import ./view
 
@@ -22,11 +23,11 @@ const random_seeds = 1_000_000
 const time_to_stop = 5s
 
 // Takes over the terminal, runs the view until it ends, and then puts the terminal back.
-fn run_on_screen(edit tweed: Tweed) -> ui.Ending {
+fn run_on_screen(edit state: App) -> ui.Ending {
   (ending, received) = terminal.full_screen(time_to_stop, screen => with ScreenIo = screen.io() {
     options = ui.Options { uses_mouse: false }
-    ui.run(edit tweed, options, (edit state, edit provider) => with ui.View = edit provider {
-      view.show(state)
+    ui.run(edit state, options, (edit draft, edit provider) => with ui.View = edit provider {
+      view.show(edit draft)
     })
   })
 
@@ -38,8 +39,8 @@ fn run_on_screen(edit tweed: Tweed) -> ui.Ending {
 fn main() -> u8 {
   options = cli.read<Options>("invisible-mend") catch e { return cli.report(e) }
   var rng = random.new(options.seed else u32(Random.below(random_seeds)))
-  var tweed = Tweed.choose(Pattern.all[rng.below(Pattern.all.size)], edit rng)
-  ending = run_on_screen(edit tweed) catch e {
+  var state = App.new(Tweed.choose(Pattern.all[rng.below(Pattern.all.size)], edit rng))
+  ending = run_on_screen(edit state) catch e {
     return io.report(1, "invisible-mend: can't use the terminal: {e}")
   }
 

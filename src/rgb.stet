@@ -7,4 +7,32 @@ pub fn Rgb.new(hex: u32) -> Rgb {
   Rgb { red: u8.wrap(hex >> 16), green: u8.wrap(hex >> 8), blue: u8.wrap(hex) }
 }
 
+// The color under more or less light, where 100 percent leaves it as it is.
+pub fn Rgb.lit(self, percent: Int) -> Rgb {
+  Rgb {
+    red: channel(@red * percent / 100),
+    green: channel(@green * percent / 100),
+    blue: channel(@blue * percent / 100),
+  }
+}
+
+fn channel(level: Int) -> u8 { u8(level.clamp(0, 255)) }
+
+// Adds colors up, to find their average.
+pub data Blend { red: Int = 0, green: Int = 0, blue: Int = 0, count: Int = 0 }
+
+pub fn Blend.add(edit self, color: Rgb) {
+  @red += color.red
+  @green += color.green
+  @blue += color.blue
+  @count += 1
+}
+
+pub fn Blend.mean(self) -> Rgb {
+  require @count > 0
+
+  Rgb { red: u8(@red / @count), green: u8(@green / @count), blue: u8(@blue / @count) }
+}
+
+expect Rgb(0xc86400).lit(150) == Rgb(0xff9600)
 expect Rgb(0xff8001) == Rgb { red: 255, green: 128, blue: 1 }

@@ -1,31 +1,56 @@
 // What the screen shows, and what each key does.
 import extra/term_ui as ui
-import extra/tui { Color, Frame, Style }
-import ./draft { Draft }
-import ./grid { Spot }
-import ./tweeds { Tweed }
+import extra/tui { Key, Style }
+import ./app { App }
+import ./paint { Scene }
+import ./zoom { Zoom }
+
+// With Shift, the cursor takes this many steps at once.
+const stride: i8 = 6
+
+table Direction | arrow: Key | letter: Char | capital: Char | right: i8 | down: i8 {
+  west          | :left      | 'h'          | 'H'           | -1        | 0
+  south         | :down      | 'j'          | 'J'           | 0         | 1
+  north         | :up        | 'k'          | 'K'           | 0         | -1
+  east          | :right     | 'l'          | 'L'           | 1         | 0
+}
 
 // This runs again after every key or timer, so change the state only inside a handler.
-pub fn show(tweed: Tweed) {
-  ui.label("The Invisible Mend: {tweed.title()}", style: Style { bold: true })
-  ui.canvas((edit frame) => paint(edit frame, tweed.draft()))
-  if ui.is_pressed(:char('q'), help: "quit") { ui.quit() }
-  ui.key_help()
+pub fn show(edit state: App) {
+  ui.label("The Invisible Mend: {state.tweed.title()}", style: Style { bold: true })
+  ui.canvas((edit frame) => {
+    paint.draw(edit frame, Scene {
+      fabric: state.fabric.value,
+      zoom: state.zoom,
+      cursor: state.cursor,
+    })
+  })
+
+  ui.label(zoom_gauge(state.zoom))
+  ui.label("arrows move  + - zoom  q quit")
+  looking_keys(edit state)
+  if is_typed("q") { ui.quit() }
 }
 
-// A cell is twice as tall as it's wide, so it shows two crossings, one above the other.
-fn paint(edit frame: Frame, plan: Draft) {
-  for row in 0..frame.rows {
-    for column in 0..frame.columns {
-      color = color_at(plan, column, 2 * row)
-      background = color_at(plan, column, 2 * row + 1)
-      frame.put(column, row, "▀", Style { color, background })
+fn zoom_gauge(zoom: Zoom) -> Text {
+  dots = Zoom.all.map(level => if Int(level) <= Int(zoom) { "●" } else { "○" }).join("")
+  "{dots} {zoom.title}"
+}
+
+fn looking_keys(edit state: App) {
+  for way in Direction.all {
+    if ui.is_pressed(way.arrow) or ui.is_pressed(:char(way.letter)) {
+      state.move_cursor(way.right, way.down)
+    }
+
+    if ui.is_pressed(way.arrow, mods: :shift) or ui.is_pressed(:char(way.capital)) {
+      state.move_cursor(way.right * stride, way.down * stride)
     }
   }
+
+  if is_typed("+=") { state.zoom = state.zoom.closer() }
+  if is_typed("-_") { state.zoom = state.zoom.farther() }
 }
 
-fn color_at(plan: Draft, pick: Int, end: Int) -> Color {
-  spot = Spot.at(pick, end) else return :black
-  color = plan.crossing(spot).upper().dye.color
-  :rgb(color.red, color.green, color.blue)
-}
+// Returns true when any one of these characters is typed.
+fn is_typed(keys: Str) -> Bool { keys.char_list().any(key => ui.is_pressed(:char(key))) }

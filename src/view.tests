@@ -1,8 +1,54 @@
 // A Session runs the view with no terminal.
+import ./grid { Spot }
+import ./tweeds { Tweed }
+
+const right = "\x1b[C"
+const down = "\x1b[B"
+const shift_up = "\x1b[1;2A"
+
+type Player { state: App, session: ui.Session }
+
+fn Player.new(size: (Int, Int) = (80, 24)) -> Player {
+  tweed = Tweed { pattern: :herringbone, colors: :moorland }
+  Player { state: App.new(tweed), session: ui.Session.new(size) }
+}
+
+fn Player.frame(edit self) -> tui.Frame {
+  @session.render((edit provider) => with ui.View = edit provider { show(edit @state) })
+}
+
+// Types the keys, and returns the text that's then on the screen.
+fn Player.press(edit self, keys: Str) -> Text {
+  @session.send_keys(keys)
+  @frame().text()
+}
 
 test "the screen shows the cloth and the keys" {
-  tweed = Tweed { pattern: :herringbone, colors: :moorland }
-  var session = ui.Session.new((40, 10))
-  frame = session.render((edit provider) => with ui.View = edit provider { show(tweed) })
-  expect frame.text().contains("▀▀▀▀") and frame.text().contains("quit")
+  var player = Player()
+  screen = player.press("")
+  expect screen.contains("peat and oatmeal herringbone") and screen.contains("▀▀▀▀")
+  expect screen.contains("from afar") and screen.contains("quit")
+}
+
+test "the cursor takes smaller steps up close, and stays put through a zoom" {
+  var player = Player()
+  _ = player.press("{right}{right}{down}")
+  expect player.state.cursor == Spot { pick: 152, end: 76 }
+  expect player.press("++-").contains("at arm's length")
+  _ = player.press("h{shift_up}")
+  expect player.state.cursor == Spot { pick: 150, end: 64 }
+}
+
+test "the cursor stops at the cloth's edges" {
+  var player = Player()
+  _ = player.press("LLLLLLLJJJJ")
+  expect player.state.cursor == Spot { pick: 287, end: 143 }
+  _ = player.press("H".repeat(13) + "K".repeat(7))
+  expect player.state.cursor == Spot { pick: 0, end: 0 }
+}
+
+test "a screen of any size can be drawn" (columns: u8, rows: u8, zoom: Zoom, cursor: Spot) {
+  var player = Player((Int(columns), Int(rows)))
+  (player.state.zoom, player.state.cursor) = (zoom, cursor)
+  _ = player.frame()
 }

@@ -1,0 +1,16 @@
+// A length of cloth as the eye meets it: its crossings, and nothing about how they came to be so.
+import ./grid { Spot, end_count, pick_count }
+import ./yarn { Crossing }
+
+pub type Fabric { crossings: List<Crossing> } where crossings.size == pick_count * end_count
+
+pub fn Fabric.weave(crossing_at: fn(Spot) -> Crossing) -> Fabric {
+  Fabric {
+    crossings: List.filled_by(pick_count * end_count, index => crossing_at(Spot {
+      pick: index % pick_count,
+      end: index / pick_count,
+    })),
+  }
+}
+
+pub fn Fabric.at(self, spot: Spot) -> Crossing { @crossings[spot.end * pick_count + spot.pick] }

@@ -1,0 +1,51 @@
+// Puts the picture of a cloth on the terminal's cells, with the cursor over it.
+//
+// A cell is twice as tall as it's wide, so it holds two pixels, one above the other.
+import extra/tui { Color, Frame, Style }
+import ./fabric { Fabric }
+import ./grid { Spot }
+import ./picture
+import ./rgb { Rgb }
+import ./zoom { Camera, Zoom }
+
+const cursor_color = Rgb(0xffffff)
+
+// A rectangle of pixels, including its right and bottom edges.
+data Bounds { left: Int, top: Int, right: Int, bottom: Int }
+
+// The pixels that lie just outside the crossings from `first` to `last`.
+fn around(camera: Camera, first: Spot, last: Spot) -> Bounds {
+  (left, top) = camera.locate(first)
+  (right, bottom) = camera.locate(last)
+  size = camera.zoom.scale
+  Bounds { left: left - 1, top: top - 1, right: right + size, bottom: bottom + size }
+}
+
+// The cursor is four ticks that point at a crossing, and stand back from it so as not to hide it.
+fn is_cursor_tick(target: Bounds, x: Int, y: Int) -> Bool {
+  if x == (target.left + target.right) / 2 {
+    return target.top - y is 1..=2 or y - target.bottom is 1..=2
+  }
+
+  y == (target.top + target.bottom) / 2 and (target.left - x is 1..=2 or x - target.right is 1..=2)
+}
+
+pub data Scene { fabric: read Fabric, zoom: Zoom, cursor: Spot }
+
+pub fn draw(edit frame: Frame, scene: Scene) {
+  camera = Camera.on(scene.cursor, scene.zoom, frame.columns, 2 * frame.rows)
+  for row in 0..frame.rows {
+    for column in 0..frame.columns {
+      upper = scene.pixel(camera, column, 2 * row)
+      lower = scene.pixel(camera, column, 2 * row + 1)
+      frame.put(column, row, "▀", Style { color: ink(upper), background: ink(lower) })
+    }
+  }
+}
+
+fn Scene.pixel(self, camera: Camera, x: Int, y: Int) -> Rgb {
+  if is_cursor_tick(around(camera, @cursor, @cursor), x, y) { return cursor_color }
+  picture.pixel(@fabric, camera, x, y)
+}
+
+fn ink(color: Rgb) -> Color { :rgb(color.red, color.green, color.blue) }
