@@ -3,6 +3,8 @@
 // The cloth lies unrolled from left to right. Its warp threads, or *ends*, run that way, and are
 // counted from the top. Its weft threads, or *picks*, cross them, and are counted from the left.
 
+import ./yarn { Side }
+
 pub const pick_count = 288
 pub const end_count = 144
 
@@ -22,6 +24,11 @@ pub fn Spot.at(pick: Int, end: Int) -> Spot? {
 // The spot on the cloth that's nearest to a place which may be off it.
 pub fn Spot.nearest(pick: Int, end: Int) -> Spot {
   Spot { pick: pick.clamp(0, pick_count - 1), end: end.clamp(0, end_count - 1) }
+}
+
+// The spot that's this many crossings further along the warp or the weft thread through this one.
+pub fn Spot.along(self, side: Side, steps: i8) -> Spot? {
+  if side is :warp { Spot.at(@pick + steps, @end) } else { Spot.at(@pick, @end + steps) }
 }
 
 expect Spot.at(287, 143) == Spot { pick: 287, end: 143 }

@@ -8,7 +8,7 @@ import ./picture
 import ./rgb { Rgb }
 import ./zoom { Camera, Zoom }
 
-const cursor_color = Rgb(0xffffff)
+const cursor_color = Rgb(0xfff04a)
 
 // A rectangle of pixels, including its right and bottom edges.
 data Bounds { left: Int, top: Int, right: Int, bottom: Int }

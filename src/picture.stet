@@ -4,10 +4,13 @@ import ./fabric { Fabric }
 import ./grid { Spot, end_count, pick_count }
 import ./noise { noise }
 import ./rgb { Rgb, Blend }
-import ./yarn { Side, Thread }
+import ./yarn { Condition, Side, Thread }
 import ./zoom { Camera, Zoom }
 
 pub const table_top = Rgb(0x17120f)
+
+// How brightly a thread is lit where it passes beneath another, in percent.
+const under_light = 62
 
 // The color of a pixel, counted from the window's top left corner.
 pub fn pixel(fabric: Fabric, camera: Camera, column: Int, row: Int) -> Rgb {
@@ -17,7 +20,7 @@ pub fn pixel(fabric: Fabric, camera: Camera, column: Int, row: Int) -> Rgb {
     return table_top
   }
 
-  distant_pixel(fabric, zoom, x, y)
+  if zoom.scale == 1 { distant_pixel(fabric, zoom, x, y) } else { close_pixel(fabric, zoom, x, y) }
 }
 
 // From a distance, the eye blends all the crossings that share a pixel.
@@ -32,6 +35,57 @@ fn distant_pixel(fabric: Fabric, zoom: Zoom, x: Int, y: Int) -> Rgb {
   }
 
   blend.mean()
+}
+
+// A pixel's place within the square of its crossing, measured along and across one of the threads.
+data Offset { along: Int, across: Int, size: Int }
+
+// Up close, each crossing is a square. The upper thread runs right through it, and the lower one
+// shows on either side of that.
+fn close_pixel(fabric: Fabric, zoom: Zoom, x: Int, y: Int) -> Rgb {
+  size = zoom.scale
+  spot = Spot { pick: x / size, end: y / size }
+  top = fabric.at(spot).top
+  for side in [top, top.other()] {
+    (along, across) = if side is :warp { (x, y) } else { (y, x) }
+    offset = Offset { along: along % size, across: across % size, size }
+    if thread_pixel(fabric, spot, side, offset) is some(color) { return color }
+  }
+
+  table_top
+}
+
+// Returns none if this thread doesn't cover the pixel.
+fn thread_pixel(fabric: Fabric, spot: Spot, side: Side, offset: Offset) -> Rgb? {
+  crossing = fabric.at(spot)
+  thread = crossing.thread(side)
+  width = thread_width(thread.condition, offset.size)
+  across = offset.across - (offset.size - width) / 2
+  if not (0 <= across < width) { return none }
+
+  color = yarn_color(thread, side, spot).lit(roundness(across, width))
+  if crossing.top != side { return color.lit(under_light) }
+
+  // A thread darkens as it dips under the next one, so a float reads as a single piece.
+  dips = (offset.along == 0 and dips_at(fabric, spot.along(side, -1), side))
+    or (offset.along == offset.size - 1 and dips_at(fabric, spot.along(side, 1), side))
+  if dips { color.lit(88) } else { color }
+}
+
+fn dips_at(fabric: Fabric, next: Spot?, side: Side) -> Bool {
+  next is some(spot) and fabric.at(spot).top != side
+}
+
+fn thread_width(condition: Condition, size: Int) -> Int {
+  match condition {
+    :sound => size * 2 / 3
+    :slub => size
+  }
+}
+
+// The light on each strip of a round thread, in percent. It comes from the top left.
+fn roundness(across: Int, width: Int) -> Int {
+  if across == width - 1 { 92 } else if across == (width - 1) / 2 { 128 } else { 112 }
 }
 
 // Tweed is dyed in the fleece, so its tone wanders a little along each thread.

@@ -1,4 +1,6 @@
+import ./grid { center }
 import ./tweeds { Pattern, Tweed }
+import ./yarn { Crossing }
 
 fn sound_fabric(pattern: Pattern) -> Fabric {
   plan = Tweed { pattern, colors: :coast }.draft()
@@ -31,4 +33,45 @@ test "the table shows all around the cloth" {
   }
 
   expect pixel(fabric, corner(:afar), 71, 35) != table_top
+}
+
+// A red warp and a green weft, with the warp on top at just one crossing.
+fn one_raised_crossing(raised: Spot) -> Fabric {
+  Fabric.weave(spot => Crossing {
+    warp: Thread { dye: :madder },
+    weft: Thread { dye: :lovat },
+    top: if spot == raised { :warp } else { :weft },
+  })
+}
+
+// Draws the crossing's square: = for the warp, | for the weft and . for the table.
+fn sketch(fabric: Fabric, spot: Spot, zoom: Zoom) -> List<Text> {
+  (left, top) = corner(zoom).locate(spot)
+  List.filled_by(
+    zoom.scale,
+    y => List
+      .filled_by(zoom.scale, x => {
+        color = pixel(fabric, corner(zoom), left + x, top + y)
+        if color == table_top { "." } else if color.red > color.green { "=" } else { "|" }
+      })
+      .join(""),
+  )
+}
+
+test "up close, the upper thread runs unbroken and the lower one passes beneath it" {
+  fabric = one_raised_crossing(center)
+  next = Spot { ..center, pick: center.pick + 1 }
+  expect sketch(fabric, center, :threads)
+    == [".||||.", "======", "======", "======", "======", ".||||."]
+  expect sketch(fabric, next, :threads)
+    == [".||||.", "=||||=", "=||||=", "=||||=", "=||||=", ".||||."]
+  expect sketch(fabric, center, :glass) == ["===", "===", "||."]
+  expect sketch(fabric, next, :glass) == ["||=", "||=", "||."]
+}
+
+test "the same thread is on top in the hand as under the glass" (raised: Spot) {
+  fabric = one_raised_crossing(raised)
+  expect sketch(fabric, raised, :in_hand) == ["="]
+  expect sketch(fabric, raised, :glass)[1][1] == '='
+  expect sketch(fabric, raised, :threads)[3][3] == '='
 }

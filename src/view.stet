@@ -2,7 +2,9 @@
 import extra/term_ui as ui
 import extra/tui { Key, Style }
 import ./app { App }
+import ./grid { Spot }
 import ./paint { Scene }
+import ./yarn { Crossing }
 import ./zoom { Zoom }
 
 // With Shift, the cursor takes this many steps at once.
@@ -26,7 +28,14 @@ pub fn show(edit state: App) {
     })
   })
 
-  ui.label(zoom_gauge(state.zoom))
+  ui.row(gap: 2, () => {
+    ui.label(zoom_gauge(state.zoom))
+    ui.spacer()
+    if state.zoom.scale > 1 {
+      ui.label(crossing_text(state.fabric.at(state.cursor), state.cursor))
+    }
+  })
+
   ui.label("arrows move  + - zoom  q quit")
   looking_keys(edit state)
   if is_typed("q") { ui.quit() }
@@ -35,6 +44,12 @@ pub fn show(edit state: App) {
 fn zoom_gauge(zoom: Zoom) -> Text {
   dots = Zoom.all.map(level => if Int(level) <= Int(zoom) { "●" } else { "○" }).join("")
   "{dots} {zoom.title}"
+}
+
+fn crossing_text(crossing: Crossing, spot: Spot) -> Text {
+  warp = "{crossing.warp.dye.name} end {spot.end + 1}"
+  weft = "{crossing.weft.dye.name} pick {spot.pick + 1}"
+  if crossing.top is :warp { "{warp} over {weft}" } else { "{warp} under {weft}" }
 }
 
 fn looking_keys(edit state: App) {

@@ -1,5 +1,4 @@
 // A Session runs the view with no terminal.
-import ./grid { Spot }
 import ./tweeds { Tweed }
 
 const right = "\x1b[C"
@@ -37,6 +36,14 @@ test "the cursor takes smaller steps up close, and stays put through a zoom" {
   expect player.press("++-").contains("at arm's length")
   _ = player.press("h{shift_up}")
   expect player.state.cursor == Spot { pick: 150, end: 64 }
+}
+
+test "up close, the player can follow a thread over and under" {
+  var player = Player()
+  expect not player.press("++").contains("end 73")
+  expect player.press("+").contains("peat end 73 over oatmeal pick 145")
+  expect player.press("l").contains("peat end 73 over oatmeal pick 146")
+  expect player.press("l").contains("peat end 73 under oatmeal pick 147")
 }
 
 test "the cursor stops at the cloth's edges" {

@@ -2,11 +2,11 @@
 import ./rgb { Rgb }
 
 pub table Dye | color: Rgb {
-  peat        | Rgb(0x46342a)
-  moss        | Rgb(0x37462b)
-  navy        | Rgb(0x29354f)
-  charcoal    | Rgb(0x36373b)
-  heather     | Rgb(0x50384f)
+  peat        | Rgb(0x533e31)
+  moss        | Rgb(0x3f5232)
+  navy        | Rgb(0x324263)
+  charcoal    | Rgb(0x45464b)
+  heather     | Rgb(0x5c415b)
   oatmeal     | Rgb(0xb5a586)
   straw       | Rgb(0xb49c62)
   mist        | Rgb(0x9fa6a8)
@@ -25,9 +25,15 @@ pub data Thread { dye: Dye, condition: Condition = :sound }
 
 pub type Side = warp | weft
 
+pub fn Side.other(self) -> Side {
+  if self is :warp { :weft } else { :warp }
+}
+
 pub data Crossing { warp: Thread, weft: Thread, top: Side }
 
-// The thread that shows on the face of the cloth.
-pub fn Crossing.upper(self) -> Thread {
-  if @top is :warp { @warp } else { @weft }
+pub fn Crossing.thread(self, side: Side) -> Thread {
+  if side is :warp { @warp } else { @weft }
 }
+
+// The thread that shows on the face of the cloth.
+pub fn Crossing.upper(self) -> Thread { @thread(@top) }

@@ -5,10 +5,12 @@ type Factor = Int where 1 <= it <= 8
 
 // A square of `span` crossings a side is drawn on a square of `scale` pixels a side. An arrow key
 // moves the cursor by `step` crossings.
-pub table Zoom | title: Str        | span: Factor | scale: Factor | step: Factor {
-  afar         | "from afar"       | 4            | 1             | 4
-  arms_length  | "at arm's length" | 2            | 1             | 2
-  in_hand      | "in the hand"     | 1            | 1             | 2
+pub table Zoom | title: Str         | span: Factor | scale: Factor | step: Factor {
+  afar         | "from afar"        | 4            | 1             | 4
+  arms_length  | "at arm's length"  | 2            | 1             | 2
+  in_hand      | "in the hand"      | 1            | 1             | 2
+  glass        | "under the glass"  | 1            | 3             | 1
+  threads      | "thread by thread" | 1            | 6             | 1
 }
 
 pub fn Zoom.closer(self) -> Zoom { Zoom.all[min(Int(self) + 1, Zoom.all.size - 1)] }
