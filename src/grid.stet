@@ -31,5 +31,24 @@ pub fn Spot.along(self, side: Side, steps: i8) -> Spot? {
   if side is :warp { Spot.at(@pick + steps, @end) } else { Spot.at(@pick, @end + steps) }
 }
 
+// A rectangle of crossings, from its top left corner to its bottom right one, including both.
+pub data Area { first: Spot, last: Spot } where first.pick <= last.pick and first.end <= last.end
+
+pub fn Area.has(self, spot: Spot) -> Bool {
+  @first.pick <= spot.pick <= @last.pick and @first.end <= spot.end <= @last.end
+}
+
+// Returns the first spot in the area that passes the test.
+pub fn Area.find(self, is_wanted: fn(Spot) -> Bool) -> Spot? {
+  for end in @first.end..=@last.end {
+    for pick in @first.pick..=@last.pick {
+      spot = Spot { pick, end }
+      if is_wanted(spot) { return spot }
+    }
+  }
+
+  none
+}
+
 expect Spot.at(287, 143) == Spot { pick: 287, end: 143 }
 expect Spot.at(288, 0) is none and Spot.at(0, -1) is none

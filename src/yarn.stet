@@ -37,3 +37,6 @@ pub fn Crossing.thread(self, side: Side) -> Thread {
 
 // The thread that shows on the face of the cloth.
 pub fn Crossing.upper(self) -> Thread { @thread(@top) }
+
+// What can be seen of a crossing from any distance. A change to the thread beneath doesn't count.
+pub fn Crossing.face(self) -> (Side, Thread) { (@top, @upper()) }
