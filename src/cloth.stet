@@ -57,10 +57,23 @@ pub fn Cloth.suffer(edit self, flaw: Flaw) -> Bool {
     if not flaw.covers(spot) { @fabric.at(spot) == (old @fabric).at(spot) }
   }
 
+  // A mend stays within its patch. This is said without `covers`, in case that's wrong.
+  claim if flaw is :darn(patch) | :inset(patch) | :reweave(patch) {
+    every spot: Spot {
+      if @fabric.at(spot) != (old @fabric).at(spot) {
+        patch.first.pick <= spot.pick <= patch.last.pick
+          and patch.first.end <= spot.end <= patch.last.end
+      }
+    }
+  }
+
   if @telltales.any(spot => flaw.covers(spot)) { return false }
 
   fabric = Fabric.weave(spot => @crossing_after(flaw, spot))
   telltale = flaw.area().find(spot => @is_telltale(fabric, spot)) else return false
+  prove flaw.covers(telltale) and @is_telltale(fabric, telltale)
+  prove every spot: Spot { fabric.at(spot) == @crossing_after(flaw, spot) }
+  prove every spot: Spot { flaw.covers(spot) or fabric.at(spot) == @fabric.at(spot) }
   @fabric = fabric
   @flaws.push(flaw)
   @telltales.push(telltale)
@@ -70,7 +83,8 @@ pub fn Cloth.suffer(edit self, flaw: Flaw) -> Bool {
 fn Cloth.crossing_after(self, flaw: Flaw, spot: Spot) -> Crossing {
   crossing = @fabric.at(spot)
   if not flaw.covers(spot) { return crossing }
-  flaw.alter(Site { spot, crossing, shaft: @shaft(spot.end), treadle: @treadle(spot.pick) })
+  site = Site { spot, crossing, shaft: @shaft(spot.end), treadle: @treadle(spot.pick) }
+  flaw.alter(site, @draft)
 }
 
 // Whether the altered fabric looks different here, where no earlier flaw could be the reason.

@@ -1,5 +1,6 @@
-import ./grid { end_count, pick_count }
+import ./grid { Area, end_count, pick_count }
 import ./tweeds { Pattern, Tweed }
+import ./yarn { Condition }
 
 fn sound(pattern: Pattern) -> Cloth { Cloth(Tweed { pattern, colors: :moorland }.draft()) }
 
@@ -61,4 +62,57 @@ test "where a wrong shaft meets a wrong treadle, the loom obeys both" {
 
   // Either fault alone would put the weft on top here.
   expect cloth.fabric.at(Spot { pick: 100, end: 40 }).top is :warp
+}
+
+const patch = Area { first: Spot { pick: 100, end: 36 }, last: Spot { pick: 111, end: 45 } }
+
+test "a mend renews its whole patch, and nothing else" {
+  var cloth = sound(each(Pattern.all))
+  expect cloth.suffer(each(Flaw.darn(patch), :inset(patch), :reweave(patch)))
+  changed = changes(cloth)
+  expect changed.size == 12 * 10
+  expect changed.all(spot => 100 <= spot.pick <= 111 and 36 <= spot.end <= 45)
+  expect changed.all(spot => cloth.fabric.at(spot).upper().condition is :fresh)
+}
+
+// Which thread is on top along the first six picks of an end in the patch: = for the warp.
+fn interlacing(flaw: Flaw, end: End) -> Text {
+  var cloth = sound(:houndstooth)
+  expect cloth.suffer(flaw)
+  List
+    .filled_by(6, i => if cloth.fabric.at(Spot { pick: 100 + i, end }).top is :warp {
+      "="
+    } else {
+      "|"
+    })
+    .join("")
+}
+
+test "a reweave follows the pattern, an inset is out of step, and a darn ignores it" {
+  expect interlacing(:reweave(patch), 37) == "==||=="
+  expect interlacing(:inset(patch), 37) == "=||==|"
+  expect interlacing(:darn(patch), 37) == "|=|=|="
+}
+
+test "a snag floats one thread over all that it should go under" {
+  along = Area { first: Spot { pick: 100, end: 37 }, last: Spot { pick: 109, end: 37 } }
+  expect interlacing(:snag(along), 37) == "======"
+  expect interlacing(:snag(Area { ..patch, last: Spot { pick: 100, end: 45 } }), 37) == "|=||=="
+}
+
+test "wear is worst in the middle, and spares the corners" {
+  for (flaw, middle) in [(Flaw.threadbare(patch), Condition.worn), (:moth_hole(patch), :missing)] {
+    var cloth = sound(:herringbone)
+    expect cloth.suffer(flaw)
+    expect cloth.fabric.at(Spot { pick: 105, end: 40 }).upper().condition == middle
+    expect cloth.fabric.at(Spot { pick: 102, end: 40 }).upper().condition is :worn
+    expect not changes(cloth).has(patch.first) and not changes(cloth).has(patch.last)
+  }
+}
+
+test "a mend can cross a misthreaded end, but can't cover an earlier mend" {
+  var cloth = sound(:herringbone)
+  expect cloth.suffer(:misthreading(40, 2))
+  expect cloth.suffer(:reweave(patch))
+  expect not cloth.suffer(:darn(patch))
 }

@@ -38,6 +38,10 @@ pub fn Area.has(self, spot: Spot) -> Bool {
   @first.pick <= spot.pick <= @last.pick and @first.end <= spot.end <= @last.end
 }
 
+pub fn Area.width(self) -> Int { @last.pick - @first.pick + 1 }
+
+pub fn Area.height(self) -> Int { @last.end - @first.end + 1 }
+
 // Returns the first spot in the area that passes the test.
 pub fn Area.find(self, is_wanted: fn(Spot) -> Bool) -> Spot? {
   for end in @first.end..=@last.end {

@@ -8,9 +8,11 @@ import ./yarn { Condition, Side, Thread }
 import ./zoom { Camera, Zoom }
 
 pub const table_top = Rgb(0x17120f)
+const dust = Rgb(0xb0aaa0)
 
-// How brightly a thread is lit where it passes beneath another, in percent.
+// How brightly a thread is lit beneath another, and in the grooves of its twist, in percent.
 const under_light = 62
+const twist_light = 80
 
 // The color of a pixel, counted from the window's top left corner.
 pub fn pixel(fabric: Fabric, camera: Camera, column: Int, row: Int) -> Rgb {
@@ -63,7 +65,8 @@ fn thread_pixel(fabric: Fabric, spot: Spot, side: Side, offset: Offset) -> Rgb? 
   across = offset.across - (offset.size - width) / 2
   if not (0 <= across < width) { return none }
 
-  color = yarn_color(thread, side, spot).lit(roundness(across, width))
+  var color = yarn_color(thread, side, spot).lit(roundness(across, width))
+  if thread.condition is :fresh and is_in_twist(offset) { color = color.lit(twist_light) }
   if crossing.top != side { return color.lit(under_light) }
 
   // A thread darkens as it dips under the next one, so a float reads as a single piece.
@@ -71,6 +74,9 @@ fn thread_pixel(fabric: Fabric, spot: Spot, side: Side, offset: Offset) -> Rgb? 
     or (offset.along == offset.size - 1 and dips_at(fabric, spot.along(side, 1), side))
   if dips { color.lit(88) } else { color }
 }
+
+// New yarn hasn't felted, so the slanting grooves of its twist still show.
+fn is_in_twist(offset: Offset) -> Bool { (offset.along + offset.across) % 3 == 0 }
 
 fn dips_at(fabric: Fabric, next: Spot?, side: Side) -> Bool {
   next is some(spot) and fabric.at(spot).top != side
@@ -80,6 +86,9 @@ fn thread_width(condition: Condition, size: Int) -> Int {
   match condition {
     :sound => size * 2 / 3
     :slub => size
+    :worn => size / 3
+    :missing => 0
+    :fresh => size * 2 / 3
   }
 }
 
@@ -95,5 +104,8 @@ fn yarn_color(thread: Thread, side: Side, spot: Spot) -> Rgb {
   match thread.condition {
     :sound => heathered
     :slub => heathered.lit(115)
+    :worn => heathered.toward(dust, 24)
+    :missing => table_top
+    :fresh => thread.dye.color.lit(94)
   }
 }

@@ -75,3 +75,21 @@ test "the same thread is on top in the hand as under the glass" (raised: Spot) {
   expect sketch(fabric, raised, :glass)[1][1] == '='
   expect sketch(fabric, raised, :threads)[3][3] == '='
 }
+
+test "up close, a slub is thick, worn yarn is thin, and a hole shows the table" {
+  for (condition, column) in [
+    (Condition.slub, "======"),
+    (:sound, ".====."),
+    (:worn, "..==.."),
+    (:missing, "......"),
+  ] {
+    crossing = Crossing {
+      warp: Thread { dye: :madder, condition },
+      weft: Thread { dye: :lovat, condition: :missing },
+      top: :warp,
+    }
+
+    expect sketch(Fabric.weave(_ => crossing), center, :threads).map(row => Text(row[..1])).join("")
+      == column
+  }
+}

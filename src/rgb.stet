@@ -16,6 +16,15 @@ pub fn Rgb.lit(self, percent: Int) -> Rgb {
   }
 }
 
+// Moves part of the way to another color.
+pub fn Rgb.toward(self, other: Rgb, percent: Int) -> Rgb {
+  Rgb {
+    red: channel(@red + (Int(other.red) - @red) * percent / 100),
+    green: channel(@green + (Int(other.green) - @green) * percent / 100),
+    blue: channel(@blue + (Int(other.blue) - @blue) * percent / 100),
+  }
+}
+
 fn channel(level: Int) -> u8 { u8(level.clamp(0, 255)) }
 
 // Adds colors up, to find their average.
@@ -34,5 +43,6 @@ pub fn Blend.mean(self) -> Rgb {
   Rgb { red: u8(@red / @count), green: u8(@green / @count), blue: u8(@blue / @count) }
 }
 
+expect Rgb(0x00c864).toward(Rgb(0x640064), 25) == Rgb(0x199664)
 expect Rgb(0xc86400).lit(150) == Rgb(0xff9600)
 expect Rgb(0xff8001) == Rgb { red: 255, green: 128, blue: 1 }

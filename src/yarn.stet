@@ -19,6 +19,9 @@ pub table Dye | color: Rgb {
 pub type Condition =
   | sound
   | slub  // A thick place that was spun into the yarn. It's part of a tweed's character.
+  | worn  // Rubbed thin and pale.
+  | missing
+  | fresh  // A mender's yarn, which has never faded.
 
 // A thread, as it is at one crossing.
 pub data Thread { dye: Dye, condition: Condition = :sound }
@@ -37,6 +40,11 @@ pub fn Crossing.thread(self, side: Side) -> Thread {
 
 // The thread that shows on the face of the cloth.
 pub fn Crossing.upper(self) -> Thread { @thread(@top) }
+
+// The same crossing, with both of its threads in this condition.
+pub fn Crossing.in_condition(self, condition: Condition) -> Crossing {
+  Crossing { warp: Thread { ..@warp, condition }, weft: Thread { ..@weft, condition }, top: @top }
+}
 
 // What can be seen of a crossing from any distance. A change to the thread beneath doesn't count.
 pub fn Crossing.face(self) -> (Side, Thread) { (@top, @upper()) }
