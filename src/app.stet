@@ -1,14 +1,17 @@
 // The state of the interface, and what the player can do to it.
-import ./fabric { Fabric }
+import random
+import ./cloth { Cloth }
 import ./grid { Spot, center }
-import ./tweeds { Tweed }
+import ./history
+import ./tweeds { Pattern, Tweed }
 import ./zoom { Zoom }
 
-pub data App { tweed: Tweed, fabric: Frozen<Fabric>, cursor: Spot = center, zoom: Zoom = :afar }
+pub data App { tweed: Tweed, cloth: Frozen<Cloth>, cursor: Spot = center, zoom: Zoom = :afar }
 
-pub fn App.new(tweed: Tweed) -> App {
-  plan = tweed.draft()
-  App { tweed, fabric: Frozen.of(Fabric.weave(spot => plan.crossing(spot))) }
+pub fn App.new(seed: u32) -> App {
+  var rng = random.new(seed)
+  tweed = Tweed.choose(Pattern.all[rng.below(Pattern.all.size)], edit rng)
+  App { tweed, cloth: Frozen.of(history.secondhand(tweed.draft(), 5, edit rng)) }
 }
 
 // Moves the cursor by a number of steps, whose length suits the zoom.

@@ -1,4 +1,5 @@
 // The things that can be wrong with a cloth, and what each does to a crossing.
+import ./cause { Cause }
 import ./draft { Draft, Shaft, Treadle, top_side }
 import ./grid { Area, End, Pick, Spot, end_count, pick_count }
 import ./noise { noise }
@@ -14,6 +15,20 @@ pub type Flaw =
   | darn(Area)
   | inset(Area)
   | reweave(Area)
+
+pub fn Flaw.cause(self) -> Cause {
+  match self {
+    :misthreading(_, _) => :misthreading
+    :stray_end(_, _) => :stray_end
+    :mispick(_, _) => :mispick
+    :threadbare(_) => :threadbare
+    :moth_hole(_) => :moth_hole
+    :snag(_) => :snag
+    :darn(_) => :darn
+    :inset(_) => :inset
+    :reweave(_) => :reweave
+  }
+}
 
 pub fn Flaw.area(self) -> Area {
   match self {

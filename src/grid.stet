@@ -31,6 +31,11 @@ pub fn Spot.along(self, side: Side, steps: i8) -> Spot? {
   if side is :warp { Spot.at(@pick + steps, @end) } else { Spot.at(@pick, @end + steps) }
 }
 
+// How many threads apart two spots are, along the cloth or across it, whichever is more.
+pub fn Spot.distance(self, other: Spot) -> Int {
+  max((@pick - other.pick).abs(), (@end - other.end).abs())
+}
+
 // A rectangle of crossings, from its top left corner to its bottom right one, including both.
 pub data Area { first: Spot, last: Spot } where first.pick <= last.pick and first.end <= last.end
 
@@ -41,6 +46,10 @@ pub fn Area.has(self, spot: Spot) -> Bool {
 pub fn Area.width(self) -> Int { @last.pick - @first.pick + 1 }
 
 pub fn Area.height(self) -> Int { @last.end - @first.end + 1 }
+
+pub fn Area.middle(self) -> Spot {
+  Spot { pick: (@first.pick + @last.pick) / 2, end: (@first.end + @last.end) / 2 }
+}
 
 // Returns the first spot in the area that passes the test.
 pub fn Area.find(self, is_wanted: fn(Spot) -> Bool) -> Spot? {

@@ -1,12 +1,10 @@
 // The Invisible Mend: a game of inspecting secondhand tweed.
 import cli
 import io
-import random
 import screen_io { ScreenIo }
 import terminal
 import extra/term_ui as ui
 import ./app { App }
-import ./tweeds { Pattern, Tweed }
 import ./view
 
 // Inspect old tweeds for loom faults, wear and mends, and make an offer for each.
@@ -38,8 +36,7 @@ fn run_on_screen(edit state: App) -> ui.Ending {
 
 fn main() -> u8 {
   options = cli.read<Options>("invisible-mend") catch e { return cli.report(e) }
-  var rng = random.new(options.seed else u32(Random.below(random_seeds)))
-  var state = App.new(Tweed.choose(Pattern.all[rng.below(Pattern.all.size)], edit rng))
+  var state = App.new(options.seed else u32(Random.below(random_seeds)))
   ending = run_on_screen(edit state) catch e {
     return io.report(1, "invisible-mend: can't use the terminal: {e}")
   }

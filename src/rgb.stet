@@ -25,6 +25,13 @@ pub fn Rgb.toward(self, other: Rgb, percent: Int) -> Rgb {
   }
 }
 
+// How unlike two colors are, from 0 to 765.
+pub fn Rgb.contrast(self, other: Rgb) -> Int {
+  (Int(@red) - other.red).abs()
+    + (Int(@green) - other.green).abs()
+    + (Int(@blue) - other.blue).abs()
+}
+
 fn channel(level: Int) -> u8 { u8(level.clamp(0, 255)) }
 
 // Adds colors up, to find their average.
@@ -44,5 +51,6 @@ pub fn Blend.mean(self) -> Rgb {
 }
 
 expect Rgb(0x00c864).toward(Rgb(0x640064), 25) == Rgb(0x199664)
+expect Rgb(0x100020).contrast(Rgb(0x001030)) == 48
 expect Rgb(0xc86400).lit(150) == Rgb(0xff9600)
 expect Rgb(0xff8001) == Rgb { red: 255, green: 128, blue: 1 }

@@ -22,7 +22,7 @@ pub fn show(edit state: App) {
   ui.label("The Invisible Mend: {state.tweed.title()}", style: Style { bold: true })
   ui.canvas((edit frame) => {
     paint.draw(edit frame, Scene {
-      fabric: state.fabric.value,
+      fabric: state.cloth.fabric,
       zoom: state.zoom,
       cursor: state.cursor,
     })
@@ -32,7 +32,7 @@ pub fn show(edit state: App) {
     ui.label(zoom_gauge(state.zoom))
     ui.spacer()
     if state.zoom.scale > 1 {
-      ui.label(crossing_text(state.fabric.at(state.cursor), state.cursor))
+      ui.label(crossing_text(state.cloth.fabric.at(state.cursor), state.cursor))
     }
   })
 

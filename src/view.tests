@@ -1,4 +1,5 @@
 // A Session runs the view with no terminal.
+import ./cloth { Cloth }
 import ./tweeds { Tweed }
 
 const right = "\x1b[C"
@@ -9,7 +10,10 @@ type Player { state: App, session: ui.Session }
 
 fn Player.new(size: (Int, Int) = (80, 24)) -> Player {
   tweed = Tweed { pattern: :herringbone, colors: :moorland }
-  Player { state: App.new(tweed), session: ui.Session.new(size) }
+  Player {
+    state: App { tweed, cloth: Frozen.of(Cloth(tweed.draft())) },
+    session: ui.Session.new(size),
+  }
 }
 
 fn Player.frame(edit self) -> tui.Frame {

@@ -1,0 +1,53 @@
+import ./picture
+import ./tweeds { Pattern, Tweed }
+import ./zoom { Camera, Zoom }
+
+fn aged(tweed: Tweed, count: Size, seed: u32) -> Cloth {
+  var rng = random.new(seed)
+  secondhand(tweed.draft(), count, edit rng)
+}
+
+test "every pattern has room for a flaw of every cause, with the loom's faults first" {
+  cloth = aged(Tweed { pattern: each(Pattern.all), colors: :forest }, 9, 1)
+  expect cloth.flaws.map(flaw => flaw.cause()) == Cause.all.map(cause => cause)
+}
+
+test "a seed always gives the same history, and another seed gives another" {
+  tweed = Tweed { pattern: :donegal, colors: :city }
+  expect aged(tweed, 3, 7).flaws == aged(tweed, 3, 7).flaws
+  expect aged(tweed, 3, 7).flaws != aged(tweed, 3, 8).flaws
+}
+
+test "no two patches touch" (tweed: Tweed, seed: u32) {
+  patches = aged(tweed, 9, seed).flaws.filter(flaw => flaw.cause().kind is not :loom_fault)
+  for index, flaw in patches {
+    for other in patches[..index] { expect flaw.area().find(spot => other.covers(spot)) is none }
+  }
+}
+
+// Whether any pixel of the area differs between the two cloths.
+fn looks_different(a: Cloth, b: Cloth, area: Area, zoom: Zoom) -> Bool {
+  camera = Camera { zoom, left: 0, top: 0, width: 0, height: 0 }
+  found = area.find(spot => {
+    (left, top) = camera.locate(spot)
+    (x, y) = (left + zoom.scale / 3, top + zoom.scale / 3)
+    picture.pixel(a.fabric, camera, x, y) != picture.pixel(b.fabric, camera, x, y)
+  })
+
+  found is not none
+}
+
+test "every flaw that's dealt can be seen at the three closest zooms" (tweed: Tweed, seed: u32) {
+  cloth = aged(tweed, 5, seed)
+  sound = Cloth(tweed.draft())
+  for flaw in cloth.flaws {
+    for zoom in [Zoom.in_hand, :glass, :threads] {
+      expect looks_different(cloth, sound, flaw.area(), zoom)
+    }
+  }
+}
+
+test "there's a wrong color for every dye" {
+  right = each(Dye.all)
+  expect Dye.all.any(dye => dye.color.contrast(right.color) >= least_contrast)
+}
