@@ -31,19 +31,17 @@ fn looks_different(a: Cloth, b: Cloth, area: Area, zoom: Zoom) -> Bool {
   found = area.find(spot => {
     (left, top) = camera.locate(spot)
     (x, y) = (left + zoom.scale / 3, top + zoom.scale / 3)
-    picture.pixel(a.fabric, camera, x, y) != picture.pixel(b.fabric, camera, x, y)
+    picture.pixel(a.fabric, camera, 0, x, y) != picture.pixel(b.fabric, camera, 0, x, y)
   })
 
   found is not none
 }
 
-test "every flaw that's dealt can be seen at the three closest zooms" (tweed: Tweed, seed: u32) {
+test "every flaw that's dealt can be seen at every zoom" (tweed: Tweed, seed: u32) {
   cloth = aged(tweed, 5, seed)
   sound = Cloth(tweed.draft())
   for flaw in cloth.flaws {
-    for zoom in [Zoom.in_hand, :glass, :threads] {
-      expect looks_different(cloth, sound, flaw.area(), zoom)
-    }
+    for zoom in Zoom.all { expect looks_different(cloth, sound, flaw.area(), zoom) }
   }
 }
 

@@ -6,6 +6,7 @@ import ./fabric { Fabric }
 import ./grid { Spot }
 import ./picture
 import ./rgb { Rgb }
+import ./sheen { Light }
 import ./zoom { Camera, Zoom }
 
 const cursor_color = Rgb(0xfff04a)
@@ -30,7 +31,7 @@ fn is_cursor_tick(target: Bounds, x: Int, y: Int) -> Bool {
   y == (target.top + target.bottom) / 2 and (target.left - x is 1..=2 or x - target.right is 1..=2)
 }
 
-pub data Scene { fabric: read Fabric, zoom: Zoom, cursor: Spot }
+pub data Scene { fabric: read Fabric, zoom: Zoom, cursor: Spot, light: Light }
 
 pub fn draw(edit frame: Frame, scene: Scene) {
   camera = Camera.on(scene.cursor, scene.zoom, frame.columns, 2 * frame.rows)
@@ -45,7 +46,7 @@ pub fn draw(edit frame: Frame, scene: Scene) {
 
 fn Scene.pixel(self, camera: Camera, x: Int, y: Int) -> Rgb {
   if is_cursor_tick(around(camera, @cursor, @cursor), x, y) { return cursor_color }
-  picture.pixel(@fabric, camera, x, y)
+  picture.pixel(@fabric, camera, @light, x, y)
 }
 
 fn ink(color: Rgb) -> Color { :rgb(color.red, color.green, color.blue) }

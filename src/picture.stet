@@ -4,10 +4,12 @@ import ./fabric { Fabric }
 import ./grid { Spot, end_count, pick_count }
 import ./noise { noise }
 import ./rgb { Rgb, Blend }
+import ./sheen { Light, shine }
 import ./yarn { Condition, Side, Thread }
 import ./zoom { Camera, Zoom }
 
 pub const table_top = Rgb(0x17120f)
+const glint = Rgb(0xfffaf0)
 const dust = Rgb(0xb0aaa0)
 
 // How brightly a thread is lit beneath another, and in the grooves of its twist, in percent.
@@ -15,24 +17,29 @@ const under_light = 62
 const twist_light = 80
 
 // The color of a pixel, counted from the window's top left corner.
-pub fn pixel(fabric: Fabric, camera: Camera, column: Int, row: Int) -> Rgb {
+pub fn pixel(fabric: Fabric, camera: Camera, light: Light, column: Int, row: Int) -> Rgb {
   zoom = camera.zoom
   (x, y) = (camera.left + column, camera.top + row)
   if not (0 <= x < zoom.pixel_of(pick_count) and 0 <= y < zoom.pixel_of(end_count)) {
     return table_top
   }
 
-  if zoom.scale == 1 { distant_pixel(fabric, zoom, x, y) } else { close_pixel(fabric, zoom, x, y) }
+  if zoom.scale == 1 {
+    distant_pixel(fabric, zoom, light, x, y)
+  } else {
+    close_pixel(fabric, zoom, x, y)
+  }
 }
 
 // From a distance, the eye blends all the crossings that share a pixel.
-fn distant_pixel(fabric: Fabric, zoom: Zoom, x: Int, y: Int) -> Rgb {
+fn distant_pixel(fabric: Fabric, zoom: Zoom, light: Light, x: Int, y: Int) -> Rgb {
   var blend = Blend {}
   for end in y * zoom.span..(y + 1) * zoom.span {
     for pick in x * zoom.span..(x + 1) * zoom.span {
       spot = Spot { pick, end }
       crossing = fabric.at(spot)
-      blend.add(yarn_color(crossing.upper(), crossing.top, spot))
+      color = yarn_color(crossing.upper(), crossing.top, spot)
+      blend.add(color.toward(glint, shine(fabric, spot, light)))
     }
   }
 
@@ -43,7 +50,7 @@ fn distant_pixel(fabric: Fabric, zoom: Zoom, x: Int, y: Int) -> Rgb {
 data Offset { along: Int, across: Int, size: Int }
 
 // Up close, each crossing is a square. The upper thread runs right through it, and the lower one
-// shows on either side of that.
+// shows on either side of that. Nothing shines, since the player is leaning over the cloth.
 fn close_pixel(fabric: Fabric, zoom: Zoom, x: Int, y: Int) -> Rgb {
   size = zoom.scale
   spot = Spot { pick: x / size, end: y / size }
@@ -97,15 +104,16 @@ fn roundness(across: Int, width: Int) -> Int {
   if across == width - 1 { 92 } else if across == (width - 1) / 2 { 128 } else { 112 }
 }
 
-// Tweed is dyed in the fleece, so its tone wanders a little along each thread.
+// Tweed is dyed in the fleece, so its tone wanders from thread to thread, and along each.
 fn yarn_color(thread: Thread, side: Side, spot: Spot) -> Rgb {
   (number, along) = if side is :warp { (spot.end, spot.pick) } else { (spot.pick, spot.end) }
-  heathered = thread.dye.color.lit(94 + noise(Int(side), number, (along + number) / 3, 13))
+  tone = 91 + noise(Int(side), number, -1, 7) + noise(Int(side), number, (along + number) / 3, 13)
+  heathered = thread.dye.color.lit(tone)
   match thread.condition {
     :sound => heathered
     :slub => heathered.lit(115)
     :worn => heathered.toward(dust, 24)
     :missing => table_top
-    :fresh => thread.dye.color.lit(94)
+    :fresh => thread.dye.color.lit(97)
   }
 }

@@ -1,4 +1,6 @@
+import random
 import ./grid { center }
+import ./history
 import ./tweeds { Pattern, Tweed }
 import ./yarn { Crossing }
 
@@ -7,18 +9,24 @@ fn sound_fabric(pattern: Pattern) -> Fabric {
   Fabric.weave(spot => plan.crossing(spot))
 }
 
+fn flawed_fabric(pattern: Pattern) -> Fabric {
+  var rng = random.new(1)
+  history.secondhand(Tweed { pattern, colors: :coast }.draft(), 9, edit rng).fabric
+}
+
 // A window that has the cloth's top left corner in its own.
 fn corner(zoom: Zoom) -> Camera { Camera { zoom, left: 0, top: 0, width: 0, height: 0 } }
 
 test "a pixel from afar is the average of its crossings as they look in the hand" {
-  fabric = sound_fabric(each(Pattern.all))
+  fabric = flawed_fabric(each(Pattern.all))
   for (zoom, span) in [(Zoom.afar, 4), (:arms_length, 2)] {
-    for (x, y) in [(0, 0), (17, 5), (288 / span - 1, 144 / span - 1)] {
+    for at in 0..(288 / span) * (144 / span) {
+      (x, y) = (at % (288 / span), at / (288 / span))
       near = List.filled_by(
         span * span,
-        i => pixel(fabric, corner(:in_hand), x * span + i % span, y * span + i / span),
+        i => pixel(fabric, corner(:in_hand), 0, x * span + i % span, y * span + i / span),
       )
-      far = pixel(fabric, corner(zoom), x, y)
+      far = pixel(fabric, corner(zoom), 0, x, y)
       expect far.red == near.sum(color => Int(color.red)) / near.size
       expect far.green == near.sum(color => Int(color.green)) / near.size
       expect far.blue == near.sum(color => Int(color.blue)) / near.size
@@ -29,10 +37,10 @@ test "a pixel from afar is the average of its crossings as they look in the hand
 test "the table shows all around the cloth" {
   fabric = sound_fabric(:herringbone)
   for (x, y) in [(-1, 0), (0, -1), (72, 0), (0, 36)] {
-    expect pixel(fabric, corner(:afar), x, y) == table_top
+    expect pixel(fabric, corner(:afar), 0, x, y) == table_top
   }
 
-  expect pixel(fabric, corner(:afar), 71, 35) != table_top
+  expect pixel(fabric, corner(:afar), 0, 71, 35) != table_top
 }
 
 // A red warp and a green weft, with the warp on top at just one crossing.
@@ -51,7 +59,7 @@ fn sketch(fabric: Fabric, spot: Spot, zoom: Zoom) -> List<Text> {
     zoom.scale,
     y => List
       .filled_by(zoom.scale, x => {
-        color = pixel(fabric, corner(zoom), left + x, top + y)
+        color = pixel(fabric, corner(zoom), 0, left + x, top + y)
         if color == table_top { "." } else if color.red > color.green { "=" } else { "|" }
       })
       .join(""),

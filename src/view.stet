@@ -4,8 +4,12 @@ import extra/tui { Key, Style }
 import ./app { App }
 import ./grid { Spot }
 import ./paint { Scene }
+import ./sheen
 import ./yarn { Crossing }
 import ./zoom { Zoom }
+
+// How often the light moves.
+const tick = 200ms
 
 // With Shift, the cursor takes this many steps at once.
 const stride: i8 = 6
@@ -20,14 +24,10 @@ table Direction | arrow: Key | letter: Char | capital: Char | right: i8 | down: 
 // This runs again after every key or timer, so change the state only inside a handler.
 pub fn show(edit state: App) {
   ui.label("The Invisible Mend: {state.tweed.title()}", style: Style { bold: true })
-  ui.canvas((edit frame) => {
-    paint.draw(edit frame, Scene {
-      fabric: state.cloth.fabric,
-      zoom: state.zoom,
-      cursor: state.cursor,
-    })
-  })
-
+  _ = ui.every("tick", tick)  // This only makes the view run again.
+  light = sheen.light_at(ui.elapsed())
+  scene = Scene { fabric: state.cloth.fabric, zoom: state.zoom, cursor: state.cursor, light }
+  ui.canvas((edit frame) => paint.draw(edit frame, scene))
   ui.row(gap: 2, () => {
     ui.label(zoom_gauge(state.zoom))
     ui.spacer()

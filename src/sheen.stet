@@ -1,0 +1,60 @@
+// Why a flaw shimmers. A band of light drifts over the cloth, and whatever stands proud of the nap
+// or has lost it catches the light. A harmless slub does too, so a shimmer is only a reason to
+// look.
+import ./fabric { Fabric }
+import ./grid { Spot }
+
+// The bands of light are this many picks apart, and drift by one pick in each `drift_time`.
+const band_spacing = 144
+const drift_time = 25ms
+
+// How far the light has drifted.
+pub type Light = Int where 0 <= it < band_spacing
+
+pub fn light_at(time: Duration) -> Light { (time / drift_time).floor_mod(band_spacing) }
+
+// How much a crossing shines in this light, in percent.
+pub fn shine(fabric: Fabric, spot: Spot, light: Light) -> Int {
+  twill_luster(fabric, spot) + gloss(fabric, spot) * brightness(spot, light) / 100
+}
+
+// A twill that runs one way is a little lighter than one that runs the other, which is why a
+// herringbone looks striped from across a room.
+fn twill_luster(fabric: Fabric, spot: Spot) -> Int {
+  diagonal = Spot.at(spot.pick + 1, spot.end + 1) else Spot.at(spot.pick - 1, spot.end - 1)
+  if diagonal is some(next) and fabric.at(next).top == fabric.at(spot).top { 6 } else { 0 }
+}
+
+// This rises from 0 between two bands to 100 in the middle of one.
+fn brightness(spot: Spot, light: Light) -> Int {
+  phase = (spot.pick + spot.end / 2 - light).floor_mod(band_spacing)
+  100 * (2 * phase - band_spacing).abs() / band_spacing
+}
+
+fn gloss(fabric: Fabric, spot: Spot) -> Int {
+  of_yarn = match fabric.at(spot).upper().condition {
+    :sound => 0
+    :slub => 60
+    :worn => 12
+    :missing => return 0
+    :fresh => 18
+  }
+
+  if is_in_long_float(fabric, spot) { of_yarn + 42 } else { of_yarn }
+}
+
+// Whether the upper thread stays on top for three crossings or more, as it never does in a sound
+// tweed.
+fn is_in_long_float(fabric: Fabric, spot: Spot) -> Bool {
+  top = fabric.at(spot).top
+  var length = 1
+  for direction in [i8(-1), 1] {
+    for steps in [direction, 2 * direction] {
+      next = spot.along(top, steps) else break
+      if fabric.at(next).top != top { break }
+      length += 1
+    }
+  }
+
+  length >= 3
+}

@@ -1,0 +1,33 @@
+import ./cloth { Cloth }
+import ./grid { Area, pick_count }
+import ./tweeds { Pattern, Tweed }
+
+const whole_cloth = Area { first: Spot { pick: 0, end: 0 }, last: Spot { pick: 287, end: 143 } }
+
+test "on a sound cloth, the slubs shimmer and nothing else does" {
+  fabric = Cloth(Tweed { pattern: each(Pattern.all), colors: :city }.draft()).fabric
+  odd = whole_cloth.find(
+    spot => (gloss(fabric, spot) > 0) != (fabric.at(spot).upper().condition is :slub)
+  )
+  expect odd is none
+  expect whole_cloth.find(spot => gloss(fabric, spot) > 0) is not none
+}
+
+test "any misthreading that shows makes long floats from one edge to the other" {
+  sound = Cloth(Tweed { pattern: each(Pattern.all), colors: :city }.draft())
+  for end in [40, 42, 47, 48] {
+    for shaft in 0..4 {
+      var cloth = copy sound
+      if not cloth.suffer(:misthreading(end, shaft)) { continue }
+      for start in 0..pick_count by 4 {
+        stretch = Area { first: Spot { pick: start, end }, last: Spot { pick: start + 3, end } }
+        expect stretch.find(spot => is_in_long_float(cloth.fabric, spot)) is not none
+      }
+    }
+  }
+}
+
+test "the light passes over every spot, and leaves it again" (spot: Spot) {
+  levels = List.filled_by(18, tick => brightness(spot, light_at(200ms * tick)))
+  expect levels.any(level => level > 90) and levels.any(level => level < 10)
+}
