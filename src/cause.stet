@@ -1,10 +1,10 @@
 // The names for what can go wrong with a cloth.
 
-// This is what the player has to tell apart.
-pub table Kind | title: Str {
-  loom_fault   | "loom fault"
-  wear         | "wear"
-  mend         | "mend"
+// This is what the player has to tell apart. Each flaw takes its kind's `cost` off a cloth's value.
+pub table Kind | title: Str   | letter: Str | cost: u8 {
+  loom_fault   | "loom fault" | "L"         | 25
+  wear         | "wear"       | "W"         | 35
+  mend         | "mend"       | "M"         | 10
 }
 
 // These are in the order that they happen in a cloth's life.

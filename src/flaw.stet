@@ -1,5 +1,5 @@
 // The things that can be wrong with a cloth, and what each does to a crossing.
-import ./cause { Cause }
+import ./cause { Cause, Kind }
 import ./draft { Draft, Shaft, Treadle, top_side }
 import ./grid { Area, End, Pick, Spot, end_count, pick_count }
 import ./noise { noise }
@@ -29,6 +29,8 @@ pub fn Flaw.cause(self) -> Cause {
     :reweave(_) => :reweave
   }
 }
+
+pub fn Flaw.kind(self) -> Kind { @cause().kind }
 
 pub fn Flaw.area(self) -> Area {
   match self {

@@ -51,6 +51,14 @@ pub fn Area.middle(self) -> Spot {
   Spot { pick: (@first.pick + @last.pick) / 2, end: (@first.end + @last.end) / 2 }
 }
 
+// How many threads outside the area a spot is.
+pub fn Area.distance(self, spot: Spot) -> Int {
+  spot.distance(Spot {
+    pick: spot.pick.clamp(@first.pick, @last.pick),
+    end: spot.end.clamp(@first.end, @last.end),
+  })
+}
+
 // Returns the first spot in the area that passes the test.
 pub fn Area.find(self, is_wanted: fn(Spot) -> Bool) -> Spot? {
   for end in @first.end..=@last.end {

@@ -19,7 +19,7 @@ test "a seed always gives the same history, and another seed gives another" {
 }
 
 test "no two patches touch" (tweed: Tweed, seed: u32) {
-  patches = aged(tweed, 9, seed).flaws.filter(flaw => flaw.cause().kind is not :loom_fault)
+  patches = aged(tweed, 9, seed).flaws.filter(flaw => flaw.kind() is not :loom_fault)
   for index, flaw in patches {
     for other in patches[..index] { expect flaw.area().find(spot => other.covers(spot)) is none }
   }

@@ -1,7 +1,9 @@
-// Puts the picture of a cloth on the terminal's cells, with the cursor over it.
+// Puts the picture of a cloth on the terminal's cells, with the cursor and the marks over it.
 //
 // A cell is twice as tall as it's wide, so it holds two pixels, one above the other.
 import extra/tui { Color, Frame, Style }
+import ./appraisal { Mark }
+import ./chalk
 import ./fabric { Fabric }
 import ./grid { Spot }
 import ./picture
@@ -31,7 +33,7 @@ fn is_cursor_tick(target: Bounds, x: Int, y: Int) -> Bool {
   y == (target.top + target.bottom) / 2 and (target.left - x is 1..=2 or x - target.right is 1..=2)
 }
 
-pub data Scene { fabric: read Fabric, zoom: Zoom, cursor: Spot, light: Light }
+pub data Scene { fabric: read Fabric, zoom: Zoom, cursor: Spot, light: Light, marks: [Mark] }
 
 pub fn draw(edit frame: Frame, scene: Scene) {
   camera = Camera.on(scene.cursor, scene.zoom, frame.columns, 2 * frame.rows)
@@ -41,6 +43,12 @@ pub fn draw(edit frame: Frame, scene: Scene) {
       lower = scene.pixel(camera, column, 2 * row + 1)
       frame.put(column, row, "▀", Style { color: ink(upper), background: ink(lower) })
     }
+  }
+
+  for mark in scene.marks {
+    (x, y) = camera.locate(mark.spot)
+    middle = scene.zoom.scale / 2
+    frame.put(x + middle, (y + middle).floor_div(2), mark.kind.letter, chalk.mark_style(mark.kind))
   }
 }
 

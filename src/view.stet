@@ -1,10 +1,14 @@
 // What the screen shows, and what each key does.
 import extra/term_ui as ui
-import extra/tui { Key, Style }
+import extra/tui { Key, Run }
 import ./app { App }
+import ./appraisal { Mark }
+import ./cause { Kind }
+import ./chalk
 import ./grid { Spot }
 import ./paint { Scene }
 import ./sheen
+import ./widgets { is_typed, key_hints, pounds }
 import ./yarn { Crossing }
 import ./zoom { Zoom }
 
@@ -23,22 +27,67 @@ table Direction | arrow: Key | letter: Char | capital: Char | right: i8 | down: 
 
 // This runs again after every key or timer, so change the state only inside a handler.
 pub fn show(edit state: App) {
-  ui.label("The Invisible Mend: {state.tweed.title()}", style: Style { bold: true })
+  ui.label("The Invisible Mend: {state.lot.tweed.title()}", style: chalk.strong)
   _ = ui.every("tick", tick)  // This only makes the view run again.
-  light = sheen.light_at(ui.elapsed())
-  scene = Scene { fabric: state.cloth.fabric, zoom: state.zoom, cursor: state.cursor, light }
+  cloth_on_table(state)
+  tally(state.lot.marks)
+  key_hints([
+    ("arrows", "move"),
+    ("+ -", "zoom"),
+    ("x", "erase"),
+    ("Tab", "next mark"),
+    ("q", "quit"),
+  ])
+  looking_keys(edit state)
+  marking_keys(edit state)
+  if is_typed("q") { ui.quit() }
+}
+
+fn cloth_on_table(state: App) {
+  scene = Scene {
+    fabric: state.lot.cloth.fabric,
+    zoom: state.zoom,
+    cursor: state.cursor,
+    light: sheen.light_at(ui.elapsed()),
+    marks: state.lot.marks,
+  }
+
   ui.canvas((edit frame) => paint.draw(edit frame, scene))
   ui.row(gap: 2, () => {
     ui.label(zoom_gauge(state.zoom))
     ui.spacer()
     if state.zoom.scale > 1 {
-      ui.label(crossing_text(state.cloth.fabric.at(state.cursor), state.cursor))
+      ui.label(crossing_text(scene.fabric.at(state.cursor), state.cursor))
     }
   })
+}
 
-  ui.label("arrows move  + - zoom  q quit")
-  looking_keys(edit state)
-  if is_typed("q") { ui.quit() }
+// Shows the key for each kind of mark, what that kind costs, and what the marks add up to.
+fn tally(marks: [Mark]) {
+  ui.row(gap: 2, () => {
+    for kind in Kind.all {
+      count = marks.count(mark => mark.kind == kind)
+      runs: List<Run> = [
+        Run { text: " {key_for(kind)} ", style: chalk.mark_style(kind) },
+        Run { text: " {kind.title} {count}×{pounds(kind.cost)}" },
+      ]
+      ui.styled_text(runs, wraps: false)
+    }
+
+    ui.spacer()
+    ui.label("estimate {pounds(appraisal.estimate(marks))}", style: chalk.strong)
+  })
+}
+
+fn key_for(kind: Kind) -> Text { "{Int(kind) + 1}" }
+
+fn marking_keys(edit state: App) {
+  for kind in Kind.all {
+    if is_typed(key_for(kind)) { state.mark(kind) }
+  }
+
+  if is_typed("x") { state.erase() }
+  if ui.is_pressed(:tab) { state.visit_next_mark() }
 }
 
 fn zoom_gauge(zoom: Zoom) -> Text {
@@ -66,6 +115,3 @@ fn looking_keys(edit state: App) {
   if is_typed("+=") { state.zoom = state.zoom.closer() }
   if is_typed("-_") { state.zoom = state.zoom.farther() }
 }
-
-// Returns true when any one of these characters is typed.
-fn is_typed(keys: Str) -> Bool { keys.char_list().any(key => ui.is_pressed(:char(key))) }

@@ -1,5 +1,6 @@
 // A Session runs the view with no terminal.
 import ./cloth { Cloth }
+import ./lot { Lot }
 import ./tweeds { Tweed }
 
 const right = "\x1b[C"
@@ -10,10 +11,7 @@ type Player { state: App, session: ui.Session }
 
 fn Player.new(size: (Int, Int) = (80, 24)) -> Player {
   tweed = Tweed { pattern: :herringbone, colors: :moorland }
-  Player {
-    state: App { tweed, cloth: Frozen.of(Cloth(tweed.draft())) },
-    session: ui.Session.new(size),
-  }
+  Player { state: App { lot: Lot(tweed, Cloth(tweed.draft())) }, session: ui.Session.new(size) }
 }
 
 fn Player.frame(edit self) -> tui.Frame {
@@ -62,4 +60,29 @@ test "a screen of any size can be drawn" (columns: u8, rows: u8, zoom: Zoom, cur
   var player = Player((Int(columns), Int(rows)))
   (player.state.zoom, player.state.cursor) = (zoom, cursor)
   _ = player.frame()
+}
+
+test "a mark is drawn on the cloth, and lowers the estimate" {
+  var player = Player()
+  expect player.press("").contains("estimate £200")
+  screen = player.press("1L2L2L3")
+  expect screen.contains("▀L▀▀▀▀▀W▀▀▀▀▀W▀▀▀▀▀M▀")
+  expect screen.contains("wear 2×£35") and screen.contains("estimate £95")
+}
+
+test "a mark can be changed or erased from three threads away, but not from four" {
+  var player = Player()
+  expect player.press("+++1lll3").contains("estimate £190")
+  expect player.press("llll2").contains("estimate £155")
+  expect player.press("jjjjx").contains("estimate £155")
+  expect player.press("kx").contains("estimate £190")
+}
+
+test "Tab goes around the marks" {
+  var player = Player()
+  _ = player.press("\t1L2J")
+  for pick in [144, 168, 144] {
+    _ = player.press("\t")
+    expect player.state.cursor == Spot { pick, end: 72 }
+  }
 }

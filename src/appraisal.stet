@@ -1,0 +1,40 @@
+// What a cloth is worth, and how well the player's marks describe it.
+import ./cause { Kind }
+import ./flaw { Flaw }
+import ./grid { Spot }
+
+// Every amount of money is in whole pounds. This is what a length fetches if it has no flaws.
+pub const sound_value = 200
+
+// A mark counts for a flaw that's up to this many threads away. That's within one pixel from afar.
+pub const mark_reach = 3
+
+pub data Mark { spot: Spot, kind: Kind }
+
+pub fn value(flaws: [Flaw]) -> Int {
+  claim result
+    == 200
+      - 25 * count_of(flaws, :loom_fault)
+      - 35 * count_of(flaws, :wear)
+      - 10 * count_of(flaws, :mend)
+
+  sound_value - flaws.sum(flaw => Int(flaw.kind().cost))
+}
+
+spec fn count_of(flaws: [Flaw], kind: Kind) -> Int { flaws.count(flaw => flaw.kind() == kind) }
+
+// What the cloth would be worth if each mark were a flaw, and there were no others. Enough marks
+// make this negative.
+pub fn estimate(marks: [Mark]) -> Int { sound_value - marks.sum(mark => Int(mark.kind.cost)) }
+
+fn Mark.is_on(self, flaw: Flaw) -> Bool { flaw.area().distance(@spot) <= mark_reach }
+
+pub fn Mark.names(self, flaw: Flaw) -> Bool { @is_on(flaw) and @kind == flaw.kind() }
+
+pub fn Mark.is_right(self, flaws: [Flaw]) -> Bool { flaws.any(flaw => @names(flaw)) }
+
+pub fn is_named(flaw: Flaw, marks: [Mark]) -> Bool { marks.any(mark => mark.names(flaw)) }
+
+pub fn wrong_marks(flaws: [Flaw], marks: [Mark]) -> Size {
+  marks.count(mark => not mark.is_right(flaws))
+}

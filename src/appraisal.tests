@@ -1,0 +1,41 @@
+import ./grid { Area }
+
+const patch = Area { first: Spot { pick: 100, end: 36 }, last: Spot { pick: 111, end: 45 } }
+const flaws: List<Flaw> = [:misthreading(40, 2), :moth_hole(patch)]
+
+fn mark(pick: Int, end: Int, kind: Kind) -> Mark { Mark { spot: Spot { pick, end }, kind } }
+
+test "wear costs the most, and a mend the least" {
+  expect value([]) == 200
+  expect value([:mispick(3, 1)]) == 175 and value([:stray_end(3, :rust)]) == 175
+  expect value([:threadbare(patch)]) == 165 and value([:snag(patch)]) == 165
+  expect value([:darn(patch), :inset(patch), :reweave(patch)]) == 170
+  expect value(flaws) == 140
+}
+
+test "one right mark for each flaw makes the estimate exact" (drawn: List<Flaw>) {
+  marks = drawn.map(flaw => Mark { spot: flaw.area().middle(), kind: flaw.kind() })
+  expect estimate(marks) == value(drawn) and wrong_marks(drawn, marks) == 0
+  expect drawn.all(flaw => is_named(flaw, marks))
+}
+
+test "a loom fault can be marked anywhere along its thread" {
+  expect mark(0, 40, :loom_fault).is_right(flaws) and mark(287, 43, :loom_fault).is_right(flaws)
+  expect not mark(287, 44, :loom_fault).is_right(flaws)
+}
+
+test "a mark counts within three threads of a patch, on every side" {
+  for (pick, end) in [(97, 40), (114, 40), (105, 33), (105, 48), (97, 33)] {
+    expect mark(pick, end, :wear).is_right(flaws)
+  }
+
+  for (pick, end) in [(96, 40), (115, 40), (105, 32), (105, 49)] {
+    expect not mark(pick, end, :wear).is_right(flaws)
+  }
+}
+
+test "where two flaws meet, a mark names the one of its own kind" {
+  marks = [mark(105, 40, :wear), mark(105, 40, :mend)]
+  expect is_named(flaws[1], marks) and not is_named(flaws[0], marks)
+  expect wrong_marks(flaws, marks) == 1
+}

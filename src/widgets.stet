@@ -1,0 +1,28 @@
+// Small pieces that several screens share.
+import extra/term_ui as ui
+import extra/tui { Run }
+import ./chalk
+
+// Returns true when any one of these characters is typed.
+pub fn is_typed(keys: Str) -> Bool { keys.char_list().any(key => ui.is_pressed(:char(key))) }
+
+// A row of keys, each with what it does.
+pub fn key_hints(hints: [(Str, Str)]) {
+  var runs = List<Run>()
+  for (keys, action) in hints {
+    runs.push(Run {
+      text: if runs.is_empty() { "{keys}" } else { "  {keys}" },
+      style: chalk.strong,
+    })
+
+    runs.push(Run { text: " {action}", style: chalk.quiet })
+  }
+
+  ui.styled_text(runs, wraps: false)
+}
+
+pub fn pounds(amount: Int) -> Text {
+  if amount < 0 { "-£{-amount}" } else { "£{amount}" }
+}
+
+expect pounds(0) == "£0" and pounds(-35) == "-£35"
