@@ -5,6 +5,7 @@ import ./cause { Kind }
 import ./grid { Spot, center }
 import ./history
 import ./lot { Lot }
+import ./seller { Seller }
 import ./tweeds { Pattern, Tweed }
 import ./zoom { Zoom }
 
@@ -13,7 +14,7 @@ pub data App { lot: Lot, cursor: Spot = center, zoom: Zoom = :afar }
 pub fn App.new(seed: u32) -> App {
   var rng = random.new(seed)
   tweed = Tweed.choose(Pattern.all[rng.below(Pattern.all.size)], edit rng)
-  App { lot: Lot(tweed, history.secondhand(tweed.draft(), 5, edit rng)) }
+  App { lot: Lot(tweed, history.secondhand(tweed.draft(), 5, edit rng), Seller.choose(edit rng)) }
 }
 
 // Moves the cursor by a number of steps, whose length suits the zoom.

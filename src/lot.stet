@@ -1,23 +1,71 @@
 // One cloth of the bundle, and the player's dealings over it.
-import ./appraisal { Mark, mark_reach }
+import ./appraisal { Mark, mark_reach, value }
 import ./cloth { Cloth }
 import ./grid { Spot }
+import ./seller { Seller }
 import ./tweeds { Tweed }
+
+pub type Offer = Int where 1 <= it <= 999
+
+pub type Outcome = passed | refused(Offer) | bought(Offer)
 
 pub type Lot {
   pub readonly tweed: Tweed,
   pub readonly cloth: Frozen<Cloth>,
+  pub readonly seller: Seller,
   pub readonly marks: List<Mark> = [],
+  pub readonly outcome: Outcome? = none,
+}
+  // Nothing that the player does changes the cloth or the seller, and a deal is final.
+  claim every method {
+    identical(@cloth, old @cloth)
+      and @seller == old @seller
+      and (old @outcome is none or identical(self, old self))
+  }
+
+pub fn Lot.new(tweed: Tweed, take cloth: Cloth, seller: Seller) -> Lot {
+  Lot { tweed, cloth: Frozen.of(cloth), seller }
 }
 
-pub fn Lot.new(tweed: Tweed, take cloth: Cloth) -> Lot { Lot { tweed, cloth: Frozen.of(cloth) } }
+pub fn Lot.is_open(self) -> Bool { @outcome is none }
 
 // A new mark takes the place of any that are close to it.
 pub fn Lot.mark(edit self, mark: Mark) {
+  if not @is_open() { return }
   @erase(mark.spot)
   @marks.push(mark)
 }
 
 pub fn Lot.erase(edit self, spot: Spot) {
-  @marks.retain(mark => mark.spot.distance(spot) > mark_reach)
+  if @is_open() { @marks.retain(mark => mark.spot.distance(spot) > mark_reach) }
+}
+
+pub fn Lot.value(self) -> Int { value(@cloth.flaws) }
+
+pub fn Lot.lowest_price(self) -> Int { @seller.lowest_price(@cloth.flaws, @marks) }
+
+pub fn Lot.make_offer(edit self, offer: Offer) {
+  claim if old @outcome is none {
+    @outcome == if offer >= (old self).lowest_price() { :bought(offer) } else { :refused(offer) }
+  }
+
+  if not @is_open() { return }
+  @outcome = if offer >= @lowest_price() { :bought(offer) } else { :refused(offer) }
+}
+
+pub fn Lot.pass(edit self) {
+  claim if old @outcome is none { @outcome == :passed }
+
+  if @is_open() { @outcome = :passed }
+}
+
+// The player resells what she buys at its true value.
+pub fn Lot.profit(self) -> Int {
+  claim if @outcome is some(:bought(price)) {
+    result + price == value(@cloth.flaws)
+  } else {
+    result == 0
+  }
+
+  if @outcome is some(:bought(price)) { @value() - price } else { 0 }
 }

@@ -1,6 +1,7 @@
 // A Session runs the view with no terminal.
 import ./cloth { Cloth }
 import ./lot { Lot }
+import ./seller { Seller }
 import ./tweeds { Tweed }
 
 const right = "\x1b[C"
@@ -11,7 +12,10 @@ type Player { state: App, session: ui.Session }
 
 fn Player.new(size: (Int, Int) = (80, 24)) -> Player {
   tweed = Tweed { pattern: :herringbone, colors: :moorland }
-  Player { state: App { lot: Lot(tweed, Cloth(tweed.draft())) }, session: ui.Session.new(size) }
+  Player {
+    state: App { lot: Lot(tweed, Cloth(tweed.draft()), Seller { mood: :keen, share: 60 }) },
+    session: ui.Session.new(size),
+  }
 }
 
 fn Player.frame(edit self) -> tui.Frame {

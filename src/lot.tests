@@ -1,0 +1,38 @@
+const on_the_fault = Mark { spot: Spot { pick: 100, end: 40 }, kind: :loom_fault }
+
+// This is worth £175. She wants £120 for it, or £105 once she's shown the fault.
+fn misthreaded() -> Lot {
+  tweed = Tweed { pattern: :herringbone, colors: :moorland }
+  var cloth = Cloth(tweed.draft())
+  expect cloth.suffer(:misthreading(40, 2))
+  Lot(tweed, cloth, Seller { mood: :keen, share: 60 })
+}
+
+test "she takes an offer that reaches her price, and the player pays what was offered" {
+  for (offer, outcome, profit) in [
+    (104, Outcome.refused(104), 0),
+    (105, :bought(105), 70),
+    (180, :bought(180), -5),
+  ] {
+    var lot = misthreaded()
+    lot.mark(on_the_fault)
+    lot.make_offer(offer)
+    expect lot.outcome == outcome and lot.profit() == profit and lot.value() == 175
+  }
+}
+
+test "there's no second offer, and no marking after the first" {
+  var lot = misthreaded()
+  lot.make_offer(105)
+  lot.mark(on_the_fault)
+  lot.make_offer(150)
+  lot.pass()
+  expect lot.outcome == :refused(105) and lot.marks.is_empty()
+}
+
+test "passing costs nothing" {
+  var lot = misthreaded()
+  lot.pass()
+  lot.make_offer(150)
+  expect lot.outcome == :passed and lot.profit() == 0
+}
