@@ -4,12 +4,22 @@ import ./appraisal { Mark }
 import ./cause { Kind }
 import ./grid { Spot, center }
 import ./history
-import ./lot { Lot }
+import ./lot { Lot, Offer }
 import ./seller { Seller }
 import ./tweeds { Pattern, Tweed }
 import ./zoom { Zoom }
 
-pub data App { lot: Lot, cursor: Spot = center, zoom: Zoom = :afar }
+const max_offer_digits = 3
+
+pub type Screen = table | offer
+
+pub data App {
+  lot: Lot,
+  screen: Screen = :table,
+  cursor: Spot = center,
+  zoom: Zoom = :afar,
+  typed_offer: Text = "",
+}
 
 pub fn App.new(seed: u32) -> App {
   var rng = random.new(seed)
@@ -31,3 +41,26 @@ pub fn App.visit_next_mark(edit self) {
   if spots.is_empty() { return }
   @cursor = spots[if spots.find(@cursor) is some(index) { (index + 1) % spots.size } else { 0 }]
 }
+
+pub fn App.begin_offer(edit self) { (@screen, @typed_offer) = (:offer, "") }
+
+pub fn App.type_digit(edit self, digit: Char) {
+  is_leading_zero = digit == '0' and @typed_offer.is_empty()
+  if @typed_offer.size < max_offer_digits and not is_leading_zero { @typed_offer.push_char(digit) }
+}
+
+pub fn App.delete_digit(edit self) { _ = @typed_offer.pop() }
+
+// This does nothing until an amount has been typed.
+pub fn App.make_offer(edit self) {
+  amount = @typed_offer.to_int() else return
+  @lot.make_offer(Offer(amount))
+  @show_outcome()
+}
+
+pub fn App.pass(edit self) {
+  @lot.pass()
+  @show_outcome()
+}
+
+fn App.show_outcome(edit self) { (@screen, @zoom) = (:table, :afar) }

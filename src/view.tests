@@ -1,21 +1,31 @@
 // A Session runs the view with no terminal.
+import extra/tui
 import ./cloth { Cloth }
+import ./flaw { Flaw }
+import ./grid { Spot }
 import ./lot { Lot }
 import ./seller { Seller }
 import ./tweeds { Tweed }
+import ./zoom { Zoom }
 
 const right = "\x1b[C"
 const down = "\x1b[B"
 const shift_up = "\x1b[1;2A"
+const escape = "\x1b"
+const backspace = "\x7f"
+
+// This runs through the middle of the cloth, where the cursor starts.
+const misthreading = Flaw.misthreading(72, 2)
 
 type Player { state: App, session: ui.Session }
 
-fn Player.new(size: (Int, Int) = (80, 24)) -> Player {
+// The seller wants £120 for a cloth that she takes to be sound.
+fn Player.new(flaws: [Flaw] = [], size: (Int, Int) = (80, 24)) -> Player {
   tweed = Tweed { pattern: :herringbone, colors: :moorland }
-  Player {
-    state: App { lot: Lot(tweed, Cloth(tweed.draft()), Seller { mood: :keen, share: 60 }) },
-    session: ui.Session.new(size),
-  }
+  var cloth = Cloth(tweed.draft())
+  for flaw in flaws { expect cloth.suffer(flaw) }
+  lot = Lot(tweed, cloth, Seller { mood: :keen, share: 60 })
+  Player { state: App { lot }, session: ui.Session.new(size) }
 }
 
 fn Player.frame(edit self) -> tui.Frame {
@@ -61,9 +71,9 @@ test "the cursor stops at the cloth's edges" {
 }
 
 test "a screen of any size can be drawn" (columns: u8, rows: u8, zoom: Zoom, cursor: Spot) {
-  var player = Player((Int(columns), Int(rows)))
+  var player = Player([], (Int(columns), Int(rows)))
   (player.state.zoom, player.state.cursor) = (zoom, cursor)
-  _ = player.frame()
+  expect player.frame().rows == rows
 }
 
 test "a mark is drawn on the cloth, and lowers the estimate" {
@@ -88,5 +98,32 @@ test "Tab goes around the marks" {
   for pick in [144, 168, 144] {
     _ = player.press("\t")
     expect player.state.cursor == Spot { pick, end: 72 }
+  }
+}
+
+test "the offer screen adds up the marks, and suggests a price" {
+  var player = Player()
+  screen = player.press("1L3o")
+  expect screen.lines().any(line => line.contains("it's worth") and line.contains("£165"))
+  expect screen.contains("£90 and £107") and not screen.contains("▀")
+  expect player.press(escape).contains("estimate £165")
+}
+
+test "an offer has up to three digits, and can't be nothing" {
+  var player = Player()
+  expect player.press("o0\r").contains("You offer £_")
+  expect player.press("10234").contains("You offer £102_")
+  expect player.press(backspace).contains("You offer £10_") and player.state.lot.is_open()
+}
+
+test "the verdict says what was paid, and what the cloth was worth" {
+  for (keys, verdict) in [
+    ("1o110\r", "Yours for £110 (she'd have taken £105). It's worth £175, so you make £65."),
+    ("o180\r", "Yours for £180 (she'd have taken £120). It's worth £175, so you lose £5."),
+    ("2o110\r", "She refuses £110, but would have taken £130. It's worth £175."),
+    ("op", "You pass. It's worth £175, and she'd have taken £120."),
+  ] {
+    var player = Player([misthreading])
+    expect player.press(keys).contains(verdict)
   }
 }

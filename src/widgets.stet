@@ -1,6 +1,6 @@
 // Small pieces that several screens share.
 import extra/term_ui as ui
-import extra/tui { Run }
+import extra/tui { Run, Style }
 import ./chalk
 
 // Returns true when any one of these characters is typed.
@@ -19,6 +19,26 @@ pub fn key_hints(hints: [(Str, Str)]) {
   }
 
   ui.styled_text(runs, wraps: false)
+}
+
+// A box in the middle of the room that the other rows leave.
+pub fn card(title: Str, children: fn()) {
+  ui.spacer()
+  ui.row(() => {
+    ui.spacer()
+    ui.panel(title, width: :fixed(66), gap: 1, padding: (2, 1), children)
+    ui.spacer()
+  })
+
+  ui.spacer()
+}
+
+pub fn ledger_line(item: Str, amount: Str, style: Style = Style {}) {
+  ui.row(gap: 1, style: style, () => {
+    ui.label(item)
+    ui.spacer()
+    ui.label(amount)
+  })
 }
 
 pub fn pounds(amount: Int) -> Text {

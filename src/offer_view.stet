@@ -1,0 +1,55 @@
+// The screen for making an offer. All that it says comes from the player's marks and the seller's
+// mood, and none of it from the cloth's flaws.
+import extra/term_ui as ui
+import ./app { App }
+import ./appraisal { Mark, estimate, sound_value }
+import ./cause { Kind }
+import ./chalk
+import ./seller { Mood, share_of, wrong_mark_penalty }
+import ./widgets { card, is_typed, key_hints, ledger_line, pounds }
+
+pub fn show(edit state: App) {
+  card("Your offer", () => {
+    reckoning(state.lot.marks)
+    ui.text(advice(state.lot.seller.mood, estimate(state.lot.marks)))
+    ui.label("You offer £{state.typed_offer}_", style: chalk.strong)
+  })
+
+  key_hints([("0-9", "amount"), ("Enter", "offer it"), ("p", "pass"), ("Esc", "look again")])
+
+  for digit in "0123456789".chars {
+    if ui.is_pressed(:char(digit)) { state.type_digit(digit) }
+  }
+
+  if ui.is_pressed(:backspace) { state.delete_digit() }
+  if ui.is_pressed(:enter) { state.make_offer() }
+  if is_typed("p") { state.pass() }
+  if ui.is_pressed(:escape) { state.screen = :table }
+}
+
+fn reckoning(marks: [Mark]) {
+  ui.column(() => {
+    ledger_line("A sound length fetches", pounds(sound_value))
+    for kind in Kind.all {
+      count = marks.count(mark => mark.kind == kind)
+      ledger_line(
+        "{kind.title}: {count} marked, at {pounds(kind.cost)}",
+        pounds(-count * kind.cost),
+      )
+    }
+
+    ui.separator()
+    ledger_line("By your marks, it's worth", pounds(estimate(marks)), chalk.strong)
+  })
+}
+
+fn advice(mood: Mood, worth: Int) -> Text {
+  prospect = if worth > 0 {
+    (least, most) = (share_of(worth, mood.least), share_of(worth, mood.most))
+    "If your marks are right, her lowest price is between {pounds(least)} and {pounds(most)}."
+  } else {
+    "She won't believe that it's worthless."
+  }
+
+  "The seller is {mood.words}. {prospect} Each wrong mark adds {pounds(wrong_mark_penalty)}, and she hears only one offer."
+}

@@ -1,0 +1,131 @@
+// The screen with the cloth on the table, where the player looks it over and marks it.
+import extra/term_ui as ui
+import extra/tui { Key, Run }
+import ./app { App }
+import ./appraisal { Mark }
+import ./cause { Kind }
+import ./chalk
+import ./grid { Spot }
+import ./lot { Lot, Outcome }
+import ./paint { Scene }
+import ./sheen
+import ./widgets { is_typed, key_hints, pounds }
+import ./yarn { Crossing }
+import ./zoom { Zoom }
+
+// With Shift, the cursor takes this many steps at once.
+const stride: i8 = 6
+
+table Direction | arrow: Key | letter: Char | capital: Char | right: i8 | down: i8 {
+  west          | :left      | 'h'          | 'H'           | -1        | 0
+  south         | :down      | 'j'          | 'J'           | 0         | 1
+  north         | :up        | 'k'          | 'K'           | 0         | -1
+  east          | :right     | 'l'          | 'L'           | 1         | 0
+}
+
+pub fn show(edit state: App) {
+  cloth_on_table(state)
+  looking_keys(edit state)
+  if state.lot.outcome is some(outcome) {
+    ui.label(verdict(state.lot, outcome), style: chalk.strong)
+    key_hints([("arrows", "move"), ("+ -", "zoom"), ("q", "quit")])
+  } else {
+    tally(state.lot.marks)
+    key_hints([
+      ("arrows", "move"),
+      ("+ -", "zoom"),
+      ("x", "erase"),
+      ("Tab", "next mark"),
+      ("o", "offer"),
+      ("q", "quit"),
+    ])
+    marking_keys(edit state)
+  }
+}
+
+fn verdict(lot: Lot, outcome: Outcome) -> Text {
+  (worth, lowest) = (pounds(lot.value()), pounds(lot.lowest_price()))
+  match outcome {
+    :passed => "You pass. It's worth {worth}, and she'd have taken {lowest}."
+    :refused(offer) =>
+      "She refuses {pounds(offer)}, but would have taken {lowest}. It's worth {worth}."
+    :bought(price) => {
+      result = if lot.profit() < 0 { "lose" } else { "make" }
+      "Yours for {pounds(price)} (she'd have taken {lowest}). It's worth {worth}, so you {result} {pounds(lot.profit().abs())}."
+    }
+  }
+}
+
+fn cloth_on_table(state: App) {
+  scene = Scene {
+    fabric: state.lot.cloth.fabric,
+    zoom: state.zoom,
+    cursor: state.cursor,
+    light: sheen.light_at(ui.elapsed()),
+    marks: state.lot.marks,
+  }
+
+  ui.canvas((edit frame) => paint.draw(edit frame, scene))
+  ui.row(gap: 2, () => {
+    ui.label(zoom_gauge(state.zoom))
+    ui.spacer()
+    if state.zoom.scale > 1 {
+      ui.label(crossing_text(scene.fabric.at(state.cursor), state.cursor))
+    }
+  })
+}
+
+// Shows the key for each kind of mark, what that kind costs, and what the marks add up to.
+fn tally(marks: [Mark]) {
+  ui.row(gap: 2, () => {
+    for kind in Kind.all {
+      count = marks.count(mark => mark.kind == kind)
+      runs: List<Run> = [
+        Run { text: " {key_for(kind)} ", style: chalk.mark_style(kind) },
+        Run { text: " {kind.title} {count}×{pounds(kind.cost)}" },
+      ]
+      ui.styled_text(runs, wraps: false)
+    }
+
+    ui.spacer()
+    ui.label("estimate {pounds(appraisal.estimate(marks))}", style: chalk.strong)
+  })
+}
+
+fn key_for(kind: Kind) -> Text { "{Int(kind) + 1}" }
+
+fn marking_keys(edit state: App) {
+  for kind in Kind.all {
+    if is_typed(key_for(kind)) { state.mark(kind) }
+  }
+
+  if is_typed("x") { state.erase() }
+  if ui.is_pressed(:tab) { state.visit_next_mark() }
+  if is_typed("o") { state.begin_offer() }
+}
+
+fn zoom_gauge(zoom: Zoom) -> Text {
+  dots = Zoom.all.map(level => if Int(level) <= Int(zoom) { "●" } else { "○" }).join("")
+  "{dots} {zoom.title}"
+}
+
+fn crossing_text(crossing: Crossing, spot: Spot) -> Text {
+  warp = "{crossing.warp.dye.name} end {spot.end + 1}"
+  weft = "{crossing.weft.dye.name} pick {spot.pick + 1}"
+  if crossing.top is :warp { "{warp} over {weft}" } else { "{warp} under {weft}" }
+}
+
+fn looking_keys(edit state: App) {
+  for way in Direction.all {
+    if ui.is_pressed(way.arrow) or ui.is_pressed(:char(way.letter)) {
+      state.move_cursor(way.right, way.down)
+    }
+
+    if ui.is_pressed(way.arrow, mods: :shift) or ui.is_pressed(:char(way.capital)) {
+      state.move_cursor(way.right * stride, way.down * stride)
+    }
+  }
+
+  if is_typed("+=") { state.zoom = state.zoom.closer() }
+  if is_typed("-_") { state.zoom = state.zoom.farther() }
+}
