@@ -36,8 +36,8 @@ pub fn App.mark(edit self, kind: Kind) { @lot.mark(Mark { spot: @cursor, kind })
 
 pub fn App.erase(edit self) { @lot.erase(@cursor) }
 
-pub fn App.visit_next_mark(edit self) {
-  spots = @lot.marks.map(mark => mark.spot)
+// Moves the cursor to the spot after the one that it's on, or else to the first.
+pub fn App.visit_next(edit self, spots: [Spot]) {
   if spots.is_empty() { return }
   @cursor = spots[if spots.find(@cursor) is some(index) { (index + 1) % spots.size } else { 0 }]
 }

@@ -38,3 +38,12 @@ pub fn is_named(flaw: Flaw, marks: [Mark]) -> Bool { marks.any(mark => mark.name
 pub fn wrong_marks(flaws: [Flaw], marks: [Mark]) -> Size {
   marks.count(mark => not mark.is_right(flaws))
 }
+
+pub type Finding = named | misnamed | missed
+
+// How the player did on one of the cloth's flaws. A mark that rightly names another flaw isn't
+// taken as an attempt at this one.
+pub fn finding(flaw: Flaw, flaws: [Flaw], marks: [Mark]) -> Finding {
+  if is_named(flaw, marks) { return :named }
+  if marks.any(mark => mark.is_on(flaw) and not mark.is_right(flaws)) { :misnamed } else { :missed }
+}

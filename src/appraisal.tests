@@ -39,3 +39,9 @@ test "where two flaws meet, a mark names the one of its own kind" {
   expect is_named(flaws[1], marks) and not is_named(flaws[0], marks)
   expect wrong_marks(flaws, marks) == 1
 }
+
+test "a flaw is named, misnamed or missed" {
+  expect finding(flaws[0], flaws, [mark(9, 40, :wear), mark(50, 40, :loom_fault)]) is :named
+  expect finding(flaws[0], flaws, [mark(9, 40, :wear)]) is :misnamed
+  expect finding(flaws[0], flaws, [mark(105, 40, :wear), mark(9, 90, :loom_fault)]) is :missed
+}

@@ -1,16 +1,21 @@
 // The colors that mean something in the interface.
 import extra/tui { Color, Style }
 import ./cause { Kind }
+import ./rgb { Rgb }
 
-table color_of(kind: Kind) -> Color {
-  :loom_fault => :rgb(110, 205, 255)
-  :wear       => :rgb(255, 140, 105)
-  :mend       => :rgb(145, 230, 140)
+pub const cursor = Rgb(0xfff04a)
+
+pub table color_of(kind: Kind) -> Rgb {
+  :loom_fault => Rgb(0x6ecdff)
+  :wear       => Rgb(0xff8c69)
+  :mend       => Rgb(0x91e68c)
 }
+
+pub fn ink(color: Rgb) -> Color { :rgb(color.red, color.green, color.blue) }
 
 // A mark is its kind's letter, on a block of its color.
 pub fn mark_style(kind: Kind) -> Style {
-  Style { color: color_of(kind), background: :black, bold: true, reverse: true }
+  Style { color: ink(color_of(kind)), background: :black, bold: true, reverse: true }
 }
 
 pub const strong = Style { bold: true }

@@ -1,6 +1,7 @@
 // One cloth of the bundle, and the player's dealings over it.
-import ./appraisal { Mark, mark_reach, value }
+import ./appraisal { Mark, is_named, mark_reach, value }
 import ./cloth { Cloth }
+import ./flaw { Flaw }
 import ./grid { Spot }
 import ./seller { Seller }
 import ./tweeds { Tweed }
@@ -39,6 +40,15 @@ pub fn Lot.mark(edit self, mark: Mark) {
 pub fn Lot.erase(edit self, spot: Spot) {
   if @is_open() { @marks.retain(mark => mark.spot.distance(spot) > mark_reach) }
 }
+
+// The flaws that the screen may point out.
+pub fn Lot.revealed_flaws(self) -> List<Flaw> {
+  claim if @outcome is none { result.is_empty() } else { result == @cloth.flaws }
+
+  if @is_open() { [] } else { @cloth.flaws }
+}
+
+pub fn Lot.named_count(self) -> Size { @cloth.flaws.count(flaw => is_named(flaw, @marks)) }
 
 pub fn Lot.value(self) -> Int { value(@cloth.flaws) }
 

@@ -1,17 +1,16 @@
 // Puts the picture of a cloth on the terminal's cells, with the cursor and the marks over it.
 //
 // A cell is twice as tall as it's wide, so it holds two pixels, one above the other.
-import extra/tui { Color, Frame, Style }
+import extra/tui { Frame, Style }
 import ./appraisal { Mark }
-import ./chalk
+import ./chalk { ink }
 import ./fabric { Fabric }
+import ./flaw { Flaw }
 import ./grid { Spot }
 import ./picture
 import ./rgb { Rgb }
 import ./sheen { Light }
 import ./zoom { Camera, Zoom }
-
-const cursor_color = Rgb(0xfff04a)
 
 // A rectangle of pixels, including its right and bottom edges.
 data Bounds { left: Int, top: Int, right: Int, bottom: Int }
@@ -33,7 +32,20 @@ fn is_cursor_tick(target: Bounds, x: Int, y: Int) -> Bool {
   y == (target.top + target.bottom) / 2 and (target.left - x is 1..=2 or x - target.right is 1..=2)
 }
 
-pub data Scene { fabric: read Fabric, zoom: Zoom, cursor: Spot, light: Light, marks: [Mark] }
+// An outline is dotted, and stands a pixel clear of what's inside it.
+fn is_on_outline(inner: Bounds, x: Int, y: Int) -> Bool {
+  outside = max(max(inner.left - x, x - inner.right), max(inner.top - y, y - inner.bottom))
+  outside == 1 and (x + y) % 2 == 0
+}
+
+pub data Scene {
+  fabric: read Fabric,
+  zoom: Zoom,
+  cursor: Spot,
+  light: Light,
+  marks: [Mark],
+  revealed: [Flaw],  // These are outlined.
+}
 
 pub fn draw(edit frame: Frame, scene: Scene) {
   camera = Camera.on(scene.cursor, scene.zoom, frame.columns, 2 * frame.rows)
@@ -53,8 +65,13 @@ pub fn draw(edit frame: Frame, scene: Scene) {
 }
 
 fn Scene.pixel(self, camera: Camera, x: Int, y: Int) -> Rgb {
-  if is_cursor_tick(around(camera, @cursor, @cursor), x, y) { return cursor_color }
+  if is_cursor_tick(around(camera, @cursor, @cursor), x, y) { return chalk.cursor }
+  for flaw in @revealed {
+    area = flaw.area()
+    if is_on_outline(around(camera, area.first, area.last), x, y) {
+      return chalk.color_of(flaw.kind())
+    }
+  }
+
   picture.pixel(@fabric, camera, @light, x, y)
 }
-
-fn ink(color: Rgb) -> Color { :rgb(color.red, color.green, color.blue) }

@@ -6,8 +6,9 @@ import ./appraisal { Mark }
 import ./cause { Kind }
 import ./chalk
 import ./grid { Spot }
-import ./lot { Lot, Outcome }
+import ./lot { Outcome }
 import ./paint { Scene }
+import ./review
 import ./sheen
 import ./widgets { is_typed, key_hints, pounds }
 import ./yarn { Crossing }
@@ -27,8 +28,9 @@ pub fn show(edit state: App) {
   cloth_on_table(state)
   looking_keys(edit state)
   if state.lot.outcome is some(outcome) {
-    ui.label(verdict(state.lot, outcome), style: chalk.strong)
-    key_hints([("arrows", "move"), ("+ -", "zoom"), ("q", "quit")])
+    review_lines(state, outcome)
+    key_hints([("arrows", "move"), ("+ -", "zoom"), ("Tab", "next flaw"), ("q", "quit")])
+    if ui.is_pressed(:tab) { state.visit_next(review.stops(state.lot)) }
   } else {
     tally(state.lot.marks)
     key_hints([
@@ -43,26 +45,22 @@ pub fn show(edit state: App) {
   }
 }
 
-fn verdict(lot: Lot, outcome: Outcome) -> Text {
-  (worth, lowest) = (pounds(lot.value()), pounds(lot.lowest_price()))
-  match outcome {
-    :passed => "You pass. It's worth {worth}, and she'd have taken {lowest}."
-    :refused(offer) =>
-      "She refuses {pounds(offer)}, but would have taken {lowest}. It's worth {worth}."
-    :bought(price) => {
-      result = if lot.profit() < 0 { "lose" } else { "make" }
-      "Yours for {pounds(price)} (she'd have taken {lowest}). It's worth {worth}, so you {result} {pounds(lot.profit().abs())}."
-    }
-  }
+fn review_lines(state: App, outcome: Outcome) {
+  (headline, explanation) = review.remarks(state.lot, state.cursor)
+  ui.text(review.verdict(state.lot, outcome), style: chalk.strong)
+  ui.label(headline)
+  ui.label(explanation, style: chalk.quiet)
 }
 
 fn cloth_on_table(state: App) {
+  revealed = state.lot.revealed_flaws()
   scene = Scene {
     fabric: state.lot.cloth.fabric,
     zoom: state.zoom,
     cursor: state.cursor,
     light: sheen.light_at(ui.elapsed()),
     marks: state.lot.marks,
+    revealed,
   }
 
   ui.canvas((edit frame) => paint.draw(edit frame, scene))
@@ -100,7 +98,7 @@ fn marking_keys(edit state: App) {
   }
 
   if is_typed("x") { state.erase() }
-  if ui.is_pressed(:tab) { state.visit_next_mark() }
+  if ui.is_pressed(:tab) { state.visit_next(state.lot.marks.map(mark => mark.spot)) }
   if is_typed("o") { state.begin_offer() }
 }
 

@@ -1,8 +1,9 @@
 // A Session runs the view with no terminal.
 import extra/tui
+import ./cause { Kind }
 import ./cloth { Cloth }
 import ./flaw { Flaw }
-import ./grid { Spot }
+import ./grid { Area, Spot }
 import ./lot { Lot }
 import ./seller { Seller }
 import ./tweeds { Tweed }
@@ -16,6 +17,7 @@ const backspace = "\x7f"
 
 // This runs through the middle of the cloth, where the cursor starts.
 const misthreading = Flaw.misthreading(72, 2)
+const darn = Flaw.darn(Area { first: Spot { pick: 20, end: 20 }, last: Spot { pick: 29, end: 29 } })
 
 type Player { state: App, session: ui.Session }
 
@@ -126,4 +128,36 @@ test "the verdict says what was paid, and what the cloth was worth" {
     var player = Player([misthreading])
     expect player.press(keys).contains(verdict)
   }
+}
+
+test "after the deal, Tab visits each flaw and each wrong mark, and says what it is" {
+  var player = Player([misthreading, darn])
+  expect player.press("2J3Jop").contains("You named 0 of 2 flaws.")
+  expect player.press("\t")
+    .contains("You found but misnamed this misthreaded end (loom fault, £25 off).")
+  expect player.press("\t").contains("You missed this darn (mend, £10 off).")
+  expect player.press("").contains("over one and under one")
+  expect player.press("\t").contains("misthreaded end")
+  expect player.press("\t").contains("You marked sound cloth.")
+  expect player.press("\t").contains("misthreaded end")
+}
+
+test "the review gives credit where it's due" {
+  var player = Player([misthreading])
+  expect player.press("1op").contains("You named this misthreaded end")
+  player = Player()
+  expect player.press("op\t").contains("no flaws at all")
+}
+
+fn Player.shows_color_of(edit self, kind: Kind) -> Bool {
+  color = chalk.ink(chalk.color_of(kind))
+  cloth_rows = @frame().runs().filter(row => row.any(run => run.text.contains("▀")))
+  cloth_rows.any(row => row.any(run => run.style.color == color or run.style.background == color))
+}
+
+test "flaws are outlined in their kind's color, but only after the deal" {
+  var player = Player([misthreading, darn])
+  expect not Kind.all.any(kind => player.shows_color_of(kind))
+  _ = player.press("op")
+  expect Kind.all.filter(kind => player.shows_color_of(kind)) == [:loom_fault, :mend]
 }

@@ -1,0 +1,77 @@
+// What the player is told about a cloth once the deal is over.
+import ./appraisal { Finding, finding, mark_reach }
+import ./cause { Cause }
+import ./flaw { Flaw }
+import ./grid { Spot }
+import ./lot { Lot, Outcome }
+import ./widgets { pounds }
+
+pub table how_to_tell(cause: Cause) -> Str {
+  :misthreading => "One end goes over and under out of turn, for the cloth's whole length."
+  :stray_end    => "One end is the wrong color, for the cloth's whole length."
+  :mispick      => "One pick goes over and under out of turn, across the cloth's whole width."
+  :threadbare   => "The pattern is right, but the threads are thin and pale, with a ragged edge."
+  :moth_hole    => "A few threads are gone, and the ones around them are thin."
+  :snag         => "One thin thread floats over many others, and then goes back to the pattern."
+  :darn         => "A square of new yarn goes over one and under one, whatever the pattern is."
+  :inset        => "A square of new yarn has the right pattern, but is one thread out of step."
+  :reweave      => "Every crossing is right. Only the twist of the new yarn gives the square away."
+}
+
+pub fn verdict(lot: Lot, outcome: Outcome) -> Text {
+  (worth, lowest) = (pounds(lot.value()), pounds(lot.lowest_price()))
+  match outcome {
+    :passed => "You pass. It's worth {worth}, and she'd have taken {lowest}."
+    :refused(offer) =>
+      "She refuses {pounds(offer)}, but would have taken {lowest}. It's worth {worth}."
+    :bought(price) => {
+      result = if lot.profit() < 0 { "lose" } else { "make" }
+      "Yours for {pounds(price)} (she'd have taken {lowest}). It's worth {worth}, so you {result} {pounds(lot.profit().abs())}."
+    }
+  }
+}
+
+// The places worth a second look: every flaw, and then every wrong mark.
+pub fn stops(lot: Lot) -> List<Spot> {
+  var spots = lot.cloth.flaws.map(flaw => flaw.area().middle())
+  for mark in lot.marks {
+    if not mark.is_right(lot.cloth.flaws) { spots.push_unique(mark.spot) }
+  }
+
+  spots
+}
+
+// Returns a headline and an explanation for what's at this spot.
+pub fn remarks(lot: Lot, spot: Spot) -> (Text, Text) {
+  if flaw_near(lot.cloth.flaws, spot) is some(flaw) {
+    return (headline(flaw, finding(flaw, lot.cloth.flaws, lot.marks)), how_to_tell(flaw.cause()))
+  }
+
+  if lot.marks.any(mark => mark.spot == spot and not mark.is_right(lot.cloth.flaws)) {
+    return (
+      "You marked sound cloth.",
+      "Slubs, flecks and stripes that repeat all belong in a tweed.",
+    )
+  }
+
+  if lot.cloth.flaws.is_empty() { return ("This length has no flaws at all.", "") }
+  (
+    "You named {lot.named_count()} of {lot.cloth.flaws.size.with_noun("flaw", "flaws")}.",
+    "Press Tab to visit each flaw and each wrong mark, and zoom in to see why.",
+  )
+}
+
+// Where two flaws meet, this is the one whose middle is nearer.
+fn flaw_near(flaws: [Flaw], spot: Spot) -> Flaw? {
+  near = flaws.filter(flaw => flaw.area().distance(spot) <= mark_reach)
+  near.min_by(flaw => flaw.area().middle().distance(spot))
+}
+
+fn headline(flaw: Flaw, result: Finding) -> Text {
+  what = "this {flaw.cause().title} ({flaw.kind().title}, {pounds(flaw.kind().cost)} off)"
+  match result {
+    :named => "You named {what}."
+    :misnamed => "You found but misnamed {what}."
+    :missed => "You missed {what}."
+  }
+}
