@@ -13,6 +13,9 @@ const margin = 6
 // The middles of two flaws are at least this far apart, so each can be looked at by itself.
 const spacing = 24
 
+// The middle of a patch is at least this far from a faulty thread, so it isn't lost beside it.
+const clearance = 8
+
 // A stray end's color is at least this far from the right one, so that it can be seen.
 const least_contrast = 100
 
@@ -36,7 +39,12 @@ fn inflict(edit cloth: Cloth, cause: Cause, edit rng: Rng) {
   }
 }
 
-fn are_apart(a: Flaw, b: Flaw) -> Bool { a.area().middle().distance(b.area().middle()) >= spacing }
+// Two loom faults may cross, and one may clip the side of a later patch.
+fn are_apart(earlier: Flaw, later: Flaw) -> Bool {
+  middle = later.area().middle()
+  earlier.area().middle().distance(middle) >= spacing
+    and (later.kind() is :loom_fault or earlier.area().distance(middle) >= clearance)
+}
 
 fn propose(cause: Cause, plan: Draft, edit rng: Rng) -> Flaw {
   match cause {

@@ -25,6 +25,13 @@ test "no two patches touch" (tweed: Tweed, seed: u32) {
   }
 }
 
+test "a patch's middle is well clear of every other flaw" (tweed: Tweed, seed: u32) {
+  flaws = aged(tweed, 9, seed).flaws
+  for patch in flaws.filter(flaw => flaw.kind() is not :loom_fault) {
+    expect flaws.filter(flaw => flaw.area().distance(patch.area().middle()) < 8) == [patch]
+  }
+}
+
 // Whether any pixel of the area differs between the two cloths.
 fn looks_different(a: Cloth, b: Cloth, area: Area, zoom: Zoom) -> Bool {
   camera = Camera { zoom, left: 0, top: 0, width: 0, height: 0 }
