@@ -19,12 +19,27 @@ pub data App {
   cursor: Spot = center,
   zoom: Zoom = :afar,
   typed_offer: Text = "",
+  now: Duration = 0s,  // How long the program had run when `keep_time` was last called.
 }
 
 pub fn App.new(seed: u32) -> App {
   var rng = random.new(seed)
   tweed = Tweed.choose(Pattern.all[rng.below(Pattern.all.size)], edit rng)
   App { lot: Lot(tweed, history.secondhand(tweed.draft(), 5, edit rng), Seller.choose(edit rng)) }
+}
+
+// The clock runs only while the cloth is on the screen. Telling it the same time again does
+// nothing.
+pub fn App.keep_time(edit self, now: Duration) {
+  passed = now - replace(edit @now, now)
+  if @screen is not :table { return }
+  @lot.spend(passed)
+  @show_table()
+}
+
+// Once the time is up, the cloth stays folded until the deal is over.
+pub fn App.show_table(edit self) {
+  if @lot.can_inspect() or not @lot.is_open() { @screen = :table } else { @screen = :offer }
 }
 
 // Moves the cursor by a number of steps, whose length suits the zoom.
@@ -41,8 +56,6 @@ pub fn App.visit_next(edit self, spots: [Spot]) {
   if spots.is_empty() { return }
   @cursor = spots[if spots.find(@cursor) is some(index) { (index + 1) % spots.size } else { 0 }]
 }
-
-pub fn App.begin_offer(edit self) { (@screen, @typed_offer) = (:offer, "") }
 
 pub fn App.type_digit(edit self, digit: Char) {
   is_leading_zero = digit == '0' and @typed_offer.is_empty()
@@ -63,4 +76,4 @@ pub fn App.pass(edit self) {
   @show_outcome()
 }
 
-fn App.show_outcome(edit self) { (@screen, @zoom) = (:table, :afar) }
+fn App.show_outcome(edit self) { (@screen, @zoom, @typed_offer) = (:table, :afar, "") }

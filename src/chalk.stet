@@ -20,3 +20,4 @@ pub fn mark_style(kind: Kind) -> Style {
 
 pub const strong = Style { bold: true }
 pub const quiet = Style { dim: true }
+pub const alarm = Style { color: :red, bold: true, reverse: true }

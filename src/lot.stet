@@ -6,6 +6,8 @@ import ./grid { Spot }
 import ./seller { Seller }
 import ./tweeds { Tweed }
 
+pub const inspection_time = 3m
+
 pub type Offer = Int where 1 <= it <= 999
 
 pub type Outcome = passed | refused(Offer) | bought(Offer)
@@ -15,6 +17,7 @@ pub type Lot {
   pub readonly cloth: Frozen<Cloth>,
   pub readonly seller: Seller,
   pub readonly marks: List<Mark> = [],
+  pub readonly time_left: Duration = inspection_time,
   pub readonly outcome: Outcome? = none,
 }
   // Nothing that the player does changes the cloth or the seller, and a deal is final.
@@ -24,21 +27,36 @@ pub type Lot {
       and (old @outcome is none or identical(self, old self))
   }
 
+  // Time is never given back, and the marks are fixed once it has run out.
+  claim 0s <= @time_left <= 3m
+  claim every method {
+    @time_left <= old @time_left and (old @time_left > 0s or @marks == old @marks)
+  }
+
 pub fn Lot.new(tweed: Tweed, take cloth: Cloth, seller: Seller) -> Lot {
   Lot { tweed, cloth: Frozen.of(cloth), seller }
 }
 
 pub fn Lot.is_open(self) -> Bool { @outcome is none }
 
+pub fn Lot.can_inspect(self) -> Bool { @is_open() and @time_left > 0s }
+
+pub fn Lot.spend(edit self, time: Duration) {
+  require time >= 0s
+  claim if old @outcome is none { @time_left == max(old @time_left - time, 0s) }
+
+  if @is_open() { @time_left = max(@time_left - time, 0s) }
+}
+
 // A new mark takes the place of any that are close to it.
 pub fn Lot.mark(edit self, mark: Mark) {
-  if not @is_open() { return }
+  if not @can_inspect() { return }
   @erase(mark.spot)
   @marks.push(mark)
 }
 
 pub fn Lot.erase(edit self, spot: Spot) {
-  if @is_open() { @marks.retain(mark => mark.spot.distance(spot) > mark_reach) }
+  if @can_inspect() { @marks.retain(mark => mark.spot.distance(spot) > mark_reach) }
 }
 
 // The flaws that the screen may point out.

@@ -36,3 +36,15 @@ test "passing costs nothing" {
   lot.make_offer(150)
   expect lot.outcome == :passed and lot.profit() == 0
 }
+
+test "marks can be changed until the last moment, and an offer made after it" {
+  var lot = misthreaded()
+  lot.spend(3m - 1ms)
+  lot.mark(on_the_fault)
+  lot.spend(1h)
+  lot.erase(on_the_fault.spot)
+  lot.mark(Mark { ..on_the_fault, kind: :wear })
+  expect lot.marks == [on_the_fault] and lot.time_left == 0s
+  lot.make_offer(105)
+  expect lot.outcome == :bought(105)
+}

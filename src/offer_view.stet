@@ -9,13 +9,16 @@ import ./seller { Mood, share_of, wrong_mark_penalty }
 import ./widgets { card, is_typed, key_hints, ledger_line, pounds }
 
 pub fn show(edit state: App) {
-  card("Your offer", () => {
+  title = if state.lot.can_inspect() { "Your offer" } else { "Time's up. Your offer?" }
+  card(title, () => {
     reckoning(state.lot.marks)
     ui.text(advice(state.lot.seller.mood, estimate(state.lot.marks)))
     ui.label("You offer £{state.typed_offer}_", style: chalk.strong)
   })
 
-  key_hints([("0-9", "amount"), ("Enter", "offer it"), ("p", "pass"), ("Esc", "look again")])
+  var hints: List<(Str, Str)> = [("0-9", "amount"), ("Enter", "offer it"), ("p", "pass")]
+  if state.lot.can_inspect() { hints.push(("Esc", "look again")) }
+  key_hints(hints)
 
   for digit in "0123456789".chars {
     if ui.is_pressed(:char(digit)) { state.type_digit(digit) }
@@ -24,7 +27,7 @@ pub fn show(edit state: App) {
   if ui.is_pressed(:backspace) { state.delete_digit() }
   if ui.is_pressed(:enter) { state.make_offer() }
   if is_typed("p") { state.pass() }
-  if ui.is_pressed(:escape) { state.screen = :table }
+  if ui.is_pressed(:escape) { state.show_table() }
 }
 
 fn reckoning(marks: [Mark]) {

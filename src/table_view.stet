@@ -58,7 +58,7 @@ fn cloth_on_table(state: App) {
     fabric: state.lot.cloth.fabric,
     zoom: state.zoom,
     cursor: state.cursor,
-    light: sheen.light_at(ui.elapsed()),
+    light: sheen.light_at(state.now),
     marks: state.lot.marks,
     revealed,
   }
@@ -99,7 +99,7 @@ fn marking_keys(edit state: App) {
 
   if is_typed("x") { state.erase() }
   if ui.is_pressed(:tab) { state.visit_next(state.lot.marks.map(mark => mark.spot)) }
-  if is_typed("o") { state.begin_offer() }
+  if is_typed("o") { state.screen = :offer }
 }
 
 fn zoom_gauge(zoom: Zoom) -> Text {

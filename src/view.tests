@@ -40,6 +40,11 @@ fn Player.press(edit self, keys: Str) -> Text {
   @frame().text()
 }
 
+fn Player.wait(edit self, time: Duration) -> Text {
+  @session.advance(time)
+  @frame().text()
+}
+
 test "the screen shows the cloth and the keys" {
   var player = Player()
   screen = player.press("")
@@ -160,4 +165,30 @@ test "flaws are outlined in their kind's color, but only after the deal" {
   expect not Kind.all.any(kind => player.shows_color_of(kind))
   _ = player.press("op")
   expect Kind.all.filter(kind => player.shows_color_of(kind)) == [:loom_fault, :mend]
+}
+
+test "after three minutes the cloth is folded away, and only an offer is left" {
+  var player = Player()
+  expect player.press("").contains("3:00")
+  expect player.wait(61s).contains("1:59")
+  expect player.wait(119s - 1ms).contains("0:01") and player.press("1").contains("estimate £175")
+  expect player.wait(1ms).contains("Time's up")
+  screen = player.press(escape)
+  expect screen.contains("Time's up") and not screen.contains("▀") and not screen.contains("Esc")
+  expect player.press("p").contains("▀") and player.wait(1h).contains("You pass.")
+}
+
+test "the clock stands still while the player thinks about an offer" {
+  var player = Player()
+  _ = player.wait(10s)
+  _ = player.press("o")
+  _ = player.wait(1h)
+  expect player.press(escape).contains("2:50") and player.wait(5s).contains("2:45")
+}
+
+test "a flaw shimmers as time passes" {
+  var player = Player([misthreading])
+  before = player.frame().runs()[1..]
+  player.session.advance(600ms)
+  expect player.frame().runs()[1..] != before
 }
