@@ -1,20 +1,20 @@
 // The state of the interface, and what the player can do to it.
-import random
 import ./appraisal { Mark }
+import ./bundle
 import ./cause { Kind }
 import ./grid { Spot, center }
-import ./history
 import ./lot { Lot, Offer }
-import ./seller { Seller }
-import ./tweeds { Pattern, Tweed }
 import ./zoom { Zoom }
 
 const max_offer_digits = 3
 
-pub type Screen = table | offer
+pub type Screen = table | offer | ledger
 
 pub data App {
-  lot: Lot,
+  seed: u32,
+  done: List<Lot> = [],
+  lot: Lot,  // This is the cloth on the table.
+  waiting: List<Lot> = [],
   screen: Screen = :table,
   cursor: Spot = center,
   zoom: Zoom = :afar,
@@ -23,10 +23,27 @@ pub data App {
 }
 
 pub fn App.new(seed: u32) -> App {
-  var rng = random.new(seed)
-  tweed = Tweed.choose(Pattern.all[rng.below(Pattern.all.size)], edit rng)
-  App { lot: Lot(tweed, history.secondhand(tweed.draft(), 5, edit rng), Seller.choose(edit rng)) }
+  var waiting = bundle.deal(seed)
+  lot = waiting.remove(0)
+  App { seed, lot, waiting }
 }
+
+pub fn App.begin_next_bundle(edit self) { self = App { ..App.new(@seed +% 1), now: @now } }
+
+// After the last cloth, this opens the ledger.
+pub fn App.next_cloth(edit self) {
+  require not @lot.is_open()
+
+  if @waiting.is_empty() {
+    @screen = :ledger
+    return
+  }
+
+  @done.push(replace(edit @lot, @waiting.remove(0)))
+  (@cursor, @zoom) = (center, :afar)
+}
+
+pub fn App.lots_so_far(self) -> List<Lot> { @done + [@lot] }
 
 // The clock runs only while the cloth is on the screen. Telling it the same time again does
 // nothing.

@@ -5,7 +5,9 @@ import screen_io { ScreenIo }
 import terminal
 import extra/term_ui as ui
 import ./app { App }
+import ./bundle
 import ./view
+import ./widgets { pounds }
 
 // Inspect old tweeds for loom faults, wear and mends, and make an offer for each.
 data Options {
@@ -42,7 +44,11 @@ fn main() -> u8 {
   }
 
   match ending {
-    :quit => 0
+    :quit => {
+      profit = pounds(bundle.profit(state.lots_so_far()))
+      Console.print("Profit: {profit}. To see this bundle again, pass --seed {state.seed}")
+      0
+    }
     :interrupted => 130  // as a shell reports Ctrl-C
   }
 }

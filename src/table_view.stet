@@ -29,8 +29,16 @@ pub fn show(edit state: App) {
   looking_keys(edit state)
   if state.lot.outcome is some(outcome) {
     review_lines(state, outcome)
-    key_hints([("arrows", "move"), ("+ -", "zoom"), ("Tab", "next flaw"), ("q", "quit")])
+    next = if state.waiting.is_empty() { "add it all up" } else { "next cloth" }
+    key_hints([
+      ("arrows", "move"),
+      ("+ -", "zoom"),
+      ("Tab", "next flaw"),
+      ("n", next),
+      ("q", "quit"),
+    ])
     if ui.is_pressed(:tab) { state.visit_next(review.stops(state.lot)) }
+    if is_typed("n") { state.next_cloth() }
   } else {
     tally(state.lot.marks)
     key_hints([

@@ -1,5 +1,4 @@
 // The pattern book: traditional tweeds, and the colors that they come in.
-import random { Rng }
 import ./draft { ColorOrder, Draft, Threading, Treadling }
 import ./yarn { Dye }
 
@@ -60,11 +59,6 @@ fn color_orders(pattern: Pattern, colors: Colorway) -> (ColorOrder, ColorOrder) 
 fn both_ways(order: ColorOrder) -> (ColorOrder, ColorOrder) { (order, order) }
 
 pub data Tweed { pattern: Pattern, colors: Colorway, grain: u32 = 0 }
-
-pub fn Tweed.choose(pattern: Pattern, edit rng: Rng) -> Tweed {
-  colors = Colorway.all[rng.below(Colorway.all.size)]
-  Tweed { pattern, colors, grain: u32.wrap(rng.next()) }
-}
 
 pub fn Tweed.title(self) -> Text {
   "{@colors.dark.name} and {@colors.light.name} {@pattern.title}"

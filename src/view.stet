@@ -1,11 +1,12 @@
 // Chooses the screen to show, and draws what all of them have.
 import extra/term_ui as ui
 import ./app { App }
+import ./bundle { bundle_size }
 import ./chalk
-import ./lot { Lot }
+import ./ledger_view
 import ./offer_view
 import ./table_view
-import ./widgets { is_typed }
+import ./widgets { is_typed, pounds }
 
 // How often the light and the clock move.
 const tick = 200ms
@@ -18,21 +19,31 @@ const warning_time = 20s
 pub fn show(edit state: App) {
   _ = ui.every("tick", tick)  // This only makes the view run again.
   state.keep_time(ui.elapsed())
-  header(state.lot)
+  header(state)
   match state.screen {
     :table => table_view.show(edit state)
     :offer => offer_view.show(edit state)
+    :ledger => ledger_view.show(edit state)
   }
 
   if is_typed("q") { ui.quit() }
 }
 
-fn header(lot: Lot) {
+fn header(state: App) {
+  if state.screen is :ledger {
+    return ui.label("The Invisible Mend: bundle {state.seed}", style: chalk.strong)
+  }
+
+  lot = state.lot
   ui.row(gap: 2, () => {
-    ui.label("The Invisible Mend: {lot.tweed.title()}", style: chalk.strong, width: :fill)
+    title = "Cloth {state.done.size + 1} of {bundle_size}: {lot.tweed.title()}"
+    ui.label(title, style: chalk.strong, width: :fill)
+    ui.label("profit {pounds(bundle.profit(state.lots_so_far()))}")
     if lot.is_open() {
       style = if lot.time_left <= warning_time { chalk.alarm } else { chalk.strong }
       ui.label(clock_text(lot.time_left), style: style)
+    } else {
+      ui.label("named {lot.named_count()}/{lot.cloth.flaws.size}", style: chalk.strong)
     }
   })
 }

@@ -27,7 +27,7 @@ fn Player.new(flaws: [Flaw] = [], size: (Int, Int) = (80, 24)) -> Player {
   var cloth = Cloth(tweed.draft())
   for flaw in flaws { expect cloth.suffer(flaw) }
   lot = Lot(tweed, cloth, Seller { mood: :keen, share: 60 })
-  Player { state: App { lot }, session: ui.Session.new(size) }
+  Player { state: App { seed: 0, lot }, session: ui.Session.new(size) }
 }
 
 fn Player.frame(edit self) -> tui.Frame {
@@ -191,4 +191,31 @@ test "a flaw shimmers as time passes" {
   before = player.frame().runs()[1..]
   player.session.advance(600ms)
   expect player.frame().runs()[1..] != before
+}
+
+fn Player.with_bundle(seed: u32, size: (Int, Int) = (80, 24)) -> Player {
+  Player { state: App.new(seed), session: ui.Session.new(size) }
+}
+
+test "each cloth of a bundle starts afresh, and the ledger adds them up" {
+  var player = Player.with_bundle(7), total = 0
+  for number in 1..=5 {
+    screen = player.press("")
+    expect screen.contains("Cloth {number} of 5")
+      and screen.contains("profit {pounds(total)}  3:00")
+    expect screen.contains("from afar") and screen.contains("estimate £200")
+    _ = player.wait(30s)
+    total += player.state.lot.value() - 190
+
+    // The first n comes before the deal, and does nothing.
+    _ = player.press("n+L3o190\r")
+    _ = player.wait(30s)
+    _ = player.press("+n")
+  }
+
+  rows = player.press("").lines().map(line => Text(line))
+  expect rows.count(row => row.contains("£190")) == 5
+  expect rows.any(row => row.contains("Your profit") and row.contains(" {pounds(total)} "))
+  _ = player.wait(1m)
+  expect player.press("\r").contains("profit £0  3:00") and player.state.seed == 8
 }

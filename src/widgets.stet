@@ -26,7 +26,7 @@ pub fn card(title: Str, children: fn()) {
   ui.spacer()
   ui.row(() => {
     ui.spacer()
-    ui.panel(title, width: :fixed(66), gap: 1, padding: (2, 1), children)
+    ui.panel(title, width: :fixed(72), gap: 1, padding: (2, 1), children)
     ui.spacer()
   })
 

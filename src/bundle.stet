@@ -1,0 +1,48 @@
+// A bundle of tweeds, and how the player did with it.
+import random
+import ./history
+import ./lot { Lot }
+import ./seller { Seller, share_of }
+import ./tweeds { Colorway, Pattern, Tweed }
+
+pub const bundle_size = 5
+
+// Each cloth's count of flaws is drawn from these, so the player never knows when to stop looking.
+const flaw_counts: List<Size> = [0, 1, 2, 2, 3, 3, 3, 4, 4, 5]
+
+// No two cloths share a pattern or a colorway.
+pub fn deal(seed: u32) -> List<Lot> {
+  var rng = random.new(seed), lots = List<Lot>()
+  patterns = rng.sample(Pattern.all, bundle_size)
+  colorways = rng.sample(Colorway.all, bundle_size)
+  counts = rng.sample(flaw_counts, bundle_size)
+  for index in 0..bundle_size {
+    tweed = Tweed {
+      pattern: patterns[index],
+      colors: colorways[index],
+      grain: u32.wrap(rng.next()),
+    }
+
+    // The first cloth always has something to find.
+    count = if index == 0 { max(counts[index], 2) } else { counts[index] }
+    cloth = history.secondhand(tweed.draft(), count, edit rng)
+    lots.push(Lot(tweed, cloth, Seller.choose(edit rng)))
+  }
+
+  lots
+}
+
+pub fn profit(lots: [Lot]) -> Int { lots.sum(lot => lot.profit()) }
+
+// What the player would make by naming every flaw, and offering just the seller's lowest price.
+pub fn best_profit(lots: [Lot]) -> Int {
+  lots.sum(lot => lot.value() - share_of(lot.value(), lot.seller.share))
+}
+
+pub fn reputation(made: Int, best: Int) -> Str {
+  if made < 0 { return "The seller hopes that you'll call again soon." }
+  if made * 4 < best { return "It covers the bus fare." }
+  if made * 2 < best { return "A fair day's trade." }
+  if made * 4 < best * 3 { return "You have a good eye for cloth." }
+  "No mend is invisible to you."
+}

@@ -1,0 +1,34 @@
+// The screen that sums up a bundle.
+import extra/term_ui as ui
+import ./app { App }
+import ./bundle
+import ./chalk
+import ./lot { Lot }
+import ./widgets { card, key_hints, ledger_line, pounds }
+
+pub fn show(edit state: App) {
+  lots = state.lots_so_far()
+  (made, best) = (bundle.profit(lots), bundle.best_profit(lots))
+  card("The day's takings", () => {
+    ui.column(() => {
+      ledger_line("", columns(["named", "worth", "paid", "profit"]), chalk.quiet)
+      for lot in lots { ledger_line(lot.tweed.title(), figures(lot)) }
+      ui.separator()
+      ledger_line("Your profit", pounds(made), chalk.strong)
+      ledger_line("With a perfect eye and perfect nerve", pounds(best), chalk.quiet)
+    })
+
+    ui.text(bundle.reputation(made, best))
+  })
+
+  key_hints([("Enter", "another bundle"), ("q", "quit")])
+  if ui.is_pressed(:enter) { state.begin_next_bundle() }
+}
+
+fn figures(lot: Lot) -> Text {
+  named = "{lot.named_count()}/{lot.cloth.flaws.size}"
+  paid = if lot.outcome is some(:bought(price)) { pounds(price) } else { "-" }
+  columns([named, pounds(lot.value()), paid, pounds(lot.profit())])
+}
+
+fn columns(cells: [Str]) -> Text { cells.map(cell => cell.pad_start(6)).join(" ") }
