@@ -3,12 +3,13 @@ import ./appraisal { Mark }
 import ./bundle
 import ./cause { Kind }
 import ./grid { Spot, center }
+import ./guide { Page }
 import ./lot { Lot, Offer }
 import ./zoom { Zoom }
 
 const max_offer_digits = 3
 
-pub type Screen = table | offer | ledger
+pub type Screen = guide | table | offer | ledger
 
 pub data App {
   seed: u32,
@@ -16,6 +17,7 @@ pub data App {
   lot: Lot,  // This is the cloth on the table.
   waiting: List<Lot> = [],
   screen: Screen = :table,
+  guide: Page = Page(0),
   cursor: Spot = center,
   zoom: Zoom = :afar,
   typed_offer: Text = "",

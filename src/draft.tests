@@ -45,3 +45,17 @@ test "flecks are only in the weft, and are a small part of it" {
   expect not corner(flecked, 60, crossing => crossing.warp.dye is :rust).join("").contains("#")
   expect 60 < corner(flecked, 60, crossing => crossing.weft.dye is :rust).join("").count("#") < 300
 }
+
+test "a length has about three slubs in its warp, and three in its weft" {
+  var in_warp = 0, in_weft = 0
+  for grain in 0..20 {
+    plan = Draft { ..houndstooth, grain: u32(grain) }
+    for at in 0..288 * 144 {
+      crossing = plan.crossing(Spot { pick: at % 288, end: at / 288 })
+      if crossing.warp.condition is :slub { in_warp += 1 }
+      if crossing.weft.condition is :slub { in_weft += 1 }
+    }
+  }
+
+  expect 40 < in_warp / slub_length < 80 and 40 < in_weft / slub_length < 80
+}

@@ -41,14 +41,15 @@ fn is_on_outline(inner: Bounds, x: Int, y: Int) -> Bool {
 pub data Scene {
   fabric: read Fabric,
   zoom: Zoom,
-  cursor: Spot,
+  focus: Spot,
   light: Light,
-  marks: [Mark],
-  revealed: [Flaw],  // These are outlined.
+  has_cursor: Bool = false,  // It points at the focus.
+  marks: [Mark] = [],
+  revealed: [Flaw] = [],  // These are outlined.
 }
 
 pub fn draw(edit frame: Frame, scene: Scene) {
-  camera = Camera.on(scene.cursor, scene.zoom, frame.columns, 2 * frame.rows)
+  camera = Camera.on(scene.focus, scene.zoom, frame.columns, 2 * frame.rows)
   for row in 0..frame.rows {
     for column in 0..frame.columns {
       upper = scene.pixel(camera, column, 2 * row)
@@ -65,7 +66,7 @@ pub fn draw(edit frame: Frame, scene: Scene) {
 }
 
 fn Scene.pixel(self, camera: Camera, x: Int, y: Int) -> Rgb {
-  if is_cursor_tick(around(camera, @cursor, @cursor), x, y) { return chalk.cursor }
+  if @has_cursor and is_cursor_tick(around(camera, @focus, @focus), x, y) { return chalk.cursor }
   for flaw in @revealed {
     area = flaw.area()
     if is_on_outline(around(camera, area.first, area.last), x, y) {

@@ -12,9 +12,8 @@ pub const table_top = Rgb(0x17120f)
 const glint = Rgb(0xfffaf0)
 const dust = Rgb(0xb0aaa0)
 
-// How brightly a thread is lit beneath another, and in the grooves of its twist, in percent.
+// How brightly a thread is lit where it passes beneath another, in percent.
 const under_light = 62
-const twist_light = 80
 
 // The color of a pixel, counted from the window's top left corner.
 pub fn pixel(fabric: Fabric, camera: Camera, light: Light, column: Int, row: Int) -> Rgb {
@@ -73,7 +72,7 @@ fn thread_pixel(fabric: Fabric, spot: Spot, side: Side, offset: Offset) -> Rgb? 
   if not (0 <= across < width) { return none }
 
   var color = yarn_color(thread, side, spot).lit(roundness(across, width))
-  if thread.condition is :fresh and is_in_twist(offset) { color = color.lit(twist_light) }
+  if thread.condition is :fresh { color = color.lit(twist(offset)) }
   if crossing.top != side { return color.lit(under_light) }
 
   // A thread darkens as it dips under the next one, so a float reads as a single piece.
@@ -83,7 +82,9 @@ fn thread_pixel(fabric: Fabric, spot: Spot, side: Side, offset: Offset) -> Rgb? 
 }
 
 // New yarn hasn't felted, so the slanting grooves of its twist still show.
-fn is_in_twist(offset: Offset) -> Bool { (offset.along + offset.across) % 3 == 0 }
+fn twist(offset: Offset) -> Int {
+  if (offset.along + offset.across) % 3 == 0 { 72 } else { 116 }
+}
 
 fn dips_at(fabric: Fabric, next: Spot?, side: Side) -> Bool {
   next is some(spot) and fabric.at(spot).top != side

@@ -101,3 +101,12 @@ test "up close, a slub is thick, worn yarn is thin, and a hole shows the table" 
       == column
   }
 }
+
+test "up close, new yarn has a twist that old yarn has lost" {
+  for (condition, shades) in [(Condition.sound, 1), (:fresh, 2)] {
+    thread = Thread { dye: :madder, condition }
+    fabric = Fabric.weave(_ => Crossing { warp: thread, weft: thread, top: :warp })
+    along_the_top = List.filled_by(6, x => pixel(fabric, corner(:threads), 0, 60 + x, 62))
+    expect Set.of(along_the_top).size == shades
+  }
+}

@@ -7,9 +7,9 @@ import ./lot { Lot, Outcome }
 import ./widgets { pounds }
 
 pub table how_to_tell(cause: Cause) -> Str {
-  :misthreading => "One end goes over and under out of turn, for the cloth's whole length."
-  :stray_end    => "One end is the wrong color, for the cloth's whole length."
-  :mispick      => "One pick goes over and under out of turn, across the cloth's whole width."
+  :misthreading => "One lengthwise thread goes over and under out of turn, from edge to edge."
+  :stray_end    => "One lengthwise thread is the wrong color, from edge to edge."
+  :mispick      => "One crosswise thread goes over and under out of turn, from edge to edge."
   :threadbare   => "The pattern is right, but the threads are thin and pale, with a ragged edge."
   :moth_hole    => "A few threads are gone, and the ones around them are thin."
   :snag         => "One thin thread floats over many others, and then goes back to the pattern."

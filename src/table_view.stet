@@ -10,7 +10,7 @@ import ./lot { Outcome }
 import ./paint { Scene }
 import ./review
 import ./sheen
-import ./widgets { is_typed, key_hints, pounds }
+import ./widgets { is_typed, key_for, key_hints, kind_badge, pounds }
 import ./yarn { Crossing }
 import ./zoom { Zoom }
 
@@ -27,6 +27,7 @@ table Direction | arrow: Key | letter: Char | capital: Char | right: i8 | down: 
 pub fn show(edit state: App) {
   cloth_on_table(state)
   looking_keys(edit state)
+  if is_typed("?") { state.screen = :guide }
   if state.lot.outcome is some(outcome) {
     review_lines(state, outcome)
     next = if state.waiting.is_empty() { "add it all up" } else { "next cloth" }
@@ -35,6 +36,7 @@ pub fn show(edit state: App) {
       ("+ -", "zoom"),
       ("Tab", "next flaw"),
       ("n", next),
+      ("?", "guide"),
       ("q", "quit"),
     ])
     if ui.is_pressed(:tab) { state.visit_next(review.stops(state.lot)) }
@@ -47,6 +49,7 @@ pub fn show(edit state: App) {
       ("x", "erase"),
       ("Tab", "next mark"),
       ("o", "offer"),
+      ("?", "guide"),
       ("q", "quit"),
     ])
     marking_keys(edit state)
@@ -65,7 +68,8 @@ fn cloth_on_table(state: App) {
   scene = Scene {
     fabric: state.lot.cloth.fabric,
     zoom: state.zoom,
-    cursor: state.cursor,
+    focus: state.cursor,
+    has_cursor: true,
     light: sheen.light_at(state.now),
     marks: state.lot.marks,
     revealed,
@@ -87,7 +91,7 @@ fn tally(marks: [Mark]) {
     for kind in Kind.all {
       count = marks.count(mark => mark.kind == kind)
       runs: List<Run> = [
-        Run { text: " {key_for(kind)} ", style: chalk.mark_style(kind) },
+        kind_badge(kind),
         Run { text: " {kind.title} {count}×{pounds(kind.cost)}" },
       ]
       ui.styled_text(runs, wraps: false)
@@ -97,8 +101,6 @@ fn tally(marks: [Mark]) {
     ui.label("estimate {pounds(appraisal.estimate(marks))}", style: chalk.strong)
   })
 }
-
-fn key_for(kind: Kind) -> Text { "{Int(kind) + 1}" }
 
 fn marking_keys(edit state: App) {
   for kind in Kind.all {

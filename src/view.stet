@@ -3,6 +3,7 @@ import extra/term_ui as ui
 import ./app { App }
 import ./bundle { bundle_size }
 import ./chalk
+import ./guide_view
 import ./ledger_view
 import ./offer_view
 import ./table_view
@@ -21,6 +22,7 @@ pub fn show(edit state: App) {
   state.keep_time(ui.elapsed())
   header(state)
   match state.screen {
+    :guide => guide_view.show(edit state)
     :table => table_view.show(edit state)
     :offer => offer_view.show(edit state)
     :ledger => ledger_view.show(edit state)
@@ -30,7 +32,7 @@ pub fn show(edit state: App) {
 }
 
 fn header(state: App) {
-  if state.screen is :ledger {
+  if state.screen is :guide | :ledger {
     return ui.label("The Invisible Mend: bundle {state.seed}", style: chalk.strong)
   }
 

@@ -1,6 +1,6 @@
 // A Session runs the view with no terminal.
 import extra/tui
-import ./cause { Kind }
+import ./cause { Cause, Kind }
 import ./cloth { Cloth }
 import ./flaw { Flaw }
 import ./grid { Area, Spot }
@@ -218,4 +218,16 @@ test "each cloth of a bundle starts afresh, and the ledger adds them up" {
   expect rows.any(row => row.contains("Your profit") and row.contains(" {pounds(total)} "))
   _ = player.wait(1m)
   expect player.press("\r").contains("profit £0  3:00") and player.state.seed == 8
+}
+
+test "the guide has a page for each flaw, and the clock waits for it" {
+  var player = Player()
+  _ = player.wait(10s)
+  expect player.press("?").contains("three minutes with each")
+  for cause in Cause.all { expect player.press(right).contains("off: {cause.title}") }
+  expect player.press("l").contains("A slub is no flaw")
+    and player.press("l").contains("page 1 of 11")
+  expect player.press("h").contains("page 11 of 11")
+  _ = player.wait(1h)
+  expect player.press("\r").contains("2:50")
 }

@@ -1,6 +1,7 @@
 // Small pieces that several screens share.
 import extra/term_ui as ui
 import extra/tui { Run, Style }
+import ./cause { Kind }
 import ./chalk
 
 // Returns true when any one of these characters is typed.
@@ -19,6 +20,13 @@ pub fn key_hints(hints: [(Str, Str)]) {
   }
 
   ui.styled_text(runs, wraps: false)
+}
+
+pub fn key_for(kind: Kind) -> Text { "{Int(kind) + 1}" }
+
+// The key that makes this kind of mark, in the mark's colors.
+pub fn kind_badge(kind: Kind) -> Run {
+  Run { text: " {key_for(kind)} ", style: chalk.mark_style(kind) }
 }
 
 // A box in the middle of the room that the other rows leave.

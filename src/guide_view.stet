@@ -1,0 +1,73 @@
+// The screen for the pocket guide, which is also the first thing that the player sees.
+import extra/term_ui as ui
+import extra/tui { Run }
+import ./app { App }
+import ./appraisal { sound_value }
+import ./cause { Cause, Kind }
+import ./chalk
+import ./guide { Page, topics }
+import ./paint { Scene }
+import ./review { how_to_tell }
+import ./sheen { Light }
+import ./widgets { is_typed, key_hints, kind_badge, pounds }
+import ./zoom { Zoom }
+
+table in_brief(kind: Kind) -> Str {
+  :loom_fault => "runs along one sound thread, from edge to edge"
+  :wear       => "leaves threads thin and pale, or gone"
+  :mend       => "is a neat square of new yarn, with a clear twist"
+}
+
+pub fn show(edit state: App) {
+  specimen(state.guide, sheen.light_at(state.now))
+  match state.guide.topic() {
+    :introduction => introduction()
+    :flaw(cause) => flaw_caption(cause)
+    :slub => {
+      ui.label("A slub is no flaw at all.", style: chalk.strong)
+      ui.text("It shimmers like a snag, but it's thick, and goes over and under in turn.")
+    }
+  }
+
+  turn = "page {state.guide.number + 1} of {topics.size}"
+  key_hints([("Enter", "to the cloth"), ("← →", turn), ("q", "quit")])
+  if ui.is_pressed(:right) or is_typed("l") { state.guide = state.guide.turned(1) }
+  if ui.is_pressed(:left) or is_typed("h") { state.guide = state.guide.turned(-1) }
+  if ui.is_pressed(:enter) or ui.is_pressed(:escape) or is_typed("?") { state.show_table() }
+}
+
+fn specimen(page: Page, light: Light) {
+  ui.row(gap: 2, () => {
+    for zoom in [Zoom.in_hand, :glass] {
+      scene = Scene { fabric: page.specimen.value, zoom, focus: page.focus, light }
+      ui.column(width: :fill, () => {
+        ui.canvas((edit frame) => paint.draw(edit frame, scene))
+        ui.label(zoom.title, style: chalk.quiet, align: :right)
+      })
+    }
+  })
+}
+
+fn introduction() {
+  ui.column(gap: 1, padding: (2, 0), () => {
+    ui.text(
+      "You've been offered five old tweeds, and have three minutes with each. A sound length resells for {pounds(sound_value)}. Zoom in on each shimmer, and mark flaws:"
+    )
+    ui.column(() => {
+      for kind in Kind.all {
+        text = " {kind.title.pad_end(10)}  {pounds(-Int(kind.cost))}  {in_brief(kind)}"
+        ui.styled_text([kind_badge(kind), Run { text }])
+      }
+    })
+
+    ui.text(
+      "Then make one offer. Each flaw that you name brings the seller's price down, and each that you miss comes out of your profit. → shows specimens."
+    )
+  })
+}
+
+fn flaw_caption(cause: Cause) {
+  text = " {cause.kind.title}, {pounds(cause.kind.cost)} off: {cause.title}"
+  ui.styled_text([kind_badge(cause.kind), Run { text, style: chalk.strong }])
+  ui.text(how_to_tell(cause))
+}
