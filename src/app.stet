@@ -4,7 +4,7 @@ import ./bundle
 import ./cause { Kind }
 import ./grid { Spot, center }
 import ./guide { Page }
-import ./lot { Lot, Offer }
+import ./lot { Lot, Offer, inspection_time }
 import ./zoom { Zoom }
 
 const max_offer_digits = 3
@@ -17,6 +17,7 @@ pub data App {
   lot: Lot,  // This is the cloth on the table.
   waiting: List<Lot> = [],
   screen: Screen = :table,
+  is_leaving: Bool = false,  // The player is being asked whether she means to quit.
   guide: Page = Page(0),
   cursor: Spot = center,
   zoom: Zoom = :afar,
@@ -45,13 +46,17 @@ pub fn App.next_cloth(edit self) {
   (@cursor, @zoom) = (center, :afar)
 }
 
+pub fn App.is_mid_bundle(self) -> Bool {
+  @screen is not :ledger and (not @done.is_empty() or @lot.time_left < inspection_time)
+}
+
 pub fn App.lots_so_far(self) -> List<Lot> { @done + [@lot] }
 
 // The clock runs only while the cloth is on the screen. Telling it the same time again does
 // nothing.
 pub fn App.keep_time(edit self, now: Duration) {
   passed = now - replace(edit @now, now)
-  if @screen is not :table { return }
+  if @screen is not :table or @is_leaving { return }
   @lot.spend(passed)
   @show_table()
 }

@@ -15,6 +15,7 @@ test "q quits, and the terminal is put back" {
   run_as_written()
   Stdin.after(1s, "\r")
   Stdin.after(2s, "q")
+  Stdin.after(3s, "y")
   expect main() == 0 and Terminal.mode is :normal
   expect Stdout.out.contains("Cloth 1 of 5") and Stdout.out.contains("Profit: £0.")
 }

@@ -7,7 +7,7 @@ import ./guide_view
 import ./ledger_view
 import ./offer_view
 import ./table_view
-import ./widgets { is_typed, pounds }
+import ./widgets { card, is_typed, key_hints, pounds }
 
 // How often the light and the clock move.
 const tick = 200ms
@@ -21,6 +21,8 @@ pub fn show(edit state: App) {
   _ = ui.every("tick", tick)  // This only makes the view run again.
   state.keep_time(ui.elapsed())
   header(state)
+  if state.is_leaving { return leaving_question(edit state) }
+
   match state.screen {
     :guide => guide_view.show(edit state)
     :table => table_view.show(edit state)
@@ -28,7 +30,17 @@ pub fn show(edit state: App) {
     :ledger => ledger_view.show(edit state)
   }
 
-  if is_typed("q") { ui.quit() }
+  if is_typed("q") {
+    if state.is_mid_bundle() { state.is_leaving = true } else { ui.quit() }
+  }
+}
+
+// Q is right beside the keys that make marks, and a bundle takes a quarter of an hour.
+fn leaving_question(edit state: App) {
+  card("Leave the shop?", () => ui.text("You haven't finished this bundle."))
+  key_hints([("y", "leave"), ("Esc", "stay")])
+  if is_typed("y") { ui.quit() }
+  if is_typed("n") or ui.is_pressed(:escape) { state.is_leaving = false }
 }
 
 fn header(state: App) {

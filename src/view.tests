@@ -231,3 +231,26 @@ test "the guide has a page for each flaw, and the clock waits for it" {
   _ = player.wait(1h)
   expect player.press("\r").contains("2:50")
 }
+
+test "q asks first in the middle of a bundle, and the cloth and the clock wait for the answer" {
+  var player = Player()
+  _ = player.wait(10s)
+  screen = player.press("q")
+  expect screen.contains("Leave the shop?") and not screen.contains("▀")
+  _ = player.wait(1h)
+  expect player.press("1n").contains("2:50") and player.state.lot.marks.is_empty()
+  expect not player.session.has_quit()
+  _ = player.press("qy")
+  expect player.session.has_quit()
+}
+
+test "q quits at once before the first cloth, and from the ledger" {
+  var player = Player()
+  if each(false, true) {
+    _ = player.wait(10s)
+    expect player.press("opn").contains("The day's takings")
+  }
+
+  _ = player.press("q")
+  expect player.session.has_quit()
+}

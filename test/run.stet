@@ -32,7 +32,8 @@ fn main() {
   wait_for(terminal, edit screen, "The Invisible Mend")
   terminal.add("\r".bytes)
   wait_for(terminal, edit screen, "Cloth 1 of 5")
-  terminal.add("q".bytes)
+  wait_for(terminal, edit screen, "2:59")
+  terminal.add("qy".bytes)
 
   // Read to the end, since it can't end while the terminal's buffer is full.
   while tasks.limit_waits(10s, () => terminal.next()) is not none {}
