@@ -1,4 +1,5 @@
 // The screen for the pocket guide, which is also the first thing that the player sees.
+import colors { ColorSupport }
 import extra/term_ui as ui
 import extra/tui { Run }
 import ./app { App }
@@ -18,8 +19,8 @@ table in_brief(kind: Kind) -> Str {
   :mend       => "is a neat square of new yarn, with a clear twist"
 }
 
-pub fn show(edit state: App) {
-  specimen(state.guide, sheen.light_at(state.now))
+pub fn show(edit state: App, palette: ColorSupport) {
+  specimen(state.guide, sheen.light_at(state.now), palette)
   match state.guide.topic() {
     :introduction => introduction()
     :flaw(cause) => flaw_caption(cause)
@@ -36,10 +37,10 @@ pub fn show(edit state: App) {
   if ui.is_pressed(:enter) or ui.is_pressed(:escape) or is_typed("?") { state.show_table() }
 }
 
-fn specimen(page: Page, light: Light) {
+fn specimen(page: Page, light: Light, palette: ColorSupport) {
   ui.row(gap: 2, () => {
     for zoom in [Zoom.in_hand, :glass] {
-      scene = Scene { fabric: page.specimen.value, zoom, focus: page.focus, light }
+      scene = Scene { fabric: page.specimen.value, zoom, focus: page.focus, light, palette }
       ui.column(width: :fill, () => {
         ui.canvas((edit frame) => paint.draw(edit frame, scene))
         ui.label(zoom.title, style: chalk.quiet, align: :right)

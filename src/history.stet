@@ -16,8 +16,9 @@ const spacing = 24
 // The middle of a patch is at least this far from a faulty thread, so it isn't lost beside it.
 const clearance = 8
 
-// A stray end's color is at least this far from the right one, so that it can be seen.
-const least_contrast = 100
+// A stray end's color is at least this much lighter or darker than the right one, so that it can be
+// seen without hues.
+const least_contrast = 40
 
 // Weaves the draft, and gives it `count` flaws, each with a different cause.
 pub fn secondhand(plan: Draft, count: Size, edit rng: Rng) -> Cloth {

@@ -1,14 +1,15 @@
 // Puts the picture of a cloth on the terminal's cells, with the cursor and the marks over it.
 //
 // A cell is twice as tall as it's wide, so it holds two pixels, one above the other.
-import extra/tui { Frame, Style }
+import colors { ColorSupport }
+import extra/tui { Frame }
 import ./appraisal { Mark }
-import ./chalk { ink }
+import ./cells { Pixel, cell }
+import ./chalk
 import ./fabric { Fabric }
 import ./flaw { Flaw }
 import ./grid { Spot }
 import ./picture
-import ./rgb { Rgb }
 import ./sheen { Light }
 import ./zoom { Camera, Zoom }
 
@@ -43,6 +44,7 @@ pub data Scene {
   zoom: Zoom,
   focus: Spot,
   light: Light,
+  palette: ColorSupport,
   has_cursor: Bool = false,  // It points at the focus.
   marks: [Mark] = [],
   revealed: [Flaw] = [],  // These are outlined.
@@ -54,7 +56,8 @@ pub fn draw(edit frame: Frame, scene: Scene) {
     for column in 0..frame.columns {
       upper = scene.pixel(camera, column, 2 * row)
       lower = scene.pixel(camera, column, 2 * row + 1)
-      frame.put(column, row, "▀", Style { color: ink(upper), background: ink(lower) })
+      (glyph, style) = cell(upper, lower, scene.zoom, scene.palette)
+      frame.put(column, row, glyph, style)
     }
   }
 
@@ -65,14 +68,17 @@ pub fn draw(edit frame: Frame, scene: Scene) {
   }
 }
 
-fn Scene.pixel(self, camera: Camera, x: Int, y: Int) -> Rgb {
-  if @has_cursor and is_cursor_tick(around(camera, @focus, @focus), x, y) { return chalk.cursor }
+fn Scene.pixel(self, camera: Camera, x: Int, y: Int) -> Pixel {
+  if @has_cursor and is_cursor_tick(around(camera, @focus, @focus), x, y) {
+    return :chalk(chalk.cursor)
+  }
+
   for flaw in @revealed {
     area = flaw.area()
     if is_on_outline(around(camera, area.first, area.last), x, y) {
-      return chalk.color_of(flaw.kind())
+      return :chalk(chalk.color_of(flaw.kind()))
     }
   }
 
-  picture.pixel(@fabric, camera, @light, x, y)
+  :cloth(picture.pixel(@fabric, camera, @light, x, y))
 }

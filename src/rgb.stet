@@ -25,12 +25,11 @@ pub fn Rgb.toward(self, other: Rgb, percent: Int) -> Rgb {
   }
 }
 
-// How unlike two colors are, from 0 to 765.
-pub fn Rgb.contrast(self, other: Rgb) -> Int {
-  (Int(@red) - other.red).abs()
-    + (Int(@green) - other.green).abs()
-    + (Int(@blue) - other.blue).abs()
-}
+// How light the color looks, from 0 to 255.
+pub fn Rgb.lightness(self) -> Int { (30 * Int(@red) + 59 * Int(@green) + 11 * Int(@blue)) / 100 }
+
+// How unlike two colors are, to someone who can't tell their hues apart.
+pub fn Rgb.contrast(self, other: Rgb) -> Int { (@lightness() - other.lightness()).abs() }
 
 fn channel(level: Int) -> u8 { u8(level.clamp(0, 255)) }
 
@@ -51,6 +50,6 @@ pub fn Blend.mean(self) -> Rgb {
 }
 
 expect Rgb(0x00c864).toward(Rgb(0x640064), 25) == Rgb(0x199664)
-expect Rgb(0x100020).contrast(Rgb(0x001030)) == 48
+expect Rgb(0x640000).contrast(Rgb(0x006400)) == 29
 expect Rgb(0xc86400).lit(150) == Rgb(0xff9600)
 expect Rgb(0xff8001) == Rgb { red: 255, green: 128, blue: 1 }

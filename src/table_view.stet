@@ -1,4 +1,5 @@
 // The screen with the cloth on the table, where the player looks it over and marks it.
+import colors { ColorSupport }
 import extra/term_ui as ui
 import extra/tui { Key, Run }
 import ./app { App }
@@ -24,8 +25,8 @@ table Direction | arrow: Key | letter: Char | capital: Char | right: i8 | down: 
   east          | :right     | 'l'          | 'L'           | 1         | 0
 }
 
-pub fn show(edit state: App) {
-  cloth_on_table(state)
+pub fn show(edit state: App, palette: ColorSupport) {
+  cloth_on_table(state, palette)
   looking_keys(edit state)
   if is_typed("?") { state.screen = :guide }
   if state.lot.outcome is some(outcome) {
@@ -63,12 +64,13 @@ fn review_lines(state: App, outcome: Outcome) {
   ui.label(explanation, style: chalk.quiet)
 }
 
-fn cloth_on_table(state: App) {
+fn cloth_on_table(state: App, palette: ColorSupport) {
   revealed = state.lot.revealed_flaws()
   scene = Scene {
     fabric: state.lot.cloth.fabric,
     zoom: state.zoom,
     focus: state.cursor,
+    palette,
     has_cursor: true,
     light: sheen.light_at(state.now),
     marks: state.lot.marks,

@@ -1,4 +1,5 @@
 // Chooses the screen to show, and draws what all of them have.
+import colors { ColorSupport }
 import extra/term_ui as ui
 import ./app { App }
 import ./bundle { bundle_size }
@@ -17,15 +18,15 @@ const warning_time = 20s
 
 // This runs again after every key or timer, so apart from keeping time, it changes the state only
 // inside a handler.
-pub fn show(edit state: App) {
+pub fn show(edit state: App, palette: ColorSupport) {
   _ = ui.every("tick", tick)  // This only makes the view run again.
   state.keep_time(ui.elapsed())
   header(state)
   if state.is_leaving { return leaving_question(edit state) }
 
   match state.screen {
-    :guide => guide_view.show(edit state)
-    :table => table_view.show(edit state)
+    :guide => guide_view.show(edit state, palette)
+    :table => table_view.show(edit state, palette)
     :offer => offer_view.show(edit state)
     :ledger => ledger_view.show(edit state)
   }

@@ -19,7 +19,7 @@ const backspace = "\x7f"
 const misthreading = Flaw.misthreading(72, 2)
 const darn = Flaw.darn(Area { first: Spot { pick: 20, end: 20 }, last: Spot { pick: 29, end: 29 } })
 
-type Player { state: App, session: ui.Session }
+type Player { state: App, session: ui.Session, palette: ColorSupport = :true_color }
 
 // The seller wants £120 for a cloth that she takes to be sound.
 fn Player.new(flaws: [Flaw] = [], size: (Int, Int) = (80, 24)) -> Player {
@@ -31,7 +31,7 @@ fn Player.new(flaws: [Flaw] = [], size: (Int, Int) = (80, 24)) -> Player {
 }
 
 fn Player.frame(edit self) -> tui.Frame {
-  @session.render((edit provider) => with ui.View = edit provider { show(edit @state) })
+  @session.render((edit provider) => with ui.View = edit provider { show(edit @state, @palette) })
 }
 
 // Types the keys, and returns the text that's then on the screen.
@@ -253,4 +253,10 @@ test "q quits at once before the first cloth, and from the ledger" {
 
   _ = player.press("q")
   expect player.session.has_quit()
+}
+
+test "without colors, a flaw can still be seen in the hand" {
+  var sound = Player(), flawed = Player([each(misthreading, :stray_end(72, :oatmeal))])
+  (sound.palette, flawed.palette) = (:no_color, :no_color)
+  expect sound.press("++") != flawed.press("++")
 }
