@@ -1,5 +1,5 @@
 import ./picture
-import ./tweeds { Pattern, Tweed }
+import ./tweeds { Colorway, Pattern, Tweed }
 import ./zoom { Camera, Zoom }
 
 fn aged(tweed: Tweed, count: Size, seed: u32) -> Cloth {
@@ -55,4 +55,30 @@ test "every flaw that's dealt can be seen at every zoom" (tweed: Tweed, seed: u3
 test "there's a wrong color for every dye" {
   right = each(Dye.all)
   expect Dye.all.any(dye => dye.color.contrast(right.color) >= least_contrast)
+}
+
+// The most that any of the area's pixels changes from afar as the light drifts over it.
+fn shimmer(cloth: Cloth, area: Area) -> Int {
+  camera = Camera { zoom: :afar, left: 0, top: 0, width: 0, height: 0 }
+  (left, top) = camera.locate(area.first)
+  (right, bottom) = camera.locate(area.last)
+  var most = 0
+  for y in top..=bottom {
+    for x in left..=right {
+      levels = List
+        .filled_by(9, i => picture.pixel(cloth.fabric, camera, 16 * i, x, y).lightness())
+        .sorted()
+      most = max(most, levels[8] - levels[0])
+    }
+  }
+
+  most
+}
+
+// A stray end doesn't shine, but it's a faint line of the wrong color.
+test "from afar, every other flaw shimmers enough to notice" {
+  cloth = aged(Tweed { pattern: each(Pattern.all), colors: each(Colorway.city, :forest) }, 9, 3)
+  for flaw in cloth.flaws.filter(flaw => flaw.cause() is not :stray_end) {
+    expect shimmer(cloth, flaw.area()) >= if flaw.cause() is :moth_hole { 2 } else { 6 }
+  }
 }

@@ -40,7 +40,7 @@ fn gloss(fabric: Fabric, spot: Spot) -> Int {
     :fresh => 18
   }
 
-  if is_in_long_float(fabric, spot) { of_yarn + 42 } else { of_yarn }
+  if is_in_long_float(fabric, spot) { of_yarn + 56 } else { of_yarn }
 }
 
 // Whether the upper thread stays on top for three crossings or more, as it never does in a sound
