@@ -37,3 +37,18 @@ test "it says so if there's no terminal" {
   Terminal.attached = false
   expect main() == 1 and Log.lines.any(line => line.contains("can't use the terminal"))
 }
+
+test "a seed chooses the bundle, and is printed at the end" {
+  run_as_written()
+  Env.arguments = ["--seed", "2"]
+  Stdin.after(1s, "\r")
+  Stdin.after(2s, "o150\r")
+  Stdin.after(3s, "qy")
+  expect main() == 0 and Stdout.out.contains("moss and straw herringbone")
+  expect Stdout.out.contains("Profit: -£55. To see this bundle again, pass --seed 2")
+}
+
+test "a seed that isn't a number from 0 to 4294967295 is refused" {
+  Env.arguments = ["--seed", each("tweed", "-1", "4294967296")]
+  expect main() == 2 and Terminal.mode is :normal
+}

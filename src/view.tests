@@ -260,3 +260,96 @@ test "without colors, a flaw can still be seen in the hand" {
   (sound.palette, flawed.palette) = (:no_color, :no_color)
   expect sound.press("++") != flawed.press("++")
 }
+
+type Key =
+  | left
+  | far_right
+  | up
+  | closer
+  | farther
+  | loom
+  | wear
+  | erase
+  | tab
+  | offer
+  | digit
+  | enter
+  | pass
+  | next
+  | guide
+  | back
+  | quit
+  | wait_a_minute
+
+type Keys = List<Key> where it.size <= 30
+
+table bytes_of(key: Key) -> Str {
+  :left          => "h"
+  :far_right     => "L"
+  :up            => "K"
+  :closer        => "+"
+  :farther       => "-"
+  :loom          => "1"
+  :wear          => "2"
+  :erase         => "x"
+  :tab           => "\t"
+  :offer         => "o"
+  :digit         => "9"
+  :enter         => "\r"
+  :pass          => "p"
+  :next          => "n"
+  :guide         => "?"
+  :back          => "\x1b"
+  :quit          => "q"
+  :wait_a_minute => ""
+}
+
+fn Player.take_step(edit self, key: Key) -> Text {
+  if key is :wait_a_minute { @wait(1m) } else { @press(bytes_of(key)) }
+}
+
+// The cloth is drawn in colors alone, so a screen's text is all that it says besides the picture.
+test "until the deal, the screen's words are the same whatever the flaws are" (keys: Keys) {
+  set_time_limit(120s)
+  under_the_cursor = Area { first: Spot { pick: 130, end: 60 }, last: Spot { pick: 170, end: 80 } }
+  var sound = Player([], (80, 20)), mended = Player([:reweave(under_the_cursor)], (80, 20))
+  for key in keys {
+    (on_sound, on_mended) = (sound.take_step(key), mended.take_step(key))
+    if not sound.state.lot.is_open() { return }
+    expect on_sound == on_mended
+  }
+}
+
+test "no keys get the player more than three minutes with a cloth, or fewer" (keys: Keys) {
+  set_time_limit(120s)
+  var player = Player.with_bundle(1, (80, 12)), looked = [0s; 5]
+  var screen = player.press("")
+  for key in keys {
+    (number, was_looking) = (player.state.done.size, screen.contains("estimate"))
+    screen = player.take_step(key)
+    if player.session.has_quit() { break }
+    if key is :wait_a_minute and was_looking { looked[number] += 1m }
+    for index, lot in player.state.lots_so_far() { expect looked[index] + lot.time_left == 3m }
+  }
+}
+
+test "every screen can be drawn at any size" (columns: u8, rows: u8) {
+  var player = Player([darn], (Int(columns) / 2, Int(rows) / 4))
+  _ = player.wait(1s)
+  for keys in ["?", "l", "\r1q", "no", "p", "\t", "n"] {
+    _ = player.press(keys)
+    expect not player.session.has_quit()
+  }
+
+  expect player.state.screen is :ledger
+}
+
+test "nothing is cut short on a screen of 80 by 24" {
+  var player = Player.with_bundle(each(2, 3))
+  for keys in ["?"] + List.filled(10, "l") + ["\r"] { expect not player.press(keys).contains("…") }
+  for _ in 0..5 {
+    for keys in ["++++1", "o", "999\r", "\t", "\t", "\t", "\t", "\t", "n"] {
+      expect not player.press(keys).contains("…")
+    }
+  }
+}

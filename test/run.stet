@@ -1,11 +1,27 @@
 // Types into the built program, PROGRAM, on a terminal of its own, and checks what it draws.
 //
-// Keep this to starting, a key or two and quitting. Test whole screens with a ui.Session.
+// It plays one bundle through, on a very large screen. Test whole screens with a ui.Session.
 import exec
 import net
 import settings
 import tasks
 import extra/tui
+
+const columns = 320
+const rows = 90
+
+// Each step is the keys to type, and what the screen should then show.
+const steps = [
+  ("", "The Invisible Mend: bundle"),
+  ("\r", "Cloth 1 of 5"),
+  ("", "2:5"),
+  ("++++", "thread by thread"),
+  ("3", "estimate £190"),
+  ("o999\r", "Yours for £999"),
+  ("\t", "off)."),
+  ("nopnopnopnopn", "The day's takings"),
+  ("q", "Profit: -£"),
+]
 
 // Plays the program's output on `screen`, which is a terminal emulator, until that shows `text`.
 fn wait_for(terminal: net.Conn, edit screen: tui.Pane, text: Str) {
@@ -20,20 +36,18 @@ fn main() {
   options = exec.Start {
     input: :terminal,
     output: :terminal,
-    rows: 24,
-    columns: 80,
+    rows,
+    columns,
     input_permit: exec.any_input(),
   }
 
-  // To pass arguments, write "{program} ARG" in place of `program`.
   :started(child) = exec.start(program, options) else panic("it didn't start")
   terminal = Exec.stream(child, :input) else panic("it has no terminal")
-  var screen = tui.Pane.new(80, 24, 0)
-  wait_for(terminal, edit screen, "The Invisible Mend")
-  terminal.add("\r".bytes)
-  wait_for(terminal, edit screen, "Cloth 1 of 5")
-  wait_for(terminal, edit screen, "2:59")
-  terminal.add("qy".bytes)
+  var screen = tui.Pane.new(columns, rows, 0)
+  for (keys, shown) in steps {
+    terminal.add(keys.bytes)
+    wait_for(terminal, edit screen, shown)
+  }
 
   // Read to the end, since it can't end while the terminal's buffer is full.
   while tasks.limit_waits(10s, () => terminal.next()) is not none {}
