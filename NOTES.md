@@ -10,7 +10,7 @@
 2. A misthreaded loom shows along that thread's whole length, and a mend stays within its patch.
 3. Every flaw that I'm scored on changes a crossing that I can see, and the cloth has no damage that isn't scored.
 4. A cloth's value follows only from its actual flaws. My marks, my offer and the clock don't change it.
-5. I pay only what I offered, once, and only if I get the cloth. Naming a flaw rightly never costs me.
+5. I pay only what I offered, once, and only if I get the cloth. One more right mark never raises the price.
 6. I get my three minutes with each cloth, and no more.
 7. Until I've made my offer, only the cloth itself tells me what's wrong with it.
 

@@ -36,16 +36,16 @@ The seller takes each cloth to be sound, and wants 55% to 85% of its worth, acco
 ## What's proved
 - A misthreaded end follows its wrong shaft along the cloth's whole length, except where another flaw meets it.
 - A mend changes no crossing outside its patch, and every crossing that no listed flaw covers is just as the draft says.
-- Each listed flaw changes the top thread at a crossing that no other flaw covers. That's checked whenever a flaw is added, and one that wouldn't show is left out.
+- Each listed flaw changes what shows at a crossing that no other flaw covers: which thread is on top, or its dye or condition. That's checked whenever a flaw is added, and one that wouldn't show is left out.
 - A cloth's value is £200, less the costs above for its listed flaws. Marks, offers and the clock don't change the cloth.
 - The seller accepts an offer exactly when it reaches her lowest price. You pay what you offered, or nothing if she refuses or you pass, and a deal is final.
-- For her lowest price, one more right mark is never worse. If you name every flaw and nothing else, that price is below the value of any cloth that's worth something.
+- Adding a right mark to those that you have never raises her lowest price. If you name every flaw and nothing else, that price is below the value of any cloth that's worth something.
 - A cloth's clock never shows more than three minutes or gains time, and once it has run out, the marks can't change.
 
 ## What's only tested
 - The picture: that a distant pixel is the average of its crossings, that the right thread is on top up close, and that each flaw shows at every zoom with 24-bit color. The code that draws the cloth is given only its crossings.
 - Dealing: that each flaw finds room, and that every cloth is worth something.
-- Which kind each flaw is, and which flaw a mark counts for.
+- Which kind each flaw is, which flaw a mark counts for, and which nearby marks a new one replaces.
 - The screens and their keys: that the clock runs just while the cloth is in view, that the ledger adds up, and that no words give a flaw away before the deal.
 
 Indexes and arithmetic that the compiler can't prove safe are checked at run time.
