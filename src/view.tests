@@ -353,3 +353,9 @@ test "nothing is cut short on a screen of 80 by 24" {
     }
   }
 }
+
+test "the offer screen suggests no price for a cloth that's marked as worthless" {
+  var player = Player()
+  screen = player.press("2" + "l2".repeat(5) + "o")
+  expect screen.contains("-£10") and screen.contains("won't") and not screen.contains("between")
+}
