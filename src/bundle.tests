@@ -1,4 +1,6 @@
 import ./appraisal { Mark }
+import ./eye
+import ./grid { Area, Spot }
 import ./lot { Offer }
 
 test "a bundle has five different tweeds, each worth something" (seed: u32) {
@@ -31,6 +33,31 @@ test "buying without looking loses money in the long run" {
   }
 
   expect total < 0
+}
+
+test "the faults shimmer in bundles that have had a dull one" {
+  (seed, number) = each((2, 1), (10, 5), (17, 1), (11, 2))
+  cloth = deal(u32(seed))[number - 1].cloth
+  faults = cloth.flaws.filter(flaw => flaw.cause() is :misthreading | :mispick)
+  expect not faults.is_empty()
+  expect faults.filter(fault => not eye.shimmers_along(cloth.fabric, fault.area())) == []
+}
+
+test "a bundle's number keeps its values and prices" {
+  expect deal(8).map(lot => (lot.value(), lot.lowest_price()))
+    == [(80, 146), (155, 166), (165, 142), (200, 146), (70, 148)]
+}
+
+test "on a cloth with no flaws, only the pixels at its slubs change with the light" {
+  lots = deal(1)
+  expect lots[1].tweed.title() == "moss and straw overcheck twill"
+  cloth = lots[1].cloth
+  expect cloth.flaws.is_empty()
+  for (x, y) in eye.pixels(Area { first: Spot.nearest(0, 0), last: Spot.nearest(287, 143) }) {
+    square = Area { first: Spot.nearest(4 * x, 4 * y), last: Spot.nearest(4 * x + 3, 4 * y + 3) }
+    slub = square.find(spot => cloth.fabric.at(spot).upper().condition is :slub)
+    expect (eye.swing(cloth.fabric, x, y) > 0.0) == (slub is not none)
+  }
 }
 
 test reputation {

@@ -1,0 +1,37 @@
+// What a player can see from afar, measured as the rules word it. The tests of several modules use
+// this, and the game doesn't.
+import ./fabric { Fabric }
+import ./grid { Area }
+import ./picture
+import ./sheen { Light }
+import ./zoom { Camera }
+
+// From 0 to 255, and not rounded.
+pub fn lightness(fabric: Fabric, light: Light, x: Int, y: Int) -> F64 {
+  camera = Camera { zoom: :afar, left: 0, top: 0, width: 0, height: 0 }
+  color = picture.pixel(fabric, camera, light, x, y)
+  F64(30 * Int(color.red) + 59 * Int(color.green) + 11 * Int(color.blue)) / 100.0
+}
+
+// The pixels that the area runs through.
+pub fn pixels(area: Area) -> List<(Int, Int)> {
+  var found = List<(Int, Int)>()
+  for y in area.first.end / 4..=area.last.end / 4 {
+    for x in area.first.pick / 4..=area.last.pick / 4 { found.push((x, y)) }
+  }
+
+  found
+}
+
+// How far a pixel's lightness rises and falls over one pass of the light, which the screen shows in
+// 18 frames.
+pub fn swing(fabric: Fabric, x: Int, y: Int) -> F64 {
+  levels = List.filled_by(18, frame => lightness(fabric, sheen.light_at(200ms * frame), x, y))
+  sorted = levels.sorted_by(level => level)
+  sorted[17] - sorted[0]
+}
+
+pub fn shimmers_along(fabric: Fabric, thread: Area) -> Bool {
+  along = pixels(thread)
+  2 * along.count(((x, y)) => swing(fabric, x, y) >= 4.0) >= along.size
+}
