@@ -1,22 +1,23 @@
 # Notes
 
 ## Open questions about the spec
-- The spec says that a cloth's value follows only from its flaws. That's taken strictly: every sound length is worth the same, whatever its pattern or colors.
-- It doesn't say how an offer is answered. Here the seller has a lowest price, which comes down for each flaw that the player names rightly, and she hears one offer for each cloth.
-- "A few minutes" is three, and a bundle is five cloths.
+None.
 
 ## Rules that must always hold
-1. Zooming never changes the cloth. What I see from afar is made of the crossings that I see up close.
+1. Zooming never changes the cloth. What I see from afar is made from the same crossings that I see up close, and from nothing else.
 2. A misthreaded loom shows along that thread's whole length, and a mend stays within its patch.
 3. Every flaw that I'm scored on changes a crossing that I can see, and the cloth has no damage that isn't scored.
 4. A cloth's value follows only from its actual flaws. My marks, my offer and the clock don't change it.
 5. I pay only what I offered, once, and only if I get the cloth. One more right mark never raises the price.
 6. I get my three minutes with each cloth, and no more.
 7. Until I've made my offer, only the cloth itself tells me what's wrong with it.
+8. Every flaw that I'm scored on gives me a sign from afar: a shimmer, or for a stray end, a line.
 
 ## Other rules that a player would notice
 - The warp runs from left to right. A cloth has 144 ends and 288 picks.
 - A cloth has up to five flaws, each with a different cause, and may have none. The first of a bundle has at least two. No two cloths in a bundle share a pattern or a colorway.
+- Every misthreaded end and mispick shimmers: from afar, with 24-bit color, over one pass of the light, at least half of the pixels that it runs through rise and fall in lightness by 4 or more. Lightness is 30% of red, 59% of green and 11% of blue, from 0 to 255.
+- Sound cloth with no slub stays still.
 - A mark counts for any flaw of its kind within three threads, at any zoom. A flaw counts once however often it's marked, though the estimate counts every mark.
 - A mark of the wrong kind earns nothing, and costs the same as one on sound cloth.
 - A new mark replaces any within three threads of it, and `x` erases that far.
