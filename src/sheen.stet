@@ -3,10 +3,14 @@
 // look.
 import ./fabric { Fabric }
 import ./grid { Spot }
+import ./yarn { Thread }
 
 // The bands of light are this many picks apart, and drift by one pick in each `drift_time`.
 const band_spacing = 144
 const drift_time = 25ms
+
+// A dye that's lighter than this is pale.
+const pale_lightness = 120
 
 // How far the light has drifted.
 pub type Light = Int where 0 <= it < band_spacing
@@ -32,7 +36,8 @@ fn brightness(spot: Spot, light: Light) -> Int {
 }
 
 fn gloss(fabric: Fabric, spot: Spot) -> Int {
-  of_yarn = match fabric.at(spot).upper().condition {
+  thread = fabric.at(spot).upper()
+  of_yarn = match thread.condition {
     :sound => 0
     :slub => 60
     :worn => 12
@@ -40,7 +45,13 @@ fn gloss(fabric: Fabric, spot: Spot) -> Int {
     :fresh => 18
   }
 
-  if is_in_long_float(fabric, spot) { of_yarn + 56 } else { of_yarn }
+  if is_in_long_float(fabric, spot) { of_yarn + float_gloss(thread) } else { of_yarn }
+}
+
+// A loom fault may put just one floating crossing in a distant pixel, and its yarn is sound. If
+// that's pale, it's near the light's own color, and needs more gloss to shimmer.
+fn float_gloss(thread: Thread) -> Int {
+  if thread.condition is :sound and thread.dye.color.lightness() > pale_lightness { 94 } else { 56 }
 }
 
 // Whether the upper thread stays on top for three crossings or more, as it never does in a sound

@@ -1,6 +1,8 @@
 import ./cloth { Cloth }
+import ./eye
 import ./grid { Area, pick_count }
 import ./tweeds { Pattern, Tweed }
+import ./yarn { Crossing, Dye, Side }
 
 const whole_cloth = Area { first: Spot { pick: 0, end: 0 }, last: Spot { pick: 287, end: 143 } }
 
@@ -25,6 +27,20 @@ test "any misthreading that shows makes long floats from one edge to the other" 
       }
     }
   }
+}
+
+test "one floating crossing in each pixel is enough for a shimmer, in any dye" {
+  thread = Thread { dye: each(Dye.all) }
+
+  // This is plain weave, except that every fourth pick floats over ends 7 to 9.
+  fabric = Fabric.weave(spot => {
+    floats = spot.end == 8 and spot.pick % 4 == 0
+    top = if floats or (spot.pick + spot.end) % 2 == 1 { Side.weft } else { Side.warp }
+    Crossing { warp: thread, weft: thread, top }
+  })
+
+  end_7 = Area { first: Spot { pick: 0, end: 7 }, last: Spot { pick: 287, end: 7 } }
+  expect eye.shimmers_along(fabric, end_7)
 }
 
 test "the light passes over every spot, and leaves it again" (spot: Spot) {
