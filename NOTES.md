@@ -16,7 +16,7 @@ None.
 ## Other rules that a player would notice
 - The warp runs from left to right. A cloth has 144 ends and 288 picks.
 - A cloth has up to five flaws, each with a different cause, and may have none. The first of a bundle has at least two. No two cloths in a bundle share a pattern or a colorway.
-- Every misthreaded end and mispick shimmers: from afar, with 24-bit color, over one pass of the light, at least half of the pixels that it runs through rise and fall in lightness by 4 or more. Lightness is 30% of red, 59% of green and 11% of blue, from 0 to 255.
+- Every misthreaded end and mispick shimmers: from afar, with 24-bit color, over one pass of the light, at least half of the pixels that it runs through rise and fall in lightness by 4 or more. Lightness is 30% of red, 59% of green and 11% of blue, from 0 to 255. One that wouldn't shimmer is never dealt.
 - Sound cloth with no slub stays still.
 - A mark counts for any flaw of its kind within three threads, at any zoom. A flaw counts once however often it's marked, though the estimate counts every mark.
 - A mark of the wrong kind earns nothing, and costs the same as one on sound cloth.

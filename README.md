@@ -55,7 +55,7 @@ Indexes and arithmetic that the compiler can't prove safe are checked at run tim
 |-|-|
 | grid, yarn, draft, tweeds | Threads, crossings, and the patterns that they're woven in |
 | cause, flaw, cloth, history | What can go wrong, the rules that every cloth keeps, and the dealing of flaws |
-| fabric, zoom, picture, sheen | The crossings, and how they look from each distance |
+| fabric, zoom, picture, sheen, shimmer | The crossings, how they look from each distance, and whether a fault shimmers |
 | appraisal, seller, lot, bundle | Marks, value, haggling and the clock |
 | app, guide, review | The state of the interface, and what it explains |
 | view, the other views, paint, cells | The screens and their keys |

@@ -5,6 +5,7 @@ import ./cloth { Cloth }
 import ./draft { Draft }
 import ./flaw { Flaw }
 import ./grid { Area, End, Spot, end_count, pick_count }
+import ./shimmer { shimmers }
 import ./yarn { Dye }
 
 // Flaws keep this many crossings from the cloth's edges, so there's sound cloth to compare with.
@@ -24,12 +25,23 @@ const least_contrast = 40
 pub fn secondhand(plan: Draft, count: Size, edit rng: Rng) -> Cloth {
   require count <= Cause.all.size
 
-  var cloth = Cloth(plan)
-  for cause in rng.sample(Cause.all, count).sorted_by(cause => Int(cause)) {
-    inflict(edit cloth, cause, edit rng)
-  }
+  causes = rng.sample(Cause.all, count).sorted_by(cause => Int(cause))
 
-  cloth
+  // The cloth is judged when it's finished, since a patch may cover part of a faulty thread. Few
+  // faults are dull, so a few tries are enough.
+  loop {
+    var cloth = Cloth(plan)
+    for cause in causes { inflict(edit cloth, cause, edit rng) }
+    if not has_dull_fault(cloth) { return cloth }
+  }
+}
+
+// Beside the turn of a broken twill, a wrong shaft or treadle may make no long float, and then
+// nothing catches the light.
+fn has_dull_fault(cloth: Cloth) -> Bool {
+  cloth.flaws.any(
+    flaw => flaw.cause() is :misthreading | :mispick and not shimmers(cloth.fabric, flaw.area())
+  )
 }
 
 // There's always room for one flaw of each cause, so a few tries are enough.

@@ -26,7 +26,11 @@ pub fn Rgb.toward(self, other: Rgb, percent: Int) -> Rgb {
 }
 
 // How light the color looks, from 0 to 255.
-pub fn Rgb.lightness(self) -> Int { (30 * Int(@red) + 59 * Int(@green) + 11 * Int(@blue)) / 100 }
+pub fn Rgb.lightness(self) -> Int { @lightness_in_hundredths() / 100 }
+
+pub fn Rgb.lightness_in_hundredths(self) -> Int {
+  30 * Int(@red) + 59 * Int(@green) + 11 * Int(@blue)
+}
 
 // How unlike two colors are, to someone who can't tell their hues apart.
 pub fn Rgb.contrast(self, other: Rgb) -> Int { (@lightness() - other.lightness()).abs() }

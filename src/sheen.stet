@@ -6,7 +6,7 @@ import ./grid { Spot }
 import ./yarn { Thread }
 
 // The bands of light are this many picks apart, and drift by one pick in each `drift_time`.
-const band_spacing = 144
+pub const band_spacing = 144
 const drift_time = 25ms
 
 // A dye that's lighter than this is pale.

@@ -15,7 +15,7 @@ test "on a sound cloth, the slubs shimmer and nothing else does" {
   expect whole_cloth.find(spot => gloss(fabric, spot) > 0) is not none
 }
 
-test "any misthreading that shows makes long floats from one edge to the other" {
+test "a misthreading of these ends makes long floats from one edge to the other" {
   sound = Cloth(Tweed { pattern: each(Pattern.all), colors: :city }.draft())
   for end in [40, 42, 47, 48] {
     for shaft in 0..4 {

@@ -1,0 +1,21 @@
+import ./cloth { Cloth }
+import ./flaw { Flaw }
+import ./tweeds { Colorway, Tweed }
+
+// The diamond repeats every 16 threads both ways, and turns after threads 23 and 31.
+test "in a broken twill, only a fault that twins the thread at a turn is dull" {
+  sound = Cloth(Tweed { pattern: :diamond, colors: each(Colorway.all) }.draft())
+  var dull_ends = List<(Int, Int)>(), dull_picks = List<(Int, Int)>()
+  for thread in 16..32 {
+    for wrong in 0..4 {
+      if is_dull(sound, :misthreading(thread, wrong)) { dull_ends.push((thread, wrong)) }
+      if is_dull(sound, :mispick(thread, wrong)) { dull_picks.push((thread, wrong)) }
+    }
+  }
+
+  expect dull_ends == [(17, 0), (22, 3), (25, 1), (30, 2)] and dull_picks == dull_ends
+}
+
+fn is_dull(take cloth: Cloth, fault: Flaw) -> Bool {
+  cloth.suffer(fault) and not shimmers(cloth.fabric, fault.area())
+}
