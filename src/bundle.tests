@@ -43,6 +43,12 @@ test "the faults shimmer in bundles that have had a dull one" {
   expect faults.filter(fault => not eye.shimmers_along(cloth.fabric, fault.area())) == []
 }
 
+test "a small moth hole in pale yarn shimmers" {
+  cloth = deal(43)[4].cloth
+  hole = cloth.flaws.first_where(flaw => flaw.cause() is :moth_hole) else panic("it has no hole")
+  expect eye.shimmers_within(cloth.fabric, hole.area())
+}
+
 test "a bundle's number keeps its values and prices" {
   expect deal(8).map(lot => (lot.value(), lot.lowest_price()))
     == [(80, 146), (155, 166), (165, 142), (200, 146), (70, 148)]

@@ -35,3 +35,7 @@ pub fn shimmers_along(fabric: Fabric, thread: Area) -> Bool {
   along = pixels(thread)
   2 * along.count(((x, y)) => swing(fabric, x, y) >= 4.0) >= along.size
 }
+
+pub fn shimmers_within(fabric: Fabric, patch: Area) -> Bool {
+  pixels(patch).any(((x, y)) => swing(fabric, x, y) >= 4.0)
+}
