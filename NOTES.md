@@ -1,7 +1,7 @@
 # Notes
 
 ## Open questions about the spec
-None.
+- How much must wear or a mend shimmer? The exact measure below was given only for misthreaded ends and mispicks. A patch has a ragged edge, so here one of its pixels has to meet it, and not half of them.
 
 ## Rules that must always hold
 1. Zooming never changes the cloth. What I see from afar is made from the same crossings that I see up close, and from nothing else.
@@ -17,6 +17,7 @@ None.
 - The warp runs from left to right. A cloth has 144 ends and 288 picks.
 - A cloth has up to five flaws, each with a different cause, and may have none. The first of a bundle has at least two. No two cloths in a bundle share a pattern or a colorway.
 - Every misthreaded end and mispick shimmers: from afar, with 24-bit color, over one pass of the light, at least half of the pixels that it runs through rise and fall in lightness by 4 or more. Lightness is 30% of red, 59% of green and 11% of blue, from 0 to 255. One that wouldn't shimmer is never dealt.
+- Wear and mends have at least one pixel that rises and falls as much. A stray end makes at least half of its pixels lighter or darker than sound cloth's by 4 or more.
 - Sound cloth with no slub stays still.
 - A mark counts for any flaw of its kind within three threads, at any zoom. A flaw counts once however often it's marked, though the estimate counts every mark.
 - A mark of the wrong kind earns nothing, and costs the same as one on sound cloth.

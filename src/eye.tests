@@ -39,3 +39,10 @@ pub fn shimmers_along(fabric: Fabric, thread: Area) -> Bool {
 pub fn shimmers_within(fabric: Fabric, patch: Area) -> Bool {
   pixels(patch).any(((x, y)) => swing(fabric, x, y) >= 4.0)
 }
+
+// Whether at least half of the thread's pixels are lighter or darker than on sound cloth.
+pub fn shows_a_line(fabric: Fabric, sound: Fabric, thread: Area) -> Bool {
+  along = pixels(thread)
+  2 * along.count(((x, y)) => (lightness(fabric, 0, x, y) - lightness(sound, 0, x, y)).abs() >= 4.0)
+    >= along.size
+}

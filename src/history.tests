@@ -80,18 +80,25 @@ fn shimmer(cloth: Cloth, area: Area) -> Int {
 test "from afar, every other flaw shimmers enough to notice" {
   cloth = aged(Tweed { pattern: each(Pattern.all), colors: each(Colorway.city, :forest) }, 9, 3)
   for flaw in cloth.flaws.filter(flaw => flaw.cause() is not :stray_end) {
-    expect shimmer(cloth, flaw.area()) >= if flaw.cause() is :moth_hole { 2 } else { 6 }
+    expect shimmer(cloth, flaw.area()) >= 6
+  }
+}
+
+fn gives_a_sign(cloth: Cloth, flaw: Flaw) -> Bool {
+  match flaw.cause() {
+    :misthreading | :mispick => eye.shimmers_along(cloth.fabric, flaw.area())
+    :stray_end => eye.shows_a_line(cloth.fabric, Cloth(cloth.draft).fabric, flaw.area())
+    else => eye.shimmers_within(cloth.fabric, flaw.area())
   }
 }
 
 // The cloths are as crowded as can be, since a patch may cover part of a faulty thread.
-test "every misthreaded end and mispick that's dealt shimmers" (grain: u32, seed: u32) {
+test "every flaw that's dealt gives a sign from afar" (grain: u32, seed: u32) {
   set_time_limit(120s)
   var rng = random.new(seed)
   for pattern in Pattern.all {
     tweed = Tweed { pattern, colors: Colorway.all[rng.below(Colorway.all.size)], grain }
     cloth = secondhand(tweed.draft(), 9, edit rng)
-    faults = cloth.flaws.filter(flaw => flaw.cause() is :misthreading | :mispick)
-    expect faults.filter(fault => not eye.shimmers_along(cloth.fabric, fault.area())) == []
+    expect cloth.flaws.filter(flaw => not gives_a_sign(cloth, flaw)) == []
   }
 }
