@@ -2,7 +2,7 @@
 // or has lost it catches the light. A harmless slub does too, so a shimmer is only a reason to
 // look.
 import ./fabric { Fabric }
-import ./grid { Spot }
+import ./grid { Area, Spot }
 import ./yarn { Thread }
 
 // The bands of light are this many picks apart, and drift by one pick in each `drift_time`.
@@ -40,6 +40,7 @@ fn gloss(fabric: Fabric, spot: Spot) -> Int {
   of_yarn = match thread.condition {
     :sound => 0
     :slub => 60
+    :worn if is_beside_hole(fabric, spot) => 36  // Its broken ends stand up.
     :worn => 12
     :missing => return 0
     :fresh => 18
@@ -52,6 +53,15 @@ fn gloss(fabric: Fabric, spot: Spot) -> Int {
 // that's pale, it's near the light's own color, and needs more gloss to shimmer.
 fn float_gloss(thread: Thread) -> Int {
   if thread.condition is :sound and thread.dye.color.lightness() > pale_lightness { 94 } else { 56 }
+}
+
+fn is_beside_hole(fabric: Fabric, spot: Spot) -> Bool {
+  around = Area {
+    first: Spot.nearest(spot.pick - 1, spot.end - 1),
+    last: Spot.nearest(spot.pick + 1, spot.end + 1),
+  }
+
+  around.find(near => fabric.at(near).upper().condition is :missing) is not none
 }
 
 // Whether the upper thread stays on top for three crossings or more, as it never does in a sound
