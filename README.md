@@ -1,6 +1,6 @@
 # The Invisible Mend
 
-A terminal game of inspecting secondhand tweed. You're offered a bundle of five old cloths, and have three minutes with each. From afar a flaw is only a shimmer. Zoom in until you can follow each thread over and under, mark what you find, and make one offer.
+A terminal game of inspecting secondhand tweed. You're offered a bundle of five old cloths, and have three minutes with each. From afar a flaw is only a shimmer, or a still line of the wrong color. Zoom in until you can follow each thread over and under, mark what you find, and make one offer.
 
     stet build
     tmp/main
@@ -29,7 +29,7 @@ A sound length resells for £200, and each flaw takes something off.
 | Wear: a threadbare patch, a moth hole or a snag | £35 | Threads are thin and pale, or gone |
 | Mend: a darn, an inset or an invisible mend | £10 | It's a neat square of new yarn, with a clear twist |
 
-Slubs, the thick places in the yarn, shimmer too, but they aren't flaws.
+A stray end never shimmers. From afar it's a still line of the wrong color, so look for lines too. Slubs, the thick places in the yarn, shimmer too, but they aren't flaws.
 
 The seller takes each cloth to be sound, and wants 55% to 85% of its worth, according to her mood. She allows for each flaw that you name rightly, and adds £10 for each wrong mark. Your profit is what the cloth is really worth, less what you paid.
 
@@ -44,6 +44,7 @@ The seller takes each cloth to be sound, and wants 55% to 85% of its worth, acco
 
 ## What's only tested
 - The picture: that a distant pixel is the average of its crossings, that the right thread is on top up close, and that each flaw shows at every zoom with 24-bit color. The code that draws the cloth is given only its crossings.
+- The signs from afar: that wear and mends shimmer, that a stray end shows as a line, and that sound cloth with no slub stays still. That each misthreaded end and mispick shimmers is also checked on every cloth as it's dealt, and a cloth that fails is given another history.
 - Dealing: that each flaw finds room, and that every cloth is worth something.
 - Which kind each flaw is, which flaw a mark counts for, and which nearby marks a new one replaces.
 - The screens and their keys: that the clock runs just while the cloth is in view, that the ledger adds up, and that no words give a flaw away before the deal.

@@ -52,7 +52,7 @@ fn specimen(page: Page, light: Light, palette: ColorSupport) {
 fn introduction() {
   ui.column(gap: 1, padding: (2, 0), () => {
     ui.text(
-      "You've been offered five old tweeds, and have three minutes with each. A sound length resells for {pounds(sound_value)}. Zoom in on each shimmer, and mark flaws:"
+      "You've been offered five old tweeds, and have three minutes with each. A sound length resells for {pounds(sound_value)}. A flaw may shimmer, or show as a still line of the wrong color. Zoom in on each, and mark flaws:"
     )
     ui.column(() => {
       for kind in Kind.all {

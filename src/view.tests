@@ -232,6 +232,18 @@ test "the guide has a page for each flaw, and the clock waits for it" {
   expect player.press("\r").contains("2:50")
 }
 
+test "at 80 by 24, the guide's first page says to look for still lines, and all of it fits" {
+  var player = Player()
+  screen = player.press("?")
+  words = screen.words().list().join(" ")
+  expect words.contains("A flaw may shimmer, or show as a still line of the wrong color.")
+  for text in ["▀", "You've been offered", "mark flaws:", "→ shows specimens.", "page 1 of 11"] {
+    expect words.contains(text)
+  }
+
+  expect not screen.contains("…")
+}
+
 test "q asks first in the middle of a bundle, and the cloth and the clock wait for the answer" {
   var player = Player()
   _ = player.wait(10s)
