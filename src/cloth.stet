@@ -4,7 +4,7 @@ import ./draft { Draft, Shaft, Treadle, top_side }
 import ./fabric { Fabric }
 import ./flaw { Flaw, Site }
 import ./grid { End, Pick, Spot }
-import ./yarn { Crossing }
+import ./yarn { Crossing, Thread }
 
 pub type Cloth {
   pub readonly draft: Draft,
@@ -26,19 +26,59 @@ pub type Cloth {
     if @flaws.all(flaw => not flaw.covers(spot)) { @fabric.at(spot) == @draft.crossing(spot) }
   }
 
-  // A misthreaded end follows its wrong shaft at every pick, except where another flaw meets it.
+  // A loom fault runs along its thread from edge to edge, except where another flaw meets it.
   claim every index, flaw in @flaws {
-    if flaw is :misthreading(end, shaft) {
-      every pick: Pick {
-        if is_clear_of_others(@flaws, index, Spot { pick, end }) {
-          @fabric.at(Spot { pick, end }).top == top_side(shaft, @draft.treadle(pick))
-        }
-      }
+    every spot: Spot {
+      if is_clear_of_others(@flaws, index, spot) { follows(@fabric.at(spot), flaw, @draft, spot) }
     }
   }
 
 spec fn is_clear_of_others(flaws: [Flaw], index: Int, spot: Spot) -> Bool {
   every other, flaw in flaws { other == index or not flaw.covers(spot) }
+}
+
+// Whether a crossing on a faulty thread has that thread's fault, and is otherwise as planned. This
+// is said without `covers` or `alter`, in case they're wrong.
+spec fn follows(crossing: Crossing, flaw: Flaw, plan: Draft, spot: Spot) -> Bool {
+  planned = plan.crossing(spot)
+  expected = match flaw {
+    :misthreading(end, shaft) if spot.end == end => Crossing {
+      ..planned,
+      top: top_side(shaft, plan.treadle(spot.pick)),
+    }
+    :stray_end(end, dye) if spot.end == end => Crossing {
+      ..planned,
+      warp: Thread { ..planned.warp, dye },
+    }
+    :mispick(pick, treadle) if spot.pick == pick => Crossing {
+      ..planned,
+      top: top_side(plan.shaft(spot.end), treadle),
+    }
+    else => return true
+  }
+
+  crossing == expected
+}
+
+// A wrong shaft or treadle can weave some crossings rightly, so following it isn't enough. A loom
+// fault also shows all along its thread: each time that the weave repeats its telltale, or for a
+// stray end, each time that it's on top.
+pub proof fn loom_faults_never_fade(cloth: Cloth, index: Size, spot: Spot) {
+  require index < cloth.flaws.size
+  claim if is_clear_of_others(cloth.flaws, index, spot)
+      and should_show(cloth.flaws[index], cloth.telltales[index], cloth.draft, spot) {
+    cloth.fabric.at(spot).face() != cloth.draft.crossing(spot).face()
+  }
+}
+
+spec fn should_show(flaw: Flaw, telltale: Spot, plan: Draft, spot: Spot) -> Bool {
+  match flaw {
+    :misthreading(end, _) =>
+      spot.end == end and plan.treadle(spot.pick) == plan.treadle(telltale.pick)
+    :stray_end(end, _) => spot.end == end and plan.crossing(spot).top is :warp
+    :mispick(pick, _) => spot.pick == pick and plan.shaft(spot.end) == plan.shaft(telltale.end)
+    else => false
+  }
 }
 
 // Weaves a faultless length.
@@ -72,12 +112,25 @@ pub fn Cloth.suffer(edit self, flaw: Flaw) -> Bool {
   fabric = Fabric.weave(spot => @crossing_after(flaw, spot))
   telltale = flaw.area().find(spot => @is_telltale(fabric, spot)) else return false
   prove flaw.covers(telltale) and @is_telltale(fabric, telltale)
-  prove every spot: Spot { fabric.at(spot) == @crossing_after(flaw, spot) }
-  prove every spot: Spot { flaw.covers(spot) or fabric.at(spot) == @fabric.at(spot) }
+  prove every spot: Spot {
+    if @flaws.all(earlier => not earlier.covers(spot)) {
+      follows(fabric.at(spot), flaw, @draft, spot)
+    }
+  } by {
+    first_flaw_here(self, flaw, spot)
+  }
+
   @fabric = fabric
   @flaws.push(flaw)
   @telltales.push(telltale)
   true
+}
+
+// Where no earlier flaw is in the way, the loom's own shaft and treadle are the planned ones.
+proof fn first_flaw_here(cloth: Cloth, flaw: Flaw, spot: Spot) {
+  claim if cloth.flaws.all(earlier => not earlier.covers(spot)) {
+    follows(cloth.crossing_after(flaw, spot), flaw, cloth.draft, spot)
+  }
 }
 
 fn Cloth.crossing_after(self, flaw: Flaw, spot: Spot) -> Crossing {

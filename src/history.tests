@@ -33,6 +33,39 @@ test "a patch's middle is well clear of every other flaw" (tweed: Tweed, seed: u
   }
 }
 
+// The loom fault's thread, from one edge of the cloth to the other, in stretches of four crossings.
+fn stretches(fault: Flaw) -> List<Area> {
+  match fault {
+    :misthreading(end, _) | :stray_end(end, _) => List.filled_by(72, at => Area {
+      first: Spot { pick: 4 * at, end },
+      last: Spot { pick: 4 * at + 3, end },
+    })
+    :mispick(pick, _) => List.filled_by(36, at => Area {
+      first: Spot { pick, end: 4 * at },
+      last: Spot { pick, end: 4 * at + 3 },
+    })
+    else => []
+  }
+}
+
+test "a loom fault shows in every four crossings that no other flaw meets" (
+  tweed: Tweed,
+  seed: u32,
+) {
+  cloth = aged(tweed, 9, seed)
+  for fault in cloth.flaws[..3] {
+    others = cloth.flaws.filter(flaw => flaw != fault)
+    clear = stretches(fault)
+      .filter(stretch => stretch.find(spot => others.any(flaw => flaw.covers(spot))) is none)
+
+    expect 2 * clear.size > stretches(fault).size
+    for stretch in clear {
+      expect stretch.find(spot => cloth.fabric.at(spot).face() != cloth.draft.crossing(spot).face())
+        is not none
+    }
+  }
+}
+
 // Whether any pixel of the area differs between the two cloths.
 fn looks_different(a: Cloth, b: Cloth, area: Area, zoom: Zoom) -> Bool {
   camera = Camera { zoom, left: 0, top: 0, width: 0, height: 0 }
