@@ -29,7 +29,11 @@ pub fn estimate(marks: [Mark]) -> Int { sound_value - marks.sum(mark => Int(mark
 
 fn Mark.is_on(self, flaw: Flaw) -> Bool { flaw.area().distance(@spot) <= mark_reach }
 
-pub fn Mark.names(self, flaw: Flaw) -> Bool { @is_on(flaw) and @kind == flaw.kind() }
+pub fn Mark.names(self, flaw: Flaw) -> Bool {
+  claim result == (@kind == flaw.kind() and flaw.is_within(3, @spot))
+
+  @is_on(flaw) and @kind == flaw.kind()
+}
 
 pub fn Mark.is_right(self, flaws: [Flaw]) -> Bool { flaws.any(flaw => @names(flaw)) }
 

@@ -30,7 +30,16 @@ pub fn Flaw.cause(self) -> Cause {
   }
 }
 
-pub fn Flaw.kind(self) -> Kind { @cause().kind }
+pub fn Flaw.kind(self) -> Kind {
+  // A cloth's value rests on this, so it's said again without the table of causes.
+  claim result == match self {
+    :misthreading(_, _) | :stray_end(_, _) | :mispick(_, _) => :loom_fault
+    :threadbare(_) | :moth_hole(_) | :snag(_) => :wear
+    :darn(_) | :inset(_) | :reweave(_) => :mend
+  }
+
+  @cause().kind
+}
 
 pub fn Flaw.area(self) -> Area {
   match self {
@@ -47,7 +56,27 @@ pub fn Flaw.area(self) -> Area {
   }
 }
 
-pub fn Flaw.covers(self, spot: Spot) -> Bool { @area().has(spot) }
+// Whether the spot is on the flaw's thread or in its patch, or at most this many threads off.
+pub spec fn Flaw.is_within(self, threads: Int, spot: Spot) -> Bool {
+  match self {
+    :misthreading(end, _) | :stray_end(end, _) => end - threads <= spot.end <= end + threads
+    :mispick(pick, _) => pick - threads <= spot.pick <= pick + threads
+    :threadbare(patch)
+      | :moth_hole(patch)
+      | :snag(patch)
+      | :darn(patch)
+      | :inset(patch)
+      | :reweave(patch) => patch.first.pick - threads <= spot.pick <= patch.last.pick + threads
+        and patch.first.end - threads <= spot.end <= patch.last.end + threads
+  }
+}
+
+pub fn Flaw.covers(self, spot: Spot) -> Bool {
+  // A cloth's claims make exceptions for what a flaw covers, so this mustn't be too wide.
+  claim result == @is_within(0, spot)
+
+  @area().has(spot)
+}
 
 // A spot as a flaw finds it. The shaft and the treadle are those that the loom really used there.
 pub data Site { spot: Spot, crossing: Crossing, shaft: Shaft, treadle: Treadle }
