@@ -2,6 +2,7 @@
 
 ## Open questions about the spec
 - How much must wear or a mend shimmer? The exact measure below was given only for misthreaded ends and mispicks. A patch has a ragged edge, so here one of its pixels has to meet it, and not half of them.
+- Is a mark that replaces another "one more" under rule 5? Here it isn't. Where two flaws meet, a right mark within three threads of a right mark for the other flaw replaces it, and the price can rise. Sparing just the marks that are right would break rule 7.
 
 ## Rules that must always hold
 1. Zooming never changes the cloth. What I see from afar is made from the same crossings that I see up close, and from nothing else.

@@ -1,9 +1,9 @@
 // One cloth of the bundle, and the player's dealings over it.
-import ./appraisal { Mark, is_named, mark_reach, value }
+import ./appraisal { Mark, is_named, mark_reach, value, wrong_marks }
 import ./cloth { Cloth }
 import ./flaw { Flaw }
 import ./grid { Spot }
-import ./seller { Seller }
+import ./seller { Seller, better_marks_never_cost }
 import ./tweeds { Tweed }
 
 pub const inspection_time = 3m
@@ -50,13 +50,44 @@ pub fn Lot.spend(edit self, time: Duration) {
 
 // A new mark takes the place of any that are close to it.
 pub fn Lot.mark(edit self, mark: Mark) {
+  claim if old @outcome is none and old @time_left > 0s {
+    @marks == (old @marks).filter(other => are_apart(other.spot, mark.spot)) + [mark]
+  }
+
+  // A right mark never raises her price, unless it takes the place of another right one.
+  claim if is_a_gain(mark, old @marks, @cloth.flaws) {
+    @lowest_price() <= (old self).lowest_price()
+  }
+
   if not @can_inspect() { return }
   @erase(mark.spot)
+  spec kept = @marks
   @marks.push(mark)
+  prove if is_a_gain(mark, old @marks, @cloth.flaws) {
+    @lowest_price() <= (old self).lowest_price()
+  } by {
+    prove every other in old @marks { kept.has(other) or not other.is_right(@cloth.flaws) }
+    better_marks_never_cost(@seller, @cloth.flaws, old @marks, @marks)
+  }
 }
 
 pub fn Lot.erase(edit self, spot: Spot) {
+  claim if old @outcome is none and old @time_left > 0s {
+    @marks == (old @marks).filter(mark => are_apart(mark.spot, spot))
+  }
+
   if @can_inspect() { @marks.retain(mark => mark.spot.distance(spot) > mark_reach) }
+}
+
+// Whether the mark is right, and any that it replaces are wrong.
+spec fn is_a_gain(mark: Mark, marks: [Mark], flaws: [Flaw]) -> Bool {
+  mark.is_right(flaws) and every other in marks {
+    are_apart(other.spot, mark.spot) or not other.is_right(flaws)
+  }
+}
+
+spec fn are_apart(a: Spot, b: Spot) -> Bool {
+  (a.pick - b.pick).abs() > 3 or (a.end - b.end).abs() > 3
 }
 
 // The flaws that the screen may point out.

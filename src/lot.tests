@@ -1,3 +1,5 @@
+import ./grid { Area }
+
 const on_the_fault = Mark { spot: Spot { pick: 100, end: 40 }, kind: :loom_fault }
 
 // This is worth £175. She wants £120 for it, or £105 once she's shown the fault.
@@ -47,4 +49,19 @@ test "marks can be changed until the last moment, and an offer made after it" {
   expect lot.marks == [on_the_fault] and lot.time_left == 0s
   lot.make_offer(105)
   expect lot.outcome == :bought(105)
+}
+
+// Sparing the first mark because it's right would tell the player that it is.
+test "where two flaws meet, a right mark can take the place of another, and lose its flaw" {
+  tweed = Tweed { pattern: :herringbone, colors: :moorland }
+  patch = Area { first: Spot { pick: 95, end: 41 }, last: Spot { pick: 110, end: 56 } }
+  var cloth = Cloth(tweed.draft())
+  expect cloth.suffer(:misthreading(40, 2)) and cloth.suffer(:threadbare(patch))
+  var lot = Lot(tweed, cloth, Seller { mood: :keen, share: 60 })
+  lot.mark(Mark { spot: Spot { pick: 100, end: 43 }, kind: :wear })
+  expect lot.lowest_price() == 99
+  lot.mark(on_the_fault)
+  expect lot.marks == [on_the_fault] and lot.lowest_price() == 105
+  lot.mark(Mark { spot: Spot { pick: 100, end: 44 }, kind: :wear })
+  expect lot.named_count() == 2 and lot.lowest_price() == 84
 }

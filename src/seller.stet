@@ -55,10 +55,15 @@ pub proof fn right_marks_never_cost(
   require more == marks + [mark] and mark.is_right(flaws)
   claim seller.lowest_price(flaws, more) <= seller.lowest_price(flaws, marks)
 
-  prove every flaw in flaws {
-    if is_named(flaw, marks) { is_named(flaw, more) }
-  }
-
   prove conceded(flaws, more) >= conceded(flaws, marks)
   prove wrong_marks(flaws, more) == wrong_marks(flaws, marks)
+}
+
+// Her price doesn't rise when marks change, if no flaw is lost and no more of them are wrong.
+pub proof fn better_marks_never_cost(seller: Seller, flaws: [Flaw], marks: [Mark], better: [Mark]) {
+  require every flaw in flaws { is_named(flaw, better) or not is_named(flaw, marks) }
+  require wrong_marks(flaws, better) <= wrong_marks(flaws, marks)
+  claim seller.lowest_price(flaws, better) <= seller.lowest_price(flaws, marks)
+
+  prove conceded(flaws, better) >= conceded(flaws, marks)
 }
