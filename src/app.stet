@@ -37,6 +37,14 @@ pub fn App.begin_next_bundle(edit self) { self = App { ..App.new(@seed +% 1), no
 pub fn App.next_cloth(edit self) {
   require not @lot.is_open()
 
+  // No cloth is lost from the ledger, or counted twice.
+  claim identical(@done + [@lot] + @waiting, old @done + [old @lot] + old @waiting)
+  claim if (old @waiting).is_empty() {
+    @screen is :ledger
+  } else {
+    @done.size == old @done.size + 1
+  }
+
   if @waiting.is_empty() {
     @screen = :ledger
     return
@@ -90,6 +98,18 @@ pub fn App.delete_digit(edit self) { _ = @typed_offer.pop() }
 
 // This does nothing until an amount has been typed.
 pub fn App.make_offer(edit self) {
+  // The amount that was typed is the one that's paid, if any is.
+  claim if old @lot.outcome is none and (old @typed_offer).to_int() is some(typed) {
+    @typed_offer == ""
+      and if typed >= (old @lot).lowest_price() {
+        @lot.outcome is some(:bought(paid)) and paid == typed
+      } else {
+        @lot.outcome is some(:refused(offered)) and offered == typed
+      }
+  } else {
+    identical(@lot, old @lot)
+  }
+
   amount = @typed_offer.to_int() else return
   @lot.make_offer(Offer(amount))
   @show_outcome()

@@ -1,5 +1,6 @@
 // A bundle of tweeds, and how the player did with it.
 import random
+import ./appraisal { value }
 import ./history
 import ./lot { Lot }
 import ./seller { Seller, share_of }
@@ -32,7 +33,21 @@ pub fn deal(seed: u32) -> List<Lot> {
   lots
 }
 
-pub fn profit(lots: [Lot]) -> Int { lots.sum(lot => lot.profit()) }
+pub fn profit(lots: [Lot]) -> Int {
+  // The books balance: the profit is what the cloths that were bought are worth, less all that was
+  // paid.
+  claim result == lots.sum(lot => fetched(lot)) - lots.sum(lot => paid(lot))
+
+  lots.sum(lot => lot.profit())
+}
+
+spec fn fetched(lot: Lot) -> Int {
+  if lot.outcome is some(:bought(_)) { value(lot.cloth.flaws) } else { 0 }
+}
+
+spec fn paid(lot: Lot) -> Int {
+  if lot.outcome is some(:bought(price)) { price } else { 0 }
+}
 
 // What the player would make by naming every flaw, and offering just the seller's lowest price.
 pub fn best_profit(lots: [Lot]) -> Int {
