@@ -1,12 +1,7 @@
-// A Session runs the view with no terminal.
-import extra/tui
 import ./cause { Cause, Kind }
-import ./cloth { Cloth }
 import ./flaw { Flaw }
 import ./grid { Area, Spot }
-import ./lot { Lot }
-import ./seller { Seller }
-import ./tweeds { Tweed }
+import ./player { Keys, Player }
 import ./zoom { Zoom }
 
 const right = "\x1b[C"
@@ -18,32 +13,6 @@ const backspace = "\x7f"
 // This runs through the middle of the cloth, where the cursor starts.
 const misthreading = Flaw.misthreading(72, 2)
 const darn = Flaw.darn(Area { first: Spot { pick: 20, end: 20 }, last: Spot { pick: 29, end: 29 } })
-
-type Player { state: App, session: ui.Session, palette: ColorSupport = :true_color }
-
-// The seller wants £120 for a cloth that she takes to be sound.
-fn Player.new(flaws: [Flaw] = [], size: (Int, Int) = (80, 24)) -> Player {
-  tweed = Tweed { pattern: :herringbone, colors: :moorland }
-  var cloth = Cloth(tweed.draft())
-  for flaw in flaws { expect cloth.suffer(flaw) }
-  lot = Lot(tweed, cloth, Seller { mood: :keen, share: 60 })
-  Player { state: App { seed: 0, lot }, session: ui.Session.new(size) }
-}
-
-fn Player.frame(edit self) -> tui.Frame {
-  @session.render((edit provider) => with ui.View = edit provider { show(edit @state, @palette) })
-}
-
-// Types the keys, and returns the text that's then on the screen.
-fn Player.press(edit self, keys: Str) -> Text {
-  @session.send_keys(keys)
-  @frame().text()
-}
-
-fn Player.wait(edit self, time: Duration) -> Text {
-  @session.advance(time)
-  @frame().text()
-}
 
 test "the screen shows the cloth and the keys" {
   var player = Player()
@@ -193,10 +162,6 @@ test "a flaw shimmers as time passes" {
   expect player.frame().runs()[1..] != before
 }
 
-fn Player.with_bundle(seed: u32, size: (Int, Int) = (80, 24)) -> Player {
-  Player { state: App.new(seed), session: ui.Session.new(size) }
-}
-
 test "each cloth of a bundle starts afresh, and the ledger adds them up" {
   var player = Player.with_bundle(7), total = 0
   for number in 1..=5 {
@@ -271,53 +236,6 @@ test "without colors, a flaw can still be seen in the hand" {
   var sound = Player(), flawed = Player([each(misthreading, :stray_end(72, :oatmeal))])
   (sound.palette, flawed.palette) = (:no_color, :no_color)
   expect sound.press("++") != flawed.press("++")
-}
-
-type Key =
-  | left
-  | far_right
-  | up
-  | closer
-  | farther
-  | loom
-  | wear
-  | erase
-  | tab
-  | offer
-  | digit
-  | enter
-  | pass
-  | next
-  | guide
-  | back
-  | quit
-  | wait_a_minute
-
-type Keys = List<Key> where it.size <= 30
-
-table bytes_of(key: Key) -> Str {
-  :left          => "h"
-  :far_right     => "L"
-  :up            => "K"
-  :closer        => "+"
-  :farther       => "-"
-  :loom          => "1"
-  :wear          => "2"
-  :erase         => "x"
-  :tab           => "\t"
-  :offer         => "o"
-  :digit         => "9"
-  :enter         => "\r"
-  :pass          => "p"
-  :next          => "n"
-  :guide         => "?"
-  :back          => "\x1b"
-  :quit          => "q"
-  :wait_a_minute => ""
-}
-
-fn Player.take_step(edit self, key: Key) -> Text {
-  if key is :wait_a_minute { @wait(1m) } else { @press(bytes_of(key)) }
 }
 
 // The cloth is drawn in colors alone, so a screen's text is all that it says besides the picture.

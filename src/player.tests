@@ -1,0 +1,90 @@
+// Plays the game with no terminal. The tests of several screens use this.
+import colors { ColorSupport }
+import extra/term_ui as ui
+import extra/tui
+import ./app { App }
+import ./cloth { Cloth }
+import ./flaw { Flaw }
+import ./lot { Lot }
+import ./seller { Seller }
+import ./tweeds { Tweed }
+import ./view
+
+pub data Player { state: App, session: ui.Session, palette: ColorSupport = :true_color }
+
+// The seller wants £120 for a cloth that she takes to be sound.
+pub fn Player.new(flaws: [Flaw] = [], size: (Int, Int) = (80, 24)) -> Player {
+  tweed = Tweed { pattern: :herringbone, colors: :moorland }
+  var cloth = Cloth(tweed.draft())
+  for flaw in flaws { expect cloth.suffer(flaw) }
+  lot = Lot(tweed, cloth, Seller { mood: :keen, share: 60 })
+  Player { state: App { seed: 0, lot }, session: ui.Session.new(size) }
+}
+
+pub fn Player.with_bundle(seed: u32, size: (Int, Int) = (80, 24)) -> Player {
+  Player { state: App.new(seed), session: ui.Session.new(size) }
+}
+
+pub fn Player.frame(edit self) -> tui.Frame {
+  @session.render((edit provider) => with ui.View = edit provider {
+    view.show(edit @state, @palette)
+  })
+}
+
+// Types the keys, and returns the text that's then on the screen.
+pub fn Player.press(edit self, keys: Str) -> Text {
+  @session.send_keys(keys)
+  @frame().text()
+}
+
+pub fn Player.wait(edit self, time: Duration) -> Text {
+  @session.advance(time)
+  @frame().text()
+}
+
+pub type Key =
+  | left
+  | far_right
+  | up
+  | closer
+  | farther
+  | loom
+  | wear
+  | erase
+  | tab
+  | offer
+  | digit
+  | enter
+  | pass
+  | next
+  | guide
+  | back
+  | quit
+  | wait_a_minute
+
+pub type Keys = List<Key> where it.size <= 30
+
+table bytes_of(key: Key) -> Str {
+  :left          => "h"
+  :far_right     => "L"
+  :up            => "K"
+  :closer        => "+"
+  :farther       => "-"
+  :loom          => "1"
+  :wear          => "2"
+  :erase         => "x"
+  :tab           => "\t"
+  :offer         => "o"
+  :digit         => "9"
+  :enter         => "\r"
+  :pass          => "p"
+  :next          => "n"
+  :guide         => "?"
+  :back          => "\x1b"
+  :quit          => "q"
+  :wait_a_minute => ""
+}
+
+pub fn Player.take_step(edit self, key: Key) -> Text {
+  if key is :wait_a_minute { @wait(1m) } else { @press(bytes_of(key)) }
+}
