@@ -1,0 +1,153 @@
+// Plays whole bundles, keeps books from the rules alone, and compares them with the screens.
+import ./appraisal { Mark }
+import ./cause { Kind }
+import ./flaw { Flaw }
+import ./grid { Spot }
+import ./player { Player }
+
+type Digit = Int where 0 <= it <= 9
+type Miss = Int where -5 <= it <= 5
+
+// A mark near the middle of one of the flaws. With no kind, it has that flaw's.
+data Aim { flaw: u8, right: Miss, down: Miss, kind: Kind? }
+
+type Typing = digit(Digit) | backspace | look_again
+type Ending = offer_as_typed | offer_near_her_price(Miss) | pass
+
+data Turn { aims: List<Aim>, runs_out_of_time: Bool, typing: List<Typing>, ending: Ending }
+  where aims.size <= 5 and typing.size <= 6
+
+table cost(kind: Kind) -> Int {
+  :loom_fault => 25
+  :wear       => 35
+  :mend       => 10
+}
+
+fn money(amount: Int) -> Text { "{if amount < 0 { "-" } else { "" }}£{amount.abs()}" }
+
+fn is_near(spot: Spot, first: Spot, last: Spot) -> Bool {
+  first.pick - 3 <= spot.pick <= last.pick + 3 and first.end - 3 <= spot.end <= last.end + 3
+}
+
+fn names(mark: Mark, flaw: Flaw) -> Bool {
+  mark.kind == flaw.kind() and is_near(mark.spot, flaw.area().first, flaw.area().last)
+}
+
+fn worth_with(flaws: [Flaw]) -> Int { 200 - flaws.sum(flaw => cost(flaw.kind())) }
+
+// Returns the marks that should then be on the cloth.
+fn make_marks(edit player: Player, flaws: [Flaw], aims: [Aim]) -> List<Mark> {
+  var marks = List<Mark>()
+  for aim in aims {
+    flaw = flaws.get(aim.flaw % max(flaws.size, 1)) else Flaw.mispick(100, 0)
+    middle = flaw.area().middle()
+    spot = Spot.nearest(middle.pick + aim.right, middle.end + aim.down)
+    kind = aim.kind else flaw.kind()
+    marks.retain(mark => not is_near(mark.spot, spot, spot))
+    marks.push(Mark { spot, kind })
+    player.state.cursor = spot
+    expect player.press("{Int(kind) + 1}")
+      .contains("estimate {money(200 - marks.sum(mark => cost(mark.kind)))}")
+  }
+
+  marks
+}
+
+// Returns the amount that the screen then shows, or 0 if it shows none.
+fn type_amount(edit player: Player, typing: [Typing]) -> Int {
+  var amount = 0
+  for step in typing {
+    screen = match step {
+      :digit(digit) => {
+        if amount < 100 { amount = 10 * amount + digit }
+        player.press("{digit}")
+      }
+      :backspace => {
+        amount /= 10
+        player.press("\x7f")
+      }
+      :look_again => {
+        _ = player.press("\x1b")
+        player.press("o")
+      }
+    }
+
+    expect screen.contains(if amount == 0 { "You offer £_" } else { "You offer £{amount}_" })
+  }
+
+  amount
+}
+
+// Returns the offer that was made, if any, and the screen's answer.
+fn haggle(edit player: Player, turn: Turn, lowest: Int) -> (Int?, Text) {
+  screen = if turn.runs_out_of_time { player.wait(3m) } else { player.press("o") }
+  expect screen.contains("You offer £_")
+  var amount = type_amount(edit player, turn.typing)
+  if turn.ending is :offer_near_her_price(miss) {
+    amount = lowest + miss
+    expect player.press("\x7f\x7f\x7f{amount}").contains("You offer £{amount}_")
+  }
+
+  if turn.ending is :pass { return (none, player.press("p")) }
+  if amount == 0 { (none, player.press("\rp")) } else { (amount, player.press("\r")) }
+}
+
+fn has_row(screen: Str, words: Str) -> Bool {
+  screen.lines().any(line => line.words().list().join(" ") == "│ {words} │")
+}
+
+fn check_books(seed: u32, turns: [Turn; 5]) {
+  var player = Player.with_bundle(seed, (80, 20)), rows = List<Text>(), total = 0, best = 0
+  for turn in turns {
+    lot = copy player.state.lot
+    flaws = lot.cloth.flaws
+    marks = make_marks(edit player, flaws, turn.aims)
+    named = flaws.filter(flaw => marks.any(mark => names(mark, flaw)))
+    wrong = marks.count(mark => not flaws.any(flaw => names(mark, flaw)))
+    (worth, lowest) = (worth_with(flaws), worth_with(named) * lot.seller.share / 100 + 10 * wrong)
+    (offer, screen) = haggle(edit player, turn, lowest)
+    var paid = "-"
+    var profit = 0
+    var verdict = "You pass. It's worth £{worth}, and she'd have taken £{lowest}."
+    if offer is some(amount) and amount >= lowest {
+      (paid, profit) = ("£{amount}", worth - amount)
+      result = if profit < 0 { "lose £{-profit}" } else { "make £{profit}" }
+      verdict =
+        "Yours for {paid} (she'd have taken £{lowest}). It's worth £{worth}, so you {result}."
+    } else if offer is some(amount) {
+      verdict = "She refuses £{amount}, but would have taken £{lowest}. It's worth £{worth}."
+    }
+
+    total += profit
+    best += worth - worth * lot.seller.share / 100
+    rows.push("{lot.tweed.title()} {named.size}/{flaws.size} £{worth} {paid} {money(profit)}")
+    expect screen.contains(verdict) and screen.contains("profit {money(total)} ")
+
+    // A second offer isn't heard.
+    expect player.press("o999\r").contains(verdict)
+    _ = player.press("n")
+  }
+
+  ledger = player.press("")
+  expect rows.filter(row => not has_row(ledger, row)) == []
+  expect ledger.lines().count(line => line.contains("£")) == 5 + 2
+  expect has_row(ledger, "Your profit {money(total)}")
+  expect has_row(ledger, "With a perfect eye and perfect nerve £{best}") and total <= best
+}
+
+test "what's typed is what's paid, and the ledger adds up" (seed: u32, turns: [Turn; 5]) {
+  set_time_limit(120s)
+  check_books(seed, turns)
+}
+
+test "the ledger adds up a gain, a loss, a refusal, a pass and an empty offer" {
+  aims = List.filled_by(5, flaw => Aim { flaw: u8(flaw), right: 0, down: 0, kind: none })
+  turn = Turn { aims, runs_out_of_time: each(false, true), typing: [], ending: :offer_as_typed }
+  check_books(8, [
+    Turn { ..turn, ending: :offer_near_her_price(0) },
+    Turn { ..turn, typing: [:digit(9), :digit(0), :look_again, :digit(9), :digit(1)] },
+    Turn { ..turn, ending: :offer_near_her_price(-1) },
+    Turn { ..turn, typing: [:digit(9), :digit(9), :digit(9)], ending: :pass },
+    turn,
+  ])
+}
