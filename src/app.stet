@@ -63,6 +63,14 @@ pub fn App.lots_so_far(self) -> List<Lot> { @done + [@lot] }
 // The clock runs only while the cloth is on the screen. Telling it the same time again does
 // nothing.
 pub fn App.keep_time(edit self, now: Duration) {
+  claim @now == now
+  claim if old @screen is :table and not old @is_leaving and old @lot.outcome is none {
+    @lot.time_left == max(old @lot.time_left - (now - old @now), 0s)
+      and (@screen is :table) == (@lot.time_left > 0s)
+  } else {
+    identical(@lot, old @lot)
+  }
+
   passed = now - replace(edit @now, now)
   if @screen is not :table or @is_leaving { return }
   @lot.spend(passed)
@@ -71,6 +79,8 @@ pub fn App.keep_time(edit self, now: Duration) {
 
 // Once the time is up, the cloth stays folded until the deal is over.
 pub fn App.show_table(edit self) {
+  claim (@screen is :table) == (@lot.time_left > 0s or @lot.outcome is not none)
+
   if @lot.can_inspect() or not @lot.is_open() { @screen = :table } else { @screen = :offer }
 }
 

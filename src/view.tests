@@ -1,3 +1,6 @@
+import screen_io { ScreenIo }
+import sim
+import tasks
 import ./cause { Cause, Kind }
 import ./flaw { Flaw }
 import ./grid { Area, Spot }
@@ -153,6 +156,51 @@ test "the clock stands still while the player thinks about an offer" {
   _ = player.press("o")
   _ = player.wait(1h)
   expect player.press(escape).contains("2:50") and player.wait(5s).contains("2:45")
+}
+
+// The player presses Ctrl-Z after ten seconds, comes back in an hour, and quits after ten more.
+type LunchBreak { started: MonotonicTime }
+
+LunchBreak is ScreenIo {
+  fn size(self) -> (Int, Int) { (40, 8) }
+  fn palette(self) -> ColorSupport { :true_color }
+  fn is_full_screen(self) -> Bool { true }
+  fn hold(self) {}
+  fn release(self) {}
+  fn draw(self, _text: Str) -> ScreenIo.draw { :done }
+  fn write(self, _text: Str) {}
+
+  fn read(self, _max_bytes: Size) -> ScreenIo.read {
+    now = Clock.monotonic() - @started
+    (due, keys) = if now < 1h { (10s, "\x1a") } else { (1h + 20s, "qy") }
+    if tasks.sleep(due - now) is not :woke { return :canceled }
+    :bytes(copy keys.bytes)
+  }
+
+  fn wait_for_resize(self) -> ScreenIo.wait_for_resize {
+    _ = tasks.sleep(24h)
+    :canceled
+  }
+
+  fn suspend(self) -> ScreenIo.suspend {
+    _ = tasks.sleep(1h)
+    :resumed
+  }
+}
+
+test "the clock stands still after Ctrl-Z" {
+  sim.set_max_delay(0ms)  // Late calls would move the keys by a few milliseconds.
+  run_as_written()
+  var state = Player().state
+  started = Clock.monotonic()
+  with ScreenIo = LunchBreak { started } {
+    _ = ui.run(edit state, (edit draft, edit provider) => with ui.View = edit provider {
+      show(edit draft, :true_color)
+    })
+  }
+
+  expect Clock.monotonic() - started >= 1h
+  expect clock_text(state.lot.time_left) == "2:40"
 }
 
 test "a flaw shimmers as time passes" {
