@@ -20,6 +20,7 @@
 - Every misthreaded end and mispick shimmers: from afar, with 24-bit color, over one pass of the light, at least half of the pixels that it runs through rise and fall in lightness by 4 or more. Lightness is 30% of red, 59% of green and 11% of blue, from 0 to 255. One that wouldn't shimmer is never dealt.
 - Wear and mends have at least one pixel that rises and falls as much. A stray end makes at least half of its pixels lighter or darker than sound cloth's by 4 or more.
 - Sound cloth with no slub stays still.
+- At the two closest zooms, a line names the dyes of the two threads at the cursor, and which is on top. That counts as the cloth itself under rule 7. It says nothing of their condition.
 - A mark counts for any flaw of its kind within three threads, at any zoom. A flaw counts once however often it's marked, though the estimate counts every mark.
 - A mark of the wrong kind earns nothing, and costs the same as one on sound cloth.
 - A new mark replaces any within three threads of it, and `x` erases that far.

@@ -50,6 +50,7 @@ pub type Key =
   | farther
   | loom
   | wear
+  | mend
   | erase
   | tab
   | offer
@@ -72,6 +73,7 @@ table bytes_of(key: Key) -> Str {
   :farther       => "-"
   :loom          => "1"
   :wear          => "2"
+  :mend          => "3"
   :erase         => "x"
   :tab           => "\t"
   :offer         => "o"

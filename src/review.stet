@@ -19,6 +19,8 @@ pub table how_to_tell(cause: Cause) -> Str {
 }
 
 pub fn verdict(lot: Lot, outcome: Outcome) -> Text {
+  proved require not lot.is_open()
+
   (worth, lowest) = (pounds(lot.value()), pounds(lot.lowest_price()))
   match outcome {
     :passed => "You pass. It's worth {worth}, and she'd have taken {lowest}."
@@ -33,6 +35,8 @@ pub fn verdict(lot: Lot, outcome: Outcome) -> Text {
 
 // The places worth a second look: every flaw, and then every wrong mark.
 pub fn stops(lot: Lot) -> List<Spot> {
+  proved require not lot.is_open()
+
   var spots = lot.cloth.flaws.map(flaw => flaw.area().middle())
   for mark in lot.marks {
     if not mark.is_right(lot.cloth.flaws) { spots.push_unique(mark.spot) }
@@ -43,6 +47,8 @@ pub fn stops(lot: Lot) -> List<Spot> {
 
 // Returns a headline and an explanation for what's at this spot.
 pub fn remarks(lot: Lot, spot: Spot) -> (Text, Text) {
+  proved require not lot.is_open()
+
   if flaw_near(lot.cloth.flaws, spot) is some(flaw) {
     return (headline(flaw, finding(flaw, lot.cloth.flaws, lot.marks)), how_to_tell(flaw.cause()))
   }

@@ -58,6 +58,8 @@ pub fn show(edit state: App, palette: ColorSupport) {
 }
 
 fn review_lines(state: App, outcome: Outcome) {
+  proved require not state.lot.is_open()
+
   (headline, explanation) = review.remarks(state.lot, state.cursor)
   ui.text(review.verdict(state.lot, outcome), style: chalk.strong)
   ui.label(headline)
