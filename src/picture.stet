@@ -1,11 +1,13 @@
 // Draws a fabric at any zoom. This module is given only the crossings, so it can't show a flaw that
 // isn't in them, or tell one that's scored from anything else.
+part proofs/picture
+
 import ./fabric { Fabric }
 import ./grid { Spot, end_count, pick_count }
 import ./noise { noise }
 import ./rgb { Rgb, Blend }
 import ./sheen { Light, shine }
-import ./yarn { Condition, Side, Thread }
+import ./yarn { Condition, Crossing, Side, Thread }
 import ./zoom { Camera, Zoom }
 
 pub const table_top = Rgb(0x17120f)
@@ -17,6 +19,19 @@ const under_light = 62
 
 // The color of a pixel, counted from the window's top left corner.
 pub fn pixel(fabric: Fabric, camera: Camera, light: Light, column: Int, row: Int) -> Rgb {
+  // At the three farthest zooms, wherever the window and the light are, a pixel is the average of
+  // the crossings in it. In the hand, that's one crossing.
+  claim if camera.zoom is :afar | :arms_length | :in_hand {
+    is_average(result, fabric, light, camera.zoom.span, camera.left + column, camera.top + row)
+  }
+
+  // At the two closest, the middle of a crossing's square is its upper thread, in the same yarn.
+  claim every spot: Spot {
+    if camera.zoom is :glass | :threads and is_middle(camera, spot, column, row) {
+      is_upper_yarn(result, fabric.at(spot), spot)
+    }
+  }
+
   zoom = camera.zoom
   (x, y) = (camera.left + column, camera.top + row)
   if not (0 <= x < zoom.pixel_of(pick_count) and 0 <= y < zoom.pixel_of(end_count)) {
@@ -32,17 +47,35 @@ pub fn pixel(fabric: Fabric, camera: Camera, light: Light, column: Int, row: Int
 
 // From a distance, the eye blends all the crossings that share a pixel.
 fn distant_pixel(fabric: Fabric, zoom: Zoom, light: Light, x: Int, y: Int) -> Rgb {
+  claim is_average(result, fabric, light, zoom.span, x, y)
+
+  (left, top) = (x * zoom.span, y * zoom.span)
   var blend = Blend {}
-  for end in y * zoom.span..(y + 1) * zoom.span {
-    for pick in x * zoom.span..(x + 1) * zoom.span {
-      spot = Spot { pick, end }
-      crossing = fabric.at(spot)
-      color = yarn_color(crossing.upper(), crossing.top, spot)
-      blend.add(color.toward(glint, shine(fabric, spot, light)))
+  for end in top..top + zoom.span {
+    invariant blend.count == (end - top) * zoom.span
+    invariant every channel: Channel {
+      total(blend, channel) == area_total(fabric, light, channel, left, left + zoom.span, top, end)
+    }
+
+    spec above = blend
+    for pick in left..left + zoom.span {
+      invariant every channel: Channel {
+        total(blend, channel)
+          == total(above, channel) + row_total(fabric, light, channel, left, pick, end)
+      }
+
+      blend.add(crossing_color(fabric, Spot { pick, end }, light))
     }
   }
 
   blend.mean()
+}
+
+fn crossing_color(fabric: Fabric, spot: Spot, light: Light) -> Rgb {
+  claim never panics
+
+  crossing = fabric.at(spot)
+  yarn_color(crossing.upper(), crossing.top, spot).toward(glint, shine(fabric, spot, light))
 }
 
 // A pixel's place within the square of its crossing, measured along and across one of the threads.
@@ -107,6 +140,14 @@ fn roundness(across: Int, width: Int) -> Int {
 
 // Tweed is dyed in the fleece, so its tone wanders from thread to thread, and along each.
 fn yarn_color(thread: Thread, side: Side, spot: Spot) -> Rgb {
+  // Sound yarn is within a tenth of its dye's color.
+  claim if thread.condition is :sound {
+    every channel: Channel {
+      dye = level(thread.dye.color, channel)
+      9 * dye / 10 <= level(result, channel) <= 11 * dye / 10
+    }
+  }
+
   (number, along) = if side is :warp { (spot.end, spot.pick) } else { (spot.pick, spot.end) }
   tone = 91 + noise(Int(side), number, -1, 7) + noise(Int(side), number, (along + number) / 3, 13)
   heathered = thread.dye.color.lit(tone)

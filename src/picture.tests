@@ -17,21 +17,24 @@ fn flawed_fabric(pattern: Pattern) -> Fabric {
 // A window that has the cloth's top left corner in its own.
 fn corner(zoom: Zoom) -> Camera { Camera { zoom, left: 0, top: 0, width: 0, height: 0 } }
 
-test "a pixel from afar is the average of its crossings as they look in the hand" {
-  fabric = flawed_fabric(each(Pattern.all))
+fn check_averages(fabric: Fabric, light: Light) {
   for (zoom, span) in [(Zoom.afar, 4), (:arms_length, 2)] {
     for at in 0..(288 / span) * (144 / span) {
       (x, y) = (at % (288 / span), at / (288 / span))
       near = List.filled_by(
         span * span,
-        i => pixel(fabric, corner(:in_hand), 0, x * span + i % span, y * span + i / span),
+        i => pixel(fabric, corner(:in_hand), light, x * span + i % span, y * span + i / span),
       )
-      far = pixel(fabric, corner(zoom), 0, x, y)
+      far = pixel(fabric, corner(zoom), light, x, y)
       expect far.red == near.sum(color => Int(color.red)) / near.size
       expect far.green == near.sum(color => Int(color.green)) / near.size
       expect far.blue == near.sum(color => Int(color.blue)) / near.size
     }
   }
+}
+
+test "a pixel from afar is the average of its crossings as they look in the hand" {
+  check_averages(flawed_fabric(each(Pattern.all)), each(0, 50, 143))
 }
 
 test "the table shows all around the cloth" {

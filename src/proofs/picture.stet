@@ -1,0 +1,77 @@
+// The terms and lemmas for the claims about what's drawn. None of this is built.
+part of picture
+
+type Channel = red | green | blue
+
+spec fn level(color: Rgb, channel: Channel) -> Int {
+  match channel {
+    :red => color.red
+    :green => color.green
+    :blue => color.blue
+  }
+}
+
+spec fn total(blend: Blend, channel: Channel) -> Int {
+  match channel {
+    :red => blend.red
+    :green => blend.green
+    :blue => blend.blue
+  }
+}
+
+// Whether this is the average, rounded down, of a square of `span` crossings a side. `x` and `y`
+// count such squares.
+spec fn is_average(color: Rgb, fabric: Fabric, light: Light, span: Int, x: Int, y: Int) -> Bool {
+  (left, right, top, bottom) = (x * span, (x + 1) * span, y * span, (y + 1) * span)
+  if not (0 <= left < right <= pick_count and 0 <= top < bottom <= end_count) { return true }
+  every channel: Channel {
+    level(color, channel)
+      == area_total(fabric, light, channel, left, right, top, bottom) / (span * span)
+  }
+}
+
+spec fn area_total(
+  fabric: Fabric,
+  light: Light,
+  channel: Channel,
+  left: Int,
+  right: Int,
+  top: Int,
+  bottom: Int,
+) -> Int {
+  range_list(top, bottom).sum(end => row_total(fabric, light, channel, left, right, end))
+}
+
+spec fn row_total(
+  fabric: Fabric,
+  light: Light,
+  channel: Channel,
+  left: Int,
+  right: Int,
+  end: Int,
+) -> Int {
+  range_list(left, right).sum(pick => if 0 <= pick < pick_count and 0 <= end < end_count {
+    level(crossing_color(fabric, Spot { pick, end }, light), channel)
+  } else {
+    0
+  })
+}
+
+spec fn is_middle(camera: Camera, spot: Spot, column: Int, row: Int) -> Bool {
+  size = camera.zoom.scale
+  camera.left + column == spot.pick * size + size / 2
+    and camera.top + row == spot.end * size + size / 2
+}
+
+// Whether this is the upper thread's color, apart from the shading of its round side and its twist.
+spec fn is_upper_yarn(color: Rgb, crossing: Crossing, spot: Spot) -> Bool {
+  yarn = yarn_color(crossing.upper(), crossing.top, spot)
+  crossing.upper().condition is :missing or [92, 112, 128].any(percent => {
+    shaded = yarn.lit(percent)
+    if crossing.upper().condition is :fresh {
+      color == shaded.lit(72) or color == shaded.lit(116)
+    } else {
+      color == shaded
+    }
+  })
+}
