@@ -4,6 +4,7 @@ import ./draft { Draft, Shaft, Treadle, top_side }
 import ./fabric { Fabric }
 import ./flaw { Flaw, Site }
 import ./grid { End, Pick, Spot }
+import ./picture { faces_are_drawn_apart, is_drawn_apart }
 import ./yarn { Crossing, Thread }
 
 pub type Cloth {
@@ -79,6 +80,15 @@ spec fn should_show(flaw: Flaw, telltale: Spot, plan: Draft, spot: Spot) -> Bool
     :mispick(pick, _) => spot.pick == pick and plan.shaft(spot.end) == plan.shaft(telltale.end)
     else => false
   }
+}
+
+// Each flaw is drawn: thread by thread, its telltale isn't the picture that sound cloth would be.
+pub proof fn each_flaw_is_drawn(cloth: Cloth, sound: Fabric, index: Size) {
+  require index < cloth.flaws.size
+  require every spot: Spot { sound.at(spot) == cloth.draft.crossing(spot) }
+  claim is_drawn_apart(cloth.fabric, sound, cloth.telltales[index])
+
+  faces_are_drawn_apart(cloth.fabric, sound, cloth.telltales[index])
 }
 
 // Weaves a faultless length.

@@ -1,6 +1,6 @@
 // Draws a fabric at any zoom. This module is given only the crossings, so it can't show a flaw that
 // isn't in them, or tell one that's scored from anything else.
-part proofs/picture
+part proofs/picture, proofs/squares
 
 import ./fabric { Fabric }
 import ./grid { Spot, end_count, pick_count }
@@ -30,6 +30,13 @@ pub fn pixel(fabric: Fabric, camera: Camera, light: Light, column: Int, row: Int
     if camera.zoom is :glass | :threads and is_middle(camera, spot, column, row) {
       is_upper_yarn(result, fabric.at(spot), spot)
     }
+  }
+
+  // Thread by thread, the window shows the squares that `is_drawn_apart` compares.
+  claim if camera.zoom is :threads
+      and 0 <= camera.left + column < 6 * pick_count
+      and 0 <= camera.top + row < 6 * end_count {
+    result == close_pixel(fabric, :threads, camera.left + column, camera.top + row)
   }
 
   zoom = camera.zoom
@@ -84,6 +91,9 @@ data Offset { along: Int, across: Int, size: Int }
 // Up close, each crossing is a square. The upper thread runs right through it, and the lower one
 // shows on either side of that. Nothing shines, since the player is leaning over the cloth.
 fn close_pixel(fabric: Fabric, zoom: Zoom, x: Int, y: Int) -> Rgb {
+  require 0 <= x < pick_count * zoom.scale and 0 <= y < end_count * zoom.scale
+  claim never panics
+
   size = zoom.scale
   spot = Spot { pick: x / size, end: y / size }
   top = fabric.at(spot).top
