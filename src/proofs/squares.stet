@@ -100,10 +100,12 @@ proof fn upper_hides_lower(fabric: Fabric, spot: Spot, top: Side, along: Strip, 
   spec upper = thread_pixel(fabric, spot, top, Offset { along, across, size: 6 })
   spec lower =
     thread_pixel(fabric, spot, top.other(), Offset { along: across, across: along, size: 6 })
-  claim seen(fabric, spot, top, along, across) == (upper else lower else table_top) by { cases top }
+  claim seen(fabric, spot, top, along, across) == (upper else lower else table_top)
 
   spec (x, y) = if top is :warp { (along, across) } else { (across, along) }
   prove (6 * spot.pick + x) / 6 == spot.pick and (6 * spot.pick + x) % 6 == x
+
+  // The same goes across the cloth.
   prove (6 * spot.end + y) / 6 == spot.end and (6 * spot.end + y) % 6 == y
   prove seen(fabric, spot, top, along, across)
     == close_pixel(fabric, :threads, 6 * spot.pick + x, 6 * spot.end + y)
@@ -141,11 +143,7 @@ proof fn drawn_as_sketched(
   } else {
     square_is_as_sketched(changed, spot, across, along)
     turned(changed, spot, before.top, along, across)
-    prove before.top.other() == after.top
   }
-
-  prove seen(changed, spot, before.top, along, across)
-    != seen(sound, spot, before.top, along, across)
 }
 
 proof fn same_side(after: Crossing, before: Crossing, spot: Spot) {
@@ -172,7 +170,6 @@ proof fn other_side(after: Crossing, before: Crossing, spot: Spot) {
 
   shades_differ(after.upper(), before.upper(), after.top, spot)
   shades_differ(after.thread(before.top), before.upper(), before.top, spot)
-  shades_differ(before.upper(), before.upper(), before.top, spot)
 }
 
 // All that the proof needs to know of the dyes.
