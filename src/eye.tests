@@ -1,14 +1,14 @@
-// What a player can see from afar, measured as the rules word it. The tests of several modules use
-// this, and the game doesn't.
+// What a player can see, measured as the rules word it. The tests of several modules use this, and
+// the game doesn't.
 import ./fabric { Fabric }
 import ./grid { Area }
 import ./picture
 import ./sheen { Light }
-import ./zoom { Camera }
+import ./zoom { Camera, Zoom }
 
 // From 0 to 255, and not rounded.
-pub fn lightness(fabric: Fabric, light: Light, x: Int, y: Int) -> F64 {
-  camera = Camera { zoom: :afar, left: 0, top: 0, width: 0, height: 0 }
+pub fn lightness(fabric: Fabric, light: Light, x: Int, y: Int, zoom: Zoom = :afar) -> F64 {
+  camera = Camera { zoom, left: 0, top: 0, width: 0, height: 0 }
   color = picture.pixel(fabric, camera, light, x, y)
   F64(30 * Int(color.red) + 59 * Int(color.green) + 11 * Int(color.blue)) / 100.0
 }
@@ -45,4 +45,27 @@ pub fn shows_a_line(fabric: Fabric, sound: Fabric, thread: Area) -> Bool {
   along = pixels(thread)
   2 * along.count(((x, y)) => (lightness(fabric, 0, x, y) - lightness(sound, 0, x, y)).abs() >= 4.0)
     >= along.size
+}
+
+// For each pixel that the area runs through at this zoom, how much lighter or darker it gets than
+// on sound cloth. Up close the light makes no difference.
+pub fn contrasts(fabric: Fabric, sound: Fabric, area: Area, zoom: Zoom) -> List<F64> {
+  frames = if zoom is :afar { 18 } else if zoom.scale == 1 { 3 } else { 1 }
+  var found = List<F64>()
+  for y in zoom.pixel_of(area.first.end)..zoom.pixel_of(area.last.end) + zoom.scale {
+    for x in zoom.pixel_of(area.first.pick)..zoom.pixel_of(area.last.pick) + zoom.scale {
+      var most = 0.0
+      for frame in 0..frames {
+        light = sheen.light_at(3600ms * frame / frames)
+        most = max(
+          most,
+          (lightness(fabric, light, x, y, zoom) - lightness(sound, light, x, y, zoom)).abs(),
+        )
+      }
+
+      found.push(most)
+    }
+  }
+
+  found
 }

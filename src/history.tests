@@ -86,6 +86,27 @@ test "every flaw that's dealt can be seen at every zoom" (tweed: Tweed, seed: u3
   }
 }
 
+// The signs from afar have a test of their own, below.
+fn check_plain_to_see(cloth: Cloth) {
+  sound = Cloth(cloth.draft)
+  for flaw in cloth.flaws {
+    for zoom in [Zoom.arms_length, :in_hand, :glass, :threads] {
+      contrasts = eye.contrasts(cloth.fabric, sound.fabric, flaw.area(), zoom)
+      expect 4 * contrasts.count(contrast => contrast >= 4.0) >= contrasts.size
+      expect contrasts.any(contrast => contrast >= if zoom is :arms_length { 8.0 } else { 16.0 })
+    }
+  }
+}
+
+test "zoomed in, a quarter of each flaw's pixels are plainly changed" (tweed: Tweed, seed: u32) {
+  set_time_limit(120s)
+  check_plain_to_see(aged(tweed, 9, seed))
+}
+
+test "zoomed in, every flaw is plain in every pattern and colorway" {
+  check_plain_to_see(aged(Tweed { pattern: each(Pattern.all), colors: each(Colorway.all) }, 9, 1))
+}
+
 test "there's a wrong color for every dye" {
   right = each(Dye.all)
   expect Dye.all.any(dye => dye.color.contrast(right.color) >= least_contrast)
