@@ -1,5 +1,6 @@
 import random
-import ./grid { center }
+import ./bundle
+import ./grid { Area, center }
 import ./history
 import ./tweeds { Pattern, Tweed }
 import ./yarn { Crossing }
@@ -112,4 +113,89 @@ test "up close, new yarn has a twist that old yarn has lost" {
     along_the_top = List.filled_by(6, x => pixel(fabric, corner(:threads), 0, 60 + x, 62))
     expect Set.of(along_the_top).size == shades
   }
+}
+
+// Which rows of a crossing's square its warp covers, or which columns its weft does.
+table strips(zoom: Zoom, condition: Condition) -> Str {
+  _      | :missing         => "......"
+  _      | :slub            => "######"
+  :glass | :worn            => ".#."
+  :glass | :sound or :fresh => "##."
+  _      | :worn            => "..##.."
+  _      | :sound or :fresh => ".####."
+}
+
+// The thread that should show at this pixel of a crossing's square, if either does.
+fn showing(crossing: Crossing, zoom: Zoom, x: Int, y: Int) -> Side? {
+  if zoom is :in_hand {
+    return if crossing.upper().condition is :missing { none } else { crossing.top }
+  }
+
+  has_warp = strips(zoom, crossing.warp.condition)[y] == '#'
+  has_weft = strips(zoom, crossing.weft.condition)[x] == '#'
+  if has_warp and has_weft {
+    crossing.top
+  } else if has_warp {
+    :warp
+  } else if has_weft {
+    :weft
+  } else {
+    none
+  }
+}
+
+fn redyed(thread: Thread) -> Thread {
+  Thread { ..thread, dye: if thread.dye is :navy { :straw } else { :navy } }
+}
+
+// A pixel shows a thread if it changes when that thread is dyed another color.
+fn check_threads(fabric: Fabric, areas: [Area], light: Light) {
+  new_warp =
+    Fabric.weave(spot => Crossing { ..fabric.at(spot), warp: redyed(fabric.at(spot).warp) })
+  new_weft =
+    Fabric.weave(spot => Crossing { ..fabric.at(spot), weft: redyed(fabric.at(spot).weft) })
+  for zoom in [Zoom.in_hand, :glass, :threads] {
+    (camera, size) = (corner(zoom), zoom.scale)
+    for area in areas {
+      for y in area.first.end * size..(area.last.end + 1) * size {
+        for x in area.first.pick * size..(area.last.pick + 1) * size {
+          side =
+            showing(fabric.at(Spot { pick: x / size, end: y / size }), zoom, x % size, y % size)
+          color = pixel(fabric, camera, light, x, y)
+          expect (color != pixel(new_warp, camera, light, x, y)) == (side == :warp)
+          expect (color != pixel(new_weft, camera, light, x, y)) == (side == :weft)
+          expect side is not none or zoom is :in_hand or color == table_top
+        }
+      }
+    }
+  }
+}
+
+fn around(spot: Spot) -> Area {
+  Area {
+    first: Spot.nearest(spot.pick - 8, spot.end - 8),
+    last: Spot.nearest(spot.pick + 8, spot.end + 8),
+  }
+}
+
+type Place = Int where 0 <= it < bundle.bundle_size
+
+test "a dealt cloth shows the same threads at the three closest zooms" (
+  seed: u32,
+  place: Place,
+  spot: Spot,
+  light: Light,
+) {
+  set_time_limit(120s)
+  cloth = bundle.deal(seed)[place].cloth
+  check_threads(cloth.fabric, cloth.flaws.map(flaw => flaw.area()) + [around(spot)], light)
+}
+
+test "every flaw and every corner shows the same threads at the three closest zooms" {
+  var rng = random.new(1)
+  plan = Tweed { pattern: each(Pattern.all), colors: :hillside }.draft()
+  cloth = history.secondhand(plan, 9, edit rng)
+  corners =
+    [(0, 0), (287, 0), (0, 143), (287, 143)].map(((pick, end)) => around(Spot { pick, end }))
+  check_threads(cloth.fabric, cloth.flaws.map(flaw => flaw.area()) + corners, 0)
 }
