@@ -1,5 +1,8 @@
+import codec
+import sha256
 import ./appraisal { Mark }
 import ./eye
+import ./flaw { Flaw }
 import ./grid { Area, Spot }
 import ./lot { Offer }
 
@@ -52,6 +55,71 @@ test "a small moth hole in pale yarn shimmers" {
 test "a bundle's number keeps its values and prices" {
   expect deal(8).map(lot => (lot.value(), lot.lowest_price()))
     == [(80, 146), (155, 166), (165, 142), (200, 146), (70, 148)]
+}
+
+// Everything that's dealt, with a line for each seller and tweed, and one for each flaw.
+fn listing(seed: u32) -> List<Text> {
+  deal(seed).flat_map(lot => {
+    heading =
+      "{lot.tweed.title()}, grain {lot.tweed.grain}, {lot.seller.mood.name} {lot.seller.share}"
+    [heading] + lot.cloth.flaws.map(flaw => "  {flaw_text(flaw)}")
+  })
+}
+
+fn flaw_text(flaw: Flaw) -> Text {
+  (first, last) = (flaw.area().first, flaw.area().last)
+  match flaw {
+    :misthreading(end, shaft) => "end {end} on shaft {shaft}"
+    :stray_end(end, dye) => "end {end} in {dye.name}"
+    :mispick(pick, treadle) => "pick {pick} on treadle {treadle}"
+    else => "{flaw.cause().name} from {first.pick},{first.end} to {last.pick},{last.end}"
+  }
+}
+
+// Its first cloth had a dull fault, and was given another history.
+test "bundle 2 is dealt as it always has been" {
+  expect listing(2) == [
+    "moss and straw herringbone, grain 3001509573, keen 64",
+    "  end 15 on shaft 1",
+    "  moth_hole from 107,31 to 111,36",
+    "  snag from 85,83 to 85,95",
+    "  darn from 181,59 to 191,68",
+    "heather and oatmeal striped hopsack, grain 1748138960, patient 71",
+    "  end 29 in oatmeal",
+    "  moth_hole from 163,53 to 167,59",
+    "  snag from 122,65 to 132,65",
+    "navy and mist gun club check, grain 3564048872, keen 63",
+    "peat and oatmeal houndstooth, grain 552010351, patient 74",
+    "  threadbare from 202,119 to 220,132",
+    "  snag from 257,7 to 257,16",
+    "  darn from 253,115 to 261,125",
+    "  inset from 61,86 to 73,100",
+    "  reweave from 71,21 to 82,29",
+    "peat and straw glen check, grain 1605908459, patient 75",
+    "  end 46 on shaft 1",
+    "  pick 112 on treadle 1",
+  ]
+}
+
+// Dealing asks the picture whether a fault shimmers, and a stray end's dye is chosen by its color.
+// So a change of color or gloss can fail this, and would change a bundle that a player has passed
+// on.
+test "the first thousand bundles are dealt as they always have been" {
+  set_time_limit(120s)
+  (first, digest) = each(
+    (0, "acd579bae61ef3f0"),
+    (100, "c7ad50989316aa24"),
+    (200, "fb8308f27aabaaef"),
+    (300, "533772507b4a9999"),
+    (400, "593e4b8fd31be7c5"),
+    (500, "573e9f5a6a5cd599"),
+    (600, "e537d371a40e101b"),
+    (700, "d9658e9b0e292c0a"),
+    (800, "ba94aa1497d0aa15"),
+    (900, "bfce4303f0208e13"),
+  )
+  text = List.filled_by(100, at => listing(u32(first + at)).join("\n")).join("\n\n")
+  expect codec.hex(sha256.sha256(text))[..16] == digest
 }
 
 test "on a cloth with no flaws, only the pixels at its slubs change with the light" {
