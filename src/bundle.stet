@@ -13,11 +13,17 @@ const flaw_counts: List<Size> = [0, 1, 2, 2, 3, 3, 3, 4, 4, 5]
 
 // No two cloths share a pattern or a colorway.
 pub fn deal(seed: u32) -> List<Lot> {
+  // There are five cloths. Each is worth something, and has its three minutes to come.
+  claim result.size == 5
+  claim every lot in result { is_fair(lot) }
+
   var rng = random.new(seed), lots = List<Lot>()
   patterns = rng.sample(Pattern.all, bundle_size)
   colorways = rng.sample(Colorway.all, bundle_size)
   counts = rng.sample(flaw_counts, bundle_size)
   for index in 0..bundle_size {
+    invariant lots.size == index and every lot in lots { is_fair(lot) }
+
     tweed = Tweed {
       pattern: patterns[index],
       colors: colorways[index],
@@ -31,6 +37,13 @@ pub fn deal(seed: u32) -> List<Lot> {
   }
 
   lots
+}
+
+spec fn is_fair(lot: Lot) -> Bool {
+  lot.cloth.flaws.size <= 5
+    and value(lot.cloth.flaws) > 0
+    and lot.time_left == 3m
+    and lot.outcome is none
 }
 
 pub fn profit(lots: [Lot]) -> Int {

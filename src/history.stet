@@ -24,6 +24,7 @@ const least_contrast = 40
 // Weaves the draft, and gives it `count` flaws, each with a different cause.
 pub fn secondhand(plan: Draft, count: Size, edit rng: Rng) -> Cloth {
   require count <= Cause.all.size
+  claim result.flaws.size == count
 
   causes = rng.sample(Cause.all, count).sorted_by(cause => Int(cause))
 
@@ -31,7 +32,12 @@ pub fn secondhand(plan: Draft, count: Size, edit rng: Rng) -> Cloth {
   // faults are dull, so a few tries are enough.
   loop {
     var cloth = Cloth(plan)
-    for cause in causes { inflict(edit cloth, cause, edit rng) }
+    for at, cause in causes {
+      invariant cloth.flaws.size == at
+
+      inflict(edit cloth, cause, edit rng)
+    }
+
     if not has_dull_fault(cloth) { return cloth }
   }
 }
@@ -46,6 +52,8 @@ fn has_dull_fault(cloth: Cloth) -> Bool {
 
 // There's always room for one flaw of each cause, so a few tries are enough.
 fn inflict(edit cloth: Cloth, cause: Cause, edit rng: Rng) {
+  claim cloth.flaws.size == old cloth.flaws.size + 1
+
   loop {
     flaw = propose(cause, cloth.draft, edit rng)
     if cloth.flaws.all(earlier => are_apart(earlier, flaw)) and cloth.suffer(flaw) { return }

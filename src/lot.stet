@@ -34,6 +34,8 @@ pub type Lot {
   }
 
 pub fn Lot.new(tweed: Tweed, take cloth: Cloth, seller: Seller) -> Lot {
+  claim result.time_left == 3m and result.outcome is none and result.marks.is_empty()
+
   Lot { tweed, cloth: Frozen.of(cloth), seller }
 }
 

@@ -103,7 +103,6 @@ proof fn upper_hides_lower(fabric: Fabric, spot: Spot, top: Side, along: Strip, 
   claim seen(fabric, spot, top, along, across) == (upper else lower else table_top)
 
   spec (x, y) = if top is :warp { (along, across) } else { (across, along) }
-  prove (6 * spot.pick + x) / 6 == spot.pick and (6 * spot.pick + x) % 6 == x
 
   // The same goes across the cloth.
   prove (6 * spot.end + y) / 6 == spot.end and (6 * spot.end + y) % 6 == y
@@ -122,10 +121,6 @@ proof fn square_is_as_sketched(fabric: Fabric, spot: Spot, along: Strip, across:
   thread_is_a_strand(fabric, spot, top.other(), across, along)
 }
 
-proof fn turned(fabric: Fabric, spot: Spot, side: Side, along: Strip, across: Strip) {
-  claim seen(fabric, spot, side, along, across) == seen(fabric, spot, side.other(), across, along)
-}
-
 proof fn drawn_as_sketched(
   changed: Fabric,
   sound: Fabric,
@@ -142,7 +137,6 @@ proof fn drawn_as_sketched(
     square_is_as_sketched(changed, spot, along, across)
   } else {
     square_is_as_sketched(changed, spot, across, along)
-    turned(changed, spot, before.top, along, across)
   }
 }
 
