@@ -104,6 +104,9 @@ proof fn upper_hides_lower(fabric: Fabric, spot: Spot, top: Side, along: Strip, 
 
   spec (x, y) = if top is :warp { (along, across) } else { (across, along) }
 
+  // The pixel is in this crossing's square, at this offset.
+  prove (6 * spot.pick + x) / 6 == spot.pick and (6 * spot.pick + x) % 6 == x
+
   // The same goes across the cloth.
   prove (6 * spot.end + y) / 6 == spot.end and (6 * spot.end + y) % 6 == y
   prove seen(fabric, spot, top, along, across)
