@@ -34,20 +34,39 @@ A stray end never shimmers. From afar it's a still line of the wrong color, so l
 The seller takes each cloth to be sound, and wants 55% to 85% of its worth, according to her mood. She allows for each flaw that you name rightly, and adds £10 for each wrong mark. Your profit is what the cloth is really worth, less what you paid.
 
 ## What's proved
-- A misthreaded end follows its wrong shaft along the cloth's whole length, except where another flaw meets it.
-- A mend changes no crossing outside its patch, and every crossing that no listed flaw covers is just as the draft says.
+The cloth:
+- A misthreaded end, a stray end and a mispick each run from edge to edge, except where another flaw meets them. A stray end shows wherever it's on top. The other two show each time that the weave comes back to the treadle or shaft that first gave them away. That this happens in every four crossings is only tested.
+- A mend changes no crossing outside its patch, and every crossing that no listed flaw covers is just as the draft says. What wear and mends do inside their patches is only tested.
 - Each listed flaw changes what shows at a crossing that no other flaw covers: which thread is on top, or its dye or condition. That's checked whenever a flaw is added, and one that wouldn't show is left out.
-- A cloth's value is £200, less the costs above for its listed flaws. Marks, offers and the clock don't change the cloth.
-- The seller accepts an offer exactly when it reaches her lowest price. You pay what you offered, or nothing if she refuses or you pass, and a deal is final.
-- Adding a right mark to those that you have never raises her lowest price. If you name every flaw and nothing else, that price is below the value of any cloth that's worth something.
-- A cloth's clock never shows more than three minutes or gains time, and once it has run out, the marks can't change.
+- A bundle has five cloths. Each has at most five flaws, and is worth something.
+
+The picture, in 24-bit color and before it's put on the terminal:
+- At the two farthest zooms, each pixel is the average of its crossings as they look in the hand, wherever the light and the window are. How a crossing looks in the hand is only tested.
+- At the two closest zooms, the middle of each crossing has the color of its upper thread, shaded, unless that thread is gone. The rest of its square is only tested.
+- At the closest zoom, each flaw changes at least one pixel from what sound cloth would have. How plainly it shows is only tested.
+
+Money:
+- A cloth's value is £200, less the costs above for its listed flaws, each of the kind that the table gives. Marks, offers and the clock don't change the cloth.
+- A mark names just the flaws of its kind within three threads. A new mark replaces just the marks within three threads, and `x` erases just those.
+- A right mark never raises the seller's lowest price, unless it replaces another right mark. If you name every flaw and nothing else, that price is below the value of any cloth that's worth something. Its exact amount is only tested.
+- The seller accepts an offer exactly when it reaches her lowest price. You pay the number in the offer's field, or nothing if she refuses or you pass, and a deal is final.
+- The profit on a list of cloths is the value of those that were bought, less what was paid. Taking the next cloth loses none from the bundle, and repeats none.
+
+Time and secrecy:
+- A cloth is dealt with three minutes on its clock, which never gains time. Once it has run out, the marks can't change.
+- Each time that the clock is moved on, it loses just the time that has passed if the cloth is on the table before its deal, and otherwise none. When it reaches zero, the cloth is put away.
+- Before a deal, the list of flaws to outline is empty, and the verdict, the remarks on flaws and Tab's list of them are never worked out.
+
+No proof says what the keys do, or what the screens draw and say.
 
 ## What's only tested
-- The picture: that a distant pixel is the average of its crossings, that the right thread is on top up close, and that each flaw shows at every zoom with 24-bit color. The code that draws the cloth is given only its crossings.
+- The picture of the cloths that are dealt: that each pixel at the three closest zooms shows the thread that it should, and that the screen has that picture and no hint.
+- How plainly flaws show: at each of the four closer zooms, a quarter of a flaw's pixels change in lightness by 4 or more. With no colors, each flaw changes the characters at the closest zoom.
 - The signs from afar: that wear and mends shimmer, that a stray end shows as a line, and that sound cloth with no slub stays still. That each misthreaded end and mispick shimmers is also checked on every cloth as it's dealt, and a cloth that fails is given another history.
-- Dealing: that each flaw finds room, and that every cloth is worth something.
-- Which kind each flaw is, which flaw a mark counts for, and which nearby marks a new one replaces.
-- The screens and their keys: that the clock runs just while the cloth is in view, that the ledger adds up, and that no words give a flaw away before the deal.
+- Dealing: that each flaw finds room, and that bundles 0 to 999 keep their cloths, flaws and sellers.
+- The offer and the ledger: that the digits typed are the ones shown and paid, and that the prices, verdicts and totals match books that the test keeps, over generated games.
+- That the clock runs just while the cloth is in view, and stops for Ctrl-Z.
+- That before the deal, no word or style on the screen depends on any of the nine flaws, apart from the line that names the threads at the cursor. That's tried on one pattern.
 
 Indexes and arithmetic that the compiler can't prove safe are checked at run time.
 
@@ -60,3 +79,4 @@ Indexes and arithmetic that the compiler can't prove safe are checked at run tim
 | appraisal, seller, lot, bundle | Marks, value, haggling and the clock |
 | app, guide, review | The state of the interface, and what it explains |
 | view, the other views, paint, cells | The screens and their keys |
+| proofs/ | The terms and lemmas for the claims about the picture |
