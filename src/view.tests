@@ -150,6 +150,13 @@ test "after three minutes the cloth is folded away, and only an offer is left" {
   expect player.press("p").contains("▀") and player.wait(1h).contains("You pass.")
 }
 
+test "a mark that comes just too late isn't the first digit of the offer" {
+  var player = Player()
+  _ = player.wait(3m + 100ms)
+  _ = player.press("3o95\r")
+  expect player.state.lot.outcome == :refused(95)
+}
+
 test "the clock stands still while the player thinks about an offer" {
   var player = Player()
   _ = player.wait(10s)
