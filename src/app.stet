@@ -71,6 +71,10 @@ pub fn App.keep_time(edit self, now: Duration) {
     identical(@lot, old @lot)
   }
 
+  // Only the player opens the offer. If the clock did, a key that was meant for the cloth could
+  // become part of the amount.
+  claim (@screen is :offer) == (old @screen is :offer)
+
   passed = now - replace(edit @now, now)
   if @screen is not :table or @is_leaving { return }
   @lot.spend(passed)

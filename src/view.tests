@@ -157,6 +157,22 @@ test "a mark that comes just too late isn't the first digit of the offer" {
   expect player.state.lot.outcome == :refused(95)
 }
 
+test "whenever the time runs out, the offer is empty when the player first opens it" (
+  before: Keys,
+  after: Keys,
+) {
+  set_time_limit(120s)
+  var player = Player([], (40, 24))
+  for key in before.filter(key => key is not :offer | :pass) { _ = player.take_step(key) }
+  _ = player.wait(3m)
+  for key in after.filter(key => key is not :offer | :pass) { _ = player.take_step(key) }
+  expect player.state.lot.is_open() and player.state.typed_offer == ""
+  if player.session.has_quit() { return }
+
+  _ = player.press(escape)  // The guide or the question about quitting may be open.
+  expect player.press("o").contains("You offer £_")
+}
+
 test "the clock stands still while the player thinks about an offer" {
   var player = Player()
   _ = player.wait(10s)
