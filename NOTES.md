@@ -25,7 +25,7 @@
 - A mark of the wrong kind earns nothing, and costs the same as one on sound cloth.
 - A new mark replaces any within three threads of it, and `x` erases that far.
 - The clock runs only while the cloth is on the screen. It stops for the guide, the offer, the question about quitting and Ctrl-Z.
-- When the time is up, the player can still make an offer or pass. After the deal she can look for as long as she likes.
+- When the time is up, the player can still make an offer or pass. The offer waits for `o`, so that a late mark isn't taken as a digit. After the deal she can look for as long as she likes.
 - An offer is from £1 to £999. There's no purse, so the profit can be negative.
 - A bundle's number always deals the same cloths, flaws and sellers, from one version to the next. Dealing depends on the dyes' colors and on the gloss, so a change to those has to keep it so.
 - Enter at the ledger deals the bundle with the next number. Nothing is saved, and quitting prints the profit and the bundle's number.

@@ -9,7 +9,7 @@ import ./zoom { Zoom }
 
 const max_offer_digits = 3
 
-pub type Screen = guide | table | offer | ledger
+pub type Screen = guide | table | time_up | offer | ledger
 
 pub data App {
   seed: u32,
@@ -85,7 +85,7 @@ pub fn App.keep_time(edit self, now: Duration) {
 pub fn App.show_table(edit self) {
   claim (@screen is :table) == (@lot.time_left > 0s or @lot.outcome is not none)
 
-  if @lot.can_inspect() or not @lot.is_open() { @screen = :table } else { @screen = :offer }
+  if @lot.can_inspect() or not @lot.is_open() { @screen = :table } else { @screen = :time_up }
 }
 
 // Moves the cursor by a number of steps, whose length suits the zoom.

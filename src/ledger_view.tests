@@ -80,8 +80,8 @@ fn type_amount(edit player: Player, typing: [Typing]) -> Int {
 
 // Returns the offer that was made, if any, and the screen's answer.
 fn haggle(edit player: Player, turn: Turn, lowest: Int) -> (Int?, Text) {
-  screen = if turn.runs_out_of_time { player.wait(3m) } else { player.press("o") }
-  expect screen.contains("You offer £_")
+  if turn.runs_out_of_time { expect player.wait(3m).contains("Time's up") }
+  expect player.press("o").contains("You offer £_")
   var amount = type_amount(edit player, turn.typing)
   if turn.ending is :offer_near_her_price(miss) {
     amount = lowest + miss

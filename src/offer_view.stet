@@ -9,8 +9,7 @@ import ./seller { Mood, share_of, wrong_mark_penalty }
 import ./widgets { card, is_typed, key_hints, ledger_line, pounds }
 
 pub fn show(edit state: App) {
-  title = if state.lot.can_inspect() { "Your offer" } else { "Time's up. Your offer?" }
-  card(title, () => {
+  card("Your offer", () => {
     reckoning(state.lot.marks)
     ui.text(advice(state.lot.seller.mood, estimate(state.lot.marks)))
     ui.label("You offer £{state.typed_offer}_", style: chalk.strong)
@@ -27,7 +26,7 @@ pub fn show(edit state: App) {
   if ui.is_pressed(:backspace) { state.delete_digit() }
   if ui.is_pressed(:enter) { state.make_offer() }
   if is_typed("p") { state.pass() }
-  if ui.is_pressed(:escape) { state.show_table() }
+  if state.lot.can_inspect() and ui.is_pressed(:escape) { state.show_table() }
 }
 
 fn reckoning(marks: [Mark]) {

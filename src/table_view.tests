@@ -58,6 +58,7 @@ test "no flaw is given away at any zoom, by any mark, or on any screen" {
   tour.extend([:wait_a_minute, :wait_a_minute, :wait_a_minute, :back])
   check_nothing_tells(edit sound, edit flawed, tour)
   expect flawed.press("").contains("Time's up")
+  check_nothing_tells(edit sound, edit flawed, [:offer, :digit, :back])
 }
 
 test "no keys give a flaw away before the deal" (cause: Cause, seed: u32, zoom: Zoom, keys: Keys) {

@@ -27,6 +27,7 @@ pub fn show(edit state: App, palette: ColorSupport) {
   match state.screen {
     :guide => guide_view.show(edit state, palette)
     :table => table_view.show(edit state, palette)
+    :time_up => time_up_notice(edit state)
     :offer => offer_view.show(edit state)
     :ledger => ledger_view.show(edit state)
   }
@@ -34,6 +35,14 @@ pub fn show(edit state: App, palette: ColorSupport) {
   if is_typed("q") {
     if state.is_mid_bundle() { state.is_leaving = true } else { ui.quit() }
   }
+}
+
+// This appears by itself, perhaps as the player reaches for a mark, so it takes no digits.
+fn time_up_notice(edit state: App) {
+  card("Time's up", () => ui.text("The seller folds the cloth away. Press o to make your offer."))
+  key_hints([("o", "offer"), ("p", "pass")])
+  if is_typed("o") { state.screen = :offer }
+  if is_typed("p") { state.pass() }
 }
 
 // Q is right beside the keys that make marks, and a bundle takes a quarter of an hour.

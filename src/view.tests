@@ -150,6 +150,13 @@ test "after three minutes the cloth is folded away, and only an offer is left" {
   expect player.press("p").contains("▀") and player.wait(1h).contains("You pass.")
 }
 
+test "once the time is up, Esc doesn't lead from the offer back to the cloth" {
+  var player = Player()
+  _ = player.wait(3m)
+  screen = player.press("o{escape}")
+  expect screen.contains("You offer £_") and not screen.contains("▀") and not screen.contains("Esc")
+}
+
 test "a mark that comes just too late isn't the first digit of the offer" {
   var player = Player()
   _ = player.wait(3m + 100ms)
