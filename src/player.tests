@@ -42,6 +42,9 @@ pub fn Player.wait(edit self, time: Duration) -> Text {
   @frame().text()
 }
 
+// The screen's words on one line, without the sides of a card.
+pub fn prose(screen: Str) -> Text { screen.words().filter(word => word != "│").join(" ") }
+
 pub type Key =
   | left
   | far_right

@@ -4,7 +4,7 @@ import tasks
 import ./cause { Cause, Kind }
 import ./flaw { Flaw }
 import ./grid { Area, Spot }
-import ./player { Keys, Player }
+import ./player { Keys, Player, prose }
 import ./zoom { Zoom }
 
 const right = "\x1b[C"
@@ -86,6 +86,13 @@ test "the offer screen adds up the marks, and suggests a price" {
   expect screen.lines().any(line => line.contains("it's worth") and line.contains("£165"))
   expect screen.contains("£90 and £107") and not screen.contains("▀")
   expect player.press(escape).contains("estimate £165")
+}
+
+test "two right marks on one thread aren't promised a price that the seller then refuses" {
+  var player = Player([misthreading])
+  screen = prose(player.press("1L1o"))
+  expect screen.contains("between £82 and £97") and player.state.lot.lowest_price() == 105
+  expect not screen.contains("If your marks are right, her lowest price")
 }
 
 test "an offer has up to three digits, and can't be nothing" {
