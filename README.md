@@ -31,7 +31,7 @@ A sound length resells for £200, and each flaw takes something off.
 
 A stray end never shimmers. From afar it's a still line of the wrong color, so look for lines too. Slubs, the thick places in the yarn, shimmer too, but they aren't flaws.
 
-The seller takes each cloth to be sound, and wants 55% to 85% of its worth, according to her mood. She allows for each flaw that you name rightly, and adds £10 for each wrong mark. Your profit is what the cloth is really worth, less what you paid.
+The seller takes each cloth to be sound, and wants 55% to 85% of its worth, according to her mood. She allows once for each flaw that you name rightly, and adds £10 for each wrong mark. Your profit is what the cloth is really worth, less what you paid.
 
 ## What's proved
 The cloth:

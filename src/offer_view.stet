@@ -48,7 +48,7 @@ fn reckoning(marks: [Mark]) {
 fn advice(mood: Mood, worth: Int) -> Text {
   prospect = if worth > 0 {
     (least, most) = (share_of(worth, mood.least), share_of(worth, mood.most))
-    "If your marks are right, her lowest price is between {pounds(least)} and {pounds(most)}."
+    "If each mark names one flaw, and no flaw is marked twice, her lowest price is between {pounds(least)} and {pounds(most)}."
   } else {
     "She won't believe that it's worthless."
   }

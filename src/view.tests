@@ -84,7 +84,7 @@ test "the offer screen adds up the marks, and suggests a price" {
   var player = Player()
   screen = player.press("1L3o")
   expect screen.lines().any(line => line.contains("it's worth") and line.contains("£165"))
-  expect screen.contains("£90 and £107") and not screen.contains("▀")
+  expect prose(screen).contains("£90 and £107") and not screen.contains("▀")
   expect player.press(escape).contains("estimate £165")
 }
 
