@@ -126,6 +126,14 @@ test "after the deal, Tab visits each flaw and each wrong mark, and says what it
   expect player.press("\t").contains("misthreaded end")
 }
 
+test "the review says that a mark is wrong, even on a flaw that another mark names" {
+  var player = Player([misthreading])
+  expect player.press("1L2Jop").contains("she'd have taken £115")
+  screen = player.press("\t\t")
+  expect player.state.cursor == player.state.lot.marks[1].spot
+  expect screen.contains("this mark is wrong")
+}
+
 test "the review gives credit where it's due" {
   var player = Player([misthreading])
   expect player.press("1op").contains("You named this misthreaded end")
