@@ -182,3 +182,36 @@ test "her price is in the range that's shown, on the terms that are shown" (
     _ = player.press("\x1b")
   }
 }
+
+test "Tab comes to every flaw and every wrong mark, and tells the truth about each" (
+  seed: u32,
+  aims: [Aim; 5],
+) {
+  set_time_limit(120s)
+  var player = Player.with_bundle(seed, (80, 10))
+  flaws = copy player.state.lot.cloth.flaws
+  marks = make_marks(edit player, flaws, aims)
+  wrong = marks.filter(mark => not flaws.any(flaw => names(mark, flaw))).map(mark => mark.spot)
+  var unseen = flaws.map(flaw => flaw.area().middle()) + wrong
+  _ = player.press("op")
+  for _ in 0..flaws.size + wrong.size {
+    screen = player.press("\t")
+    here = player.state.cursor
+    unseen.retain(spot => spot != here)
+
+    blames_a_mark =
+      screen.contains("You marked sound cloth.") or screen.contains("this mark is wrong.")
+    expect if wrong.has(here) {
+      blames_a_mark or screen.contains("misnamed")
+    } else {
+      not blames_a_mark
+    }
+
+    if flaws.first_where(flaw => flaw.area().middle() == here) is some(flaw) {
+      expect screen.contains("this {flaw.cause().title} (")
+      expect screen.contains("You named this") == marks.any(mark => names(mark, flaw))
+    }
+  }
+
+  expect unseen == []
+}
