@@ -49,11 +49,13 @@ pub fn stops(lot: Lot) -> List<Spot> {
 pub fn remarks(lot: Lot, spot: Spot) -> (Text, Text) {
   proved require not lot.is_open()
 
+  is_at_wrong_mark = lot.marks.any(mark => mark.spot == spot and not mark.is_right(lot.cloth.flaws))
   if flaw_near(lot.cloth.flaws, spot) is some(flaw) {
-    return (headline(flaw, finding(flaw, lot.cloth.flaws, lot.marks)), how_to_tell(flaw.cause()))
+    result = finding(flaw, lot.cloth.flaws, lot.marks)
+    return (headline(flaw, result, is_at_wrong_mark), how_to_tell(flaw.cause()))
   }
 
-  if lot.marks.any(mark => mark.spot == spot and not mark.is_right(lot.cloth.flaws)) {
+  if is_at_wrong_mark {
     return (
       "You marked sound cloth.",
       "Slubs, flecks and stripes that repeat all belong in a tweed.",
@@ -73,9 +75,10 @@ fn flaw_near(flaws: [Flaw], spot: Spot) -> Flaw? {
   near.min_by(flaw => flaw.area().middle().distance(spot))
 }
 
-fn headline(flaw: Flaw, result: Finding) -> Text {
+fn headline(flaw: Flaw, result: Finding, is_at_wrong_mark: Bool) -> Text {
   what = "this {flaw.cause().title} ({flaw.kind().title}, {pounds(flaw.kind().cost)} off)"
   match result {
+    :named if is_at_wrong_mark => "You named {what}, but this mark is wrong."
     :named => "You named {what}."
     :misnamed => "You found but misnamed {what}."
     :missed => "You missed {what}."
