@@ -102,6 +102,12 @@ test "an offer has up to three digits, and can't be nothing" {
   expect player.press(backspace).contains("You offer £10_") and player.state.lot.is_open()
 }
 
+test "Backspace takes a digit back, whichever byte the terminal sends for it" {
+  var player = Player()
+  _ = player.press("o9{each(backspace, "\x08")}85\r")
+  expect player.state.lot.outcome == :refused(85)
+}
+
 test "the verdict says what was paid, and what the cloth was worth" {
   for (keys, verdict) in [
     ("1o110\r", "Yours for £110 (she'd have taken £105). It's worth £175, so you make £65."),
