@@ -108,6 +108,21 @@ test "Backspace takes a digit back, whichever byte the terminal sends for it" {
   expect player.state.lot.outcome == :refused(85)
 }
 
+test "a key that terminals send in two ways does the same on every screen" {
+  (usual, other) = each(
+    (backspace, "\x08"),
+    ("\x1b[A", "\x1bOA"),
+    (down, "\x1bOB"),
+    (right, "\x1bOC"),
+    ("\x1b[D", "\x1bOD"),
+  )
+  var first = Player([darn]), second = Player([darn])
+  for keys in ["?", "\r1", "o123", "\r", "n"] {
+    _ = (first.press(keys + usual), second.press(keys + other))
+    expect first.frame().runs() == second.frame().runs()
+  }
+}
+
 test "the verdict says what was paid, and what the cloth was worth" {
   for (keys, verdict) in [
     ("1o110\r", "Yours for £110 (she'd have taken £105). It's worth £175, so you make £65."),
