@@ -23,7 +23,8 @@ pub fn show(edit state: App) {
     if ui.is_pressed(:char(digit)) { state.type_digit(digit) }
   }
 
-  if ui.is_pressed(:backspace) { state.delete_digit() }
+  // Some terminals send Ctrl-H for Backspace.
+  if ui.is_pressed(:backspace) or ui.is_pressed(:char('h'), mods: :ctrl) { state.delete_digit() }
   if ui.is_pressed(:enter) { state.make_offer() }
   if is_typed("p") { state.pass() }
   if state.lot.can_inspect() and ui.is_pressed(:escape) { state.show_table() }
