@@ -48,6 +48,14 @@ test "a seed chooses the bundle, and is printed at the end" {
   expect Stdout.out.contains("Profit: -£55. To see this bundle again, pass --seed 2")
 }
 
+test "Esc and a key that arrives right behind it are both read" {
+  run_as_written()
+  Stdin.after(1s, "\ro")
+  Stdin.after(2s, "\x1b+")
+  Stdin.after(3s, "\x03")
+  expect main() == 130 and Stdout.out.contains("at arm's length")
+}
+
 test "a seed that isn't a number from 0 to 4294967295 is refused" {
   Env.arguments = ["--seed", each("tweed", "-1", "4294967296")]
   expect main() == 2 and Terminal.mode is :normal
