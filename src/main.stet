@@ -26,7 +26,8 @@ const time_to_stop = 5s
 fn run_on_screen(edit state: App) -> ui.Ending {
   palette = terminal.palette(:output)
   (ending, received) = terminal.full_screen(time_to_stop, screen => with ScreenIo = screen.io() {
-    options = ui.Options { uses_mouse: false }
+    // Without Alt, Esc and a key that comes right behind it are two keys.
+    options = ui.Options { uses_mouse: false, uses_alt: false }
     ui.run(edit state, options, (edit draft, edit provider) => with ui.View = edit provider {
       view.show(edit draft, palette)
     })

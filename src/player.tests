@@ -33,7 +33,7 @@ pub fn Player.frame(edit self) -> tui.Frame {
 
 // Types the keys, and returns the text that's then on the screen.
 pub fn Player.press(edit self, keys: Str) -> Text {
-  @session.send_keys(keys)
+  @session.send_keys(keys, uses_alt: false)
   @frame().text()
 }
 
