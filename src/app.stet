@@ -67,8 +67,10 @@ pub fn App.keep_time(edit self, now: Duration) {
   claim if old @screen is :table and not old @is_leaving and old @lot.outcome is none {
     @lot.time_left == max(old @lot.time_left - (now - old @now), 0s)
       and (@screen is :table) == (@lot.time_left > 0s)
+      and @lot.marks == old @lot.marks
+      and @lot.outcome is none
   } else {
-    identical(@lot, old @lot)
+    identical(@lot, old @lot) and @screen == old @screen
   }
 
   // Only the player opens the offer. If the clock did, a key that was meant for the cloth could
@@ -130,6 +132,8 @@ pub fn App.make_offer(edit self) {
 }
 
 pub fn App.pass(edit self) {
+  claim if old @lot.outcome is none { @lot.outcome == :passed }
+
   @lot.pass()
   @show_outcome()
 }

@@ -27,6 +27,9 @@ pub type Lot {
       and (old @outcome is none or identical(self, old self))
   }
 
+  // The verdict is on the marks that the seller was shown.
+  claim every method { @outcome == old @outcome or @marks == old @marks }
+
   // Time is never given back, and the marks are fixed once it has run out.
   claim 0s <= @time_left <= 3m
   claim every method {
@@ -46,12 +49,14 @@ pub fn Lot.can_inspect(self) -> Bool { @is_open() and @time_left > 0s }
 pub fn Lot.spend(edit self, time: Duration) {
   require time >= 0s
   claim if old @outcome is none { @time_left == max(old @time_left - time, 0s) }
+  claim @marks == old @marks and @outcome == old @outcome
 
   if @is_open() { @time_left = max(@time_left - time, 0s) }
 }
 
 // A new mark takes the place of any that are close to it.
 pub fn Lot.mark(edit self, mark: Mark) {
+  claim @time_left == old @time_left and @outcome == old @outcome
   claim if old @outcome is none and old @time_left > 0s {
     @marks == (old @marks).filter(other => are_apart(other.spot, mark.spot)) + [mark]
   }
@@ -74,6 +79,7 @@ pub fn Lot.mark(edit self, mark: Mark) {
 }
 
 pub fn Lot.erase(edit self, spot: Spot) {
+  claim @time_left == old @time_left and @outcome == old @outcome
   claim if old @outcome is none and old @time_left > 0s {
     @marks == (old @marks).filter(mark => are_apart(mark.spot, spot))
   }
