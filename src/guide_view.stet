@@ -62,7 +62,7 @@ fn introduction() {
     })
 
     ui.text(
-      "Mark each flaw once, and then make one offer. Each flaw that you name brings the seller's price down, and each that you miss comes out of your profit. → shows specimens."
+      "Mark each flaw just once, and then make one offer. Each flaw that you name brings the seller's price down, and each that you miss comes out of your profit. → shows specimens."
     )
   })
 }
