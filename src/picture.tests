@@ -191,6 +191,11 @@ test "a dealt cloth shows the same threads at the three closest zooms" (
   check_threads(cloth.fabric, cloth.flaws.map(flaw => flaw.area()) + [around(spot)], light)
 }
 
+test "in the hand, a float still shows its own thread in the brightest light" {
+  cloth = bundle.deal(14)[2].cloth
+  check_threads(cloth.fabric, cloth.flaws.map(flaw => flaw.area()), 34)
+}
+
 test "every flaw and every corner shows the same threads at the three closest zooms" {
   var rng = random.new(1)
   plan = Tweed { pattern: each(Pattern.all), colors: :hillside }.draft()
