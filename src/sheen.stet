@@ -19,6 +19,9 @@ pub fn light_at(time: Duration) -> Light { (time / drift_time).floor_mod(band_sp
 
 // How much a crossing shines in this light, in percent.
 pub fn shine(fabric: Fabric, spot: Spot, light: Light) -> Int {
+  // The light never takes the place of the thread's own color.
+  claim 0 <= result < 100
+
   twill_luster(fabric, spot) + gloss(fabric, spot) * brightness(spot, light) / 100
 }
 
