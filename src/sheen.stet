@@ -12,6 +12,9 @@ const drift_time = 25ms
 // A dye that's lighter than this is pale.
 const pale_lightness = 120
 
+// However many reasons a crossing has to shine, this leaves it a trace of its dye.
+const most_shine = 94
+
 // How far the light has drifted.
 pub type Light = Int where 0 <= it < band_spacing
 
@@ -22,7 +25,7 @@ pub fn shine(fabric: Fabric, spot: Spot, light: Light) -> Int {
   // The light never takes the place of the thread's own color.
   claim 0 <= result < 100
 
-  twill_luster(fabric, spot) + gloss(fabric, spot) * brightness(spot, light) / 100
+  min(twill_luster(fabric, spot) + gloss(fabric, spot) * brightness(spot, light) / 100, most_shine)
 }
 
 // A twill that runs one way is a little lighter than one that runs the other, which is why a
