@@ -1,8 +1,11 @@
 # Notes
 
 ## Open questions about the spec
-- How much must wear or a mend shimmer? The exact measure below was given only for misthreaded ends and mispicks. A patch has a ragged edge, so here one of its pixels has to meet it, and not half of them.
-- Is a mark that replaces another "one more" under rule 5? Here it isn't. Where two flaws meet, a right mark within three threads of a right mark for the other flaw replaces it, and the price can rise. Sparing just the marks that are right would break rule 7.
+- Is a mark that replaces another "one more" under rule 5? Here it isn't. Two flaws come within three threads on 18% of cloths, and there a right mark can replace a right mark for the other flaw, and raise the price. Sparing just the marks that are right would break rule 7. The alternative is that no mark replaces another, so that changing one takes an `x` first.
+- How much must wear or a mend shimmer? The exact measure below was given only for misthreaded ends and mispicks. A patch has a ragged edge, so here one of its pixels has to meet it. The alternative is half of them, which 14% of moth holes and 10% of threadbare patches would miss today.
+- Does rule 8 apply with fewer than 256 colors? Here it doesn't: 8% of flaws then give no sign from afar, including a quarter of snags and moth holes. The alternative is to warn of such a terminal, or refuse it.
+- Should a mark on a flaw's shimmer always count? Here it has to be within three threads of the flaw. From afar, one misthreaded end or mispick in ten shimmers most in the next line of pixels, where a mark is four threads off and wrong, as on the first cloth of `--seed 11`. The alternative is a reach of four threads, which would change some prices.
+- Should the line that names the threads say when they're gone? Here it still says which is over which in the middle of a moth hole, since naming the hole might break rule 7.
 
 ## Rules that must always hold
 1. Zooming never changes the cloth. What I see from afar is made from the same crossings that I see up close, and from nothing else.
@@ -26,6 +29,6 @@
 - A new mark replaces any within three threads of it, and `x` erases that far.
 - The clock runs only while the cloth is on the screen. It stops for the guide, the offer, the question about quitting and Ctrl-Z.
 - When the time is up, the player can still make an offer or pass. The offer waits for `o`, so that a late mark isn't taken as a digit. After the deal she can look for as long as she likes.
-- An offer is from £1 to £999. There's no purse, so the profit can be negative.
+- An offer is from £1 to £999, and its digits are kept while the player looks again. There's no purse, so the profit can be negative.
 - A bundle's number always deals the same cloths, flaws and sellers, from one version to the next. Dealing depends on the dyes' colors and on the gloss, so a change to those has to keep it so.
 - Enter at the ledger deals the bundle with the next number. Nothing is saved, and quitting prints the profit and the bundle's number.

@@ -6,7 +6,7 @@ A terminal game of inspecting secondhand tweed. You're offered a bundle of five 
     tmp/main
     tmp/main --seed 2    # the same bundle every time
 
-It's best on a terminal of at least 80 by 24 with 24-bit color. With 256 colors the distant views are gray. With fewer, the cloth is drawn in shaded blocks, and the fainter flaws are very hard to find.
+It's best on a terminal of at least 80 by 24 with 24-bit color. With 256 colors the distant views are gray. With fewer, the cloth is drawn in shaded blocks, the fainter flaws are very hard to find, and some give no sign from afar.
 
 ## How to play
 | Key | What it does |
@@ -41,20 +41,20 @@ The cloth:
 - A bundle has five cloths. Each has at most five flaws, and is worth something.
 
 The picture, in 24-bit color and before it's put on the terminal:
-- At the two farthest zooms, each pixel is the average of its crossings as they look in the hand, wherever the light and the window are. How a crossing looks in the hand is only tested.
-- At the two closest zooms, the middle of each crossing has the color of its upper thread, shaded, unless that thread is gone. The rest of its square is only tested.
+- At the two farthest zooms, each pixel is the average of its crossings as they look in the hand, wherever the light and the window are. A crossing's shine is always less than 100%. The rest of how it looks in the hand is only tested.
+- At the two closest zooms, the middle of each crossing has the color of its upper thread, shaded, unless that thread is gone. Sound yarn's color is within a tenth of its dye's. The color of slubs, worn yarn and new yarn, and the rest of the square, are only tested.
 - At the closest zoom, each flaw changes at least one pixel from what sound cloth would have. How plainly it shows is only tested.
 
 Money:
 - A cloth's value is £200, less the costs above for its listed flaws, each of the kind that the table gives. Marks, offers and the clock don't change the cloth.
 - A mark names just the flaws of its kind within three threads. A new mark replaces just the marks within three threads, and `x` erases just those.
 - A right mark never raises the seller's lowest price, unless it replaces another right mark. If you name every flaw and nothing else, that price is below the value of any cloth that's worth something. Its exact amount is only tested.
-- The seller accepts an offer exactly when it reaches her lowest price. You pay the number in the offer's field, or nothing if she refuses or you pass, and a deal is final.
+- The seller accepts an offer exactly when it reaches her lowest price. You pay the number in the offer's field, or nothing if she refuses or you pass, and a deal is final. Marking, erasing and the clock never make a deal, and a deal leaves the marks as they were.
 - The profit on a list of cloths is the value of those that were bought, less what was paid. Taking the next cloth loses none from the bundle, and repeats none.
 
 Time and secrecy:
-- A cloth is dealt with three minutes on its clock, which never gains time. Once it has run out, the marks can't change.
-- Each time that the clock is moved on, it loses just the time that has passed if the cloth is on the table before its deal, and otherwise none. When it reaches zero, the cloth is put away.
+- A cloth is dealt with three minutes on its clock, which never gains time. Marking and erasing take none, and the clock leaves the marks alone. Once it has run out, they can't change.
+- Each time that the clock is moved on, it loses just the time that has passed if the cloth is on the table before its deal, and otherwise none. When it reaches zero, the cloth is put away. The clock never brings it back, or opens the offer.
 - Before a deal, the list of flaws to outline is empty, and the verdict, the remarks on flaws and Tab's list of them are never worked out.
 
 No proof says what the keys do, or what the screens draw and say.
@@ -65,6 +65,8 @@ No proof says what the keys do, or what the screens draw and say.
 - The signs from afar: that wear and mends shimmer, that a stray end shows as a line, and that sound cloth with no slub stays still. That each misthreaded end and mispick shimmers is also checked on every cloth as it's dealt, and a cloth that fails is given another history.
 - Dealing: that each flaw finds room, and that bundles 0 to 999 keep their cloths, flaws and sellers.
 - The offer and the ledger: that the digits typed are the ones shown and paid, and that the prices, verdicts and totals match books that the test keeps, over generated games.
+- That the seller's price is in the range that the offer screen suggests, if each mark names one flaw and no flaw is marked twice.
+- That after the deal, Tab comes to every flaw and wrong mark, and gives credit and blame rightly.
 - That the clock runs just while the cloth is in view, and stops for Ctrl-Z.
 - That before the deal, no word or style on the screen depends on any of the nine flaws, apart from the line that names the threads at the cursor. That's tried on one pattern.
 
