@@ -212,7 +212,8 @@ test "whenever the time runs out, the offer is empty when the player first opens
   expect player.state.lot.is_open() and player.state.typed_offer == ""
   if player.session.has_quit() { return }
 
-  _ = player.press(escape)  // The guide or the question about quitting may be open.
+  // The question about quitting may be open, and the guide beneath it.
+  for _ in 0..2 { _ = player.press(escape) }
   expect player.press("o").contains("You offer £_")
 }
 
