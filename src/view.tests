@@ -162,6 +162,14 @@ test "the review gives credit where it's due" {
   expect player.press("op\t").contains("no flaws at all")
 }
 
+test "a mark from afar on the line that shimmers most names the misthreaded end" {
+  var player = Player.with_bundle(11)
+  screen = player.press("k".repeat(11) + "1op")
+  expect screen.contains("named 1/2")
+  expect screen.contains("You pass. It's worth £150, and she'd have taken £99.")
+  expect screen.contains("You named this misthreaded end (loom fault, £25 off).")
+}
+
 fn Player.shows_color_of(edit self, kind: Kind) -> Bool {
   color = chalk.ink(chalk.color_of(kind))
   cloth_rows = @frame().runs().filter(row => row.any(run => run.text.contains("▀")))
