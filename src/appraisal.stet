@@ -1,7 +1,11 @@
 // What a cloth is worth, and how well the player's marks describe it.
 import ./cause { Kind }
+import ./fabric { Fabric }
 import ./flaw { Flaw }
 import ./grid { Spot }
+import ./picture { afar_is_local, pixel }
+import ./sheen { Light }
+import ./zoom { Camera }
 
 // Every amount of money is in whole pounds. This is what a length fetches if it has no flaws.
 pub const sound_value = 200
@@ -33,6 +37,28 @@ pub fn Mark.names(self, flaw: Flaw) -> Bool {
   claim result == (@kind == flaw.kind() and flaw.is_within(3, @spot))
 
   @is_on(flaw) and @kind == flaw.kind()
+}
+
+// From afar, if a flaw makes any difference to a pixel in any light, a mark of its kind anywhere in
+// that pixel names it. `Cloth.suffer` claims that a flaw changes only what it covers.
+pub proof fn a_mark_on_the_shimmer_counts(
+  flawed: Fabric,
+  without: Fabric,
+  flaw: Flaw,
+  mark: Mark,
+  camera: Camera,
+  light: Light,
+  x: Int,
+  y: Int,
+) {
+  require every spot: Spot { flaw.covers(spot) or flawed.at(spot) == without.at(spot) }
+  require camera.zoom is :afar and camera.locate(mark.spot) == (x, y) and mark.kind == flaw.kind()
+  claim mark.names(flaw)
+    or pixel(flawed, camera, light, x, y) == pixel(without, camera, light, x, y)
+
+  if not flaw.is_within(5, mark.spot) {
+    afar_is_local(flawed, without, camera, light, mark.spot, x, y)
+  }
 }
 
 pub fn Mark.is_right(self, flaws: [Flaw]) -> Bool { flaws.any(flaw => @names(flaw)) }

@@ -1,4 +1,9 @@
+import random
+import ./cloth { Cloth }
+import ./eye
 import ./grid { Area }
+import ./history
+import ./tweeds { Tweed }
 
 const patch = Area { first: Spot { pick: 100, end: 36 }, last: Spot { pick: 111, end: 45 } }
 const flaws: List<Flaw> = [:misthreading(40, 2), :moth_hole(patch)]
@@ -44,4 +49,33 @@ test "a flaw is named, misnamed or missed" {
   expect finding(flaws[0], flaws, [mark(9, 40, :wear), mark(50, 40, :loom_fault)]) is :named
   expect finding(flaws[0], flaws, [mark(9, 40, :wear)]) is :misnamed
   expect finding(flaws[0], flaws, [mark(105, 40, :wear), mark(9, 90, :loom_fault)]) is :missed
+}
+
+// The pixels from afar that shimmer more than they would if the cloth had just its other flaws.
+fn shimmer_of(flaw: Flaw, cloth: Cloth) -> List<(Int, Int)> {
+  var without = Cloth(cloth.draft)
+  for other in cloth.flaws.filter(other => other != flaw) { expect without.suffer(other) }
+  (first, last) = (flaw.area().first, flaw.area().last)
+  nearby = Area {
+    first: Spot.nearest(first.pick - 8, first.end - 8),
+    last: Spot.nearest(last.pick + 8, last.end + 8),
+  }
+
+  eye.pixels(nearby)
+    .filter(((x, y)) => eye.swing(cloth.fabric, x, y) > eye.swing(without.fabric, x, y))
+}
+
+test "a mark anywhere in a pixel that a flaw makes shimmer names it" (tweed: Tweed, seed: u32) {
+  set_time_limit(120s)
+  var rng = random.new(seed)
+  cloth = history.secondhand(tweed.draft(), 5, edit rng)
+  for flaw in cloth.flaws {
+    shimmer = shimmer_of(flaw, cloth)
+    expect flaw.cause() is :stray_end or not shimmer.is_empty()
+    for (x, y) in shimmer {
+      for at in 0..16 {
+        expect mark(4 * x + at % 4, 4 * y + at / 4, flaw.kind()).names(flaw)
+      }
+    }
+  }
 }

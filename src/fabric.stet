@@ -14,3 +14,8 @@ pub fn Fabric.weave(crossing_at: fn(Spot) -> Crossing) -> Fabric {
 }
 
 pub fn Fabric.at(self, spot: Spot) -> Crossing { @crossings[spot.end * pick_count + spot.pick] }
+
+// Whether two fabrics have the same crossings, up to this many threads from the spot.
+pub spec fn Fabric.matches_near(self, other: Fabric, spot: Spot, threads: Int) -> Bool {
+  every near: Spot { near.distance(spot) > threads or @at(near) == other.at(near) }
+}

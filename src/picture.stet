@@ -6,7 +6,7 @@ import ./fabric { Fabric }
 import ./grid { Spot, end_count, pick_count }
 import ./noise { noise }
 import ./rgb { Rgb, Blend }
-import ./sheen { Light, shine }
+import ./sheen { Light, shine, shine_is_local }
 import ./yarn { Condition, Crossing, Side, Thread }
 import ./zoom { Camera, Zoom }
 

@@ -28,6 +28,20 @@ pub fn shine(fabric: Fabric, spot: Spot, light: Light) -> Int {
   min(twill_luster(fabric, spot) + gloss(fabric, spot) * brightness(spot, light) / 100, most_shine)
 }
 
+// A crossing's shine depends on none that's more than two threads away.
+pub proof fn shine_is_local(a: Fabric, b: Fabric, spot: Spot, light: Light) {
+  require a.matches_near(b, spot, 2)
+  claim shine(a, spot, light) == shine(b, spot, light)
+
+  prove floats_to(a, spot, 1) == floats_to(b, spot, 1)
+  prove floats_to(a, spot, 2) == floats_to(b, spot, 2)
+  prove floats_to(a, spot, -1) == floats_to(b, spot, -1)
+  prove floats_to(a, spot, -2) == floats_to(b, spot, -2)
+  prove is_beside_hole(a, spot) == is_beside_hole(b, spot)
+  prove is_in_long_float(a, spot) == is_in_long_float(b, spot)
+  prove gloss(a, spot) == gloss(b, spot)
+}
+
 // A twill that runs one way is a little lighter than one that runs the other, which is why a
 // herringbone looks striped from across a room.
 fn twill_luster(fabric: Fabric, spot: Spot) -> Int {
@@ -62,6 +76,10 @@ fn float_gloss(thread: Thread) -> Int {
 }
 
 fn is_beside_hole(fabric: Fabric, spot: Spot) -> Bool {
+  claim result == any near: Spot {
+    near.distance(spot) <= 1 and fabric.at(near).upper().condition is :missing
+  }
+
   around = Area {
     first: Spot.nearest(spot.pick - 1, spot.end - 1),
     last: Spot.nearest(spot.pick + 1, spot.end + 1),
@@ -73,6 +91,11 @@ fn is_beside_hole(fabric: Fabric, spot: Spot) -> Bool {
 // Whether the upper thread stays on top for three crossings or more, as it never does in a sound
 // tweed.
 fn is_in_long_float(fabric: Fabric, spot: Spot) -> Bool {
+  claim result
+    == ((floats_to(fabric, spot, -2) and floats_to(fabric, spot, -1))
+      or (floats_to(fabric, spot, -1) and floats_to(fabric, spot, 1))
+      or (floats_to(fabric, spot, 1) and floats_to(fabric, spot, 2)))
+
   top = fabric.at(spot).top
   var length = 1
   for direction in [i8(-1), 1] {
@@ -84,4 +107,10 @@ fn is_in_long_float(fabric: Fabric, spot: Spot) -> Bool {
   }
 
   length >= 3
+}
+
+// Whether the upper thread is also on top this many crossings further along.
+spec fn floats_to(fabric: Fabric, spot: Spot, steps: i8) -> Bool {
+  top = fabric.at(spot).top
+  spot.along(top, steps) is some(next) and fabric.at(next).top == top
 }

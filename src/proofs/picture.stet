@@ -75,3 +75,43 @@ spec fn is_upper_yarn(color: Rgb, crossing: Crossing, spot: Spot) -> Bool {
     }
   })
 }
+
+// From afar, the pixel that a spot is in depends on no crossing that's more than five threads from
+// that spot: three to the far side of the pixel, and two more for the shine.
+pub proof fn afar_is_local(
+  a: Fabric,
+  b: Fabric,
+  camera: Camera,
+  light: Light,
+  spot: Spot,
+  x: Int,
+  y: Int,
+) {
+  require camera.zoom is :afar and camera.locate(spot) == (x, y) and a.matches_near(b, spot, 5)
+  claim pixel(a, camera, light, x, y) == pixel(b, camera, light, x, y)
+
+  prove every near: Spot {
+    if near.distance(spot) <= 3 {
+      crossing_color(a, near, light) == crossing_color(b, near, light)
+    }
+  } by {
+    shine_is_local(a, b, near, light)
+  }
+
+  spec (left, top) = (spot.pick / 4 * 4, spot.end / 4 * 4)
+  prove every channel: Channel {
+    every end in top..top + 4 {
+      row_total(a, light, channel, left, left + 4, end)
+        == row_total(b, light, channel, left, left + 4, end)
+    }
+  }
+
+  prove every channel: Channel {
+    area_total(a, light, channel, left, left + 4, top, top + 4)
+      == area_total(b, light, channel, left, left + 4, top, top + 4)
+  }
+
+  prove every channel: Channel {
+    level(pixel(a, camera, light, x, y), channel) == level(pixel(b, camera, light, x, y), channel)
+  }
+}
