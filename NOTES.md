@@ -4,7 +4,6 @@
 - Is a mark that replaces another "one more" under rule 5? Here it isn't. Two flaws come within three threads on 18% of cloths, and there a right mark can replace a right mark for the other flaw, and raise the price. Sparing just the marks that are right would break rule 7. The alternative is that no mark replaces another, so that changing one takes an `x` first.
 - How much must wear or a mend shimmer? The exact measure below was given only for misthreaded ends and mispicks. A patch has a ragged edge, so here one of its pixels has to meet it. The alternative is half of them, which 14% of moth holes and 10% of threadbare patches would miss today.
 - Does rule 8 apply with fewer than 256 colors? Here it doesn't: 8% of flaws then give no sign from afar, including a quarter of snags and moth holes. The alternative is to warn of such a terminal, or refuse it.
-- Should a mark on a flaw's shimmer always count? Here it has to be within three threads of the flaw. From afar, one misthreaded end or mispick in ten shimmers most in the next line of pixels, where a mark is four threads off and wrong, as on the first cloth of `--seed 11`. The alternative is a reach of four threads, which would change some prices.
 - Should the line that names the threads say when they're gone? Here it still says which is over which in the middle of a moth hole, since naming the hole might break rule 7.
 
 ## Rules that must always hold
@@ -16,6 +15,7 @@
 6. I get my three minutes with each cloth, and no more.
 7. Until I've made my offer, only the cloth itself tells me what's wrong with it.
 8. Every flaw that I'm scored on gives me a sign from afar: a shimmer, or for a stray end, a line.
+9. From afar, a mark of the right kind on any pixel that a flaw makes shimmer names that flaw, wherever in the pixel the cursor is.
 
 ## Other rules that a player would notice
 - The warp runs from left to right. A cloth has 144 ends and 288 picks.
@@ -24,9 +24,9 @@
 - Wear and mends have at least one pixel that rises and falls as much. A stray end makes at least half of its pixels lighter or darker than sound cloth's by 4 or more.
 - Sound cloth with no slub stays still.
 - At the two closest zooms, a line names the dyes of the two threads at the cursor, and which is on top. That counts as the cloth itself under rule 7. It says nothing of their condition.
-- A mark counts for any flaw of its kind within three threads, at any zoom. A flaw counts once however often it's marked, though the estimate counts every mark.
+- A mark counts for every flaw of its kind within five threads, at any zoom, and the remarks after the deal reach as far. A flaw counts once however often it's marked, though the estimate counts every mark.
 - A mark of the wrong kind earns nothing, and costs the same as one on sound cloth.
-- A new mark replaces any within three threads of it, and `x` erases that far.
+- A new mark replaces any within three threads of it, and `x` erases that far, so marks on neighboring pixels from afar can both stay.
 - The clock runs only while the cloth is on the screen. It stops for the guide, the offer, the question about quitting and Ctrl-Z.
 - When the time is up, the player can still make an offer or pass. The offer waits for `o`, so that a late mark isn't taken as a digit. After the deal she can look for as long as she likes.
 - An offer is from £1 to £999, and its digits are kept while the player looks again. There's no purse, so the profit can be negative.

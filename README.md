@@ -47,7 +47,8 @@ The picture, in 24-bit color and before it's put on the terminal:
 
 Money:
 - A cloth's value is £200, less the costs above for its listed flaws, each of the kind that the table gives. Marks, offers and the clock don't change the cloth.
-- A mark names just the flaws of its kind within three threads. A new mark replaces just the marks within three threads, and `x` erases just those.
+- A mark names just the flaws of its kind within five threads. A new mark replaces just the marks within three threads, and `x` erases just those.
+- If two cloths differ only on a flaw's thread or in its patch, and that changes a pixel from afar in any light, a mark of the flaw's kind anywhere in that pixel names it.
 - A right mark never raises the seller's lowest price, unless it replaces another right mark. If you name every flaw and nothing else, that price is below the value of any cloth that's worth something. Its exact amount is only tested.
 - The seller accepts an offer exactly when it reaches her lowest price. You pay the number in the offer's field, or nothing if she refuses or you pass, and a deal is final. Marking, erasing and the clock never make a deal, and a deal leaves the marks as they were.
 - The profit on a list of cloths is the value of those that were bought, less what was paid. Taking the next cloth loses none from the bundle, and repeats none.
@@ -63,6 +64,7 @@ No proof says what the keys do, or what the screens draw and say.
 - The picture of the cloths that are dealt: that each pixel at the three closest zooms shows the thread that it should, and that the screen has that picture and no hint.
 - How plainly flaws show: at each of the four closer zooms, a quarter of a flaw's pixels change in lightness by 4 or more. With no colors, each flaw changes the characters at the closest zoom.
 - The signs from afar: that wear and mends shimmer, that a stray end shows as a line, and that sound cloth with no slub stays still. That each misthreaded end and mispick shimmers is also checked on every cloth as it's dealt, and a cloth that fails is given another history.
+- That on the cloths that are dealt, a mark on any of a flaw's shimmer names it, and that the remarks reach as far as a mark does.
 - Dealing: that each flaw finds room, and that bundles 0 to 999 keep their cloths, flaws and sellers.
 - The offer and the ledger: that the digits typed are the ones shown and paid, and that the prices, verdicts and totals match books that the test keeps, over generated games.
 - That the seller's price is in the range that the offer screen suggests, if each mark names one flaw and no flaw is marked twice.

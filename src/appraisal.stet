@@ -10,8 +10,9 @@ import ./zoom { Camera }
 // Every amount of money is in whole pounds. This is what a length fetches if it has no flaws.
 pub const sound_value = 200
 
-// A mark counts for a flaw that's up to this many threads away. That's within one pixel from afar.
-pub const mark_reach = 3
+// A mark counts for a flaw that's up to this many threads away. A flaw can make a crossing shine
+// two threads off, and from afar, the cursor can be three more from that in the same pixel.
+pub const mark_reach = 5
 
 pub data Mark { spot: Spot, kind: Kind }
 
@@ -34,7 +35,7 @@ pub fn estimate(marks: [Mark]) -> Int { sound_value - marks.sum(mark => Int(mark
 fn Mark.is_on(self, flaw: Flaw) -> Bool { flaw.area().distance(@spot) <= mark_reach }
 
 pub fn Mark.names(self, flaw: Flaw) -> Bool {
-  claim result == (@kind == flaw.kind() and flaw.is_within(3, @spot))
+  claim result == (@kind == flaw.kind() and flaw.is_within(5, @spot))
 
   @is_on(flaw) and @kind == flaw.kind()
 }

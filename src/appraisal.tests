@@ -25,16 +25,16 @@ test "one right mark for each flaw makes the estimate exact" (drawn: List<Flaw>)
 }
 
 test "a loom fault can be marked anywhere along its thread" {
-  expect mark(0, 40, :loom_fault).is_right(flaws) and mark(287, 43, :loom_fault).is_right(flaws)
-  expect not mark(287, 44, :loom_fault).is_right(flaws)
+  expect mark(0, 40, :loom_fault).is_right(flaws) and mark(287, 45, :loom_fault).is_right(flaws)
+  expect not mark(287, 46, :loom_fault).is_right(flaws)
 }
 
-test "a mark counts within three threads of a patch, on every side" {
-  for (pick, end) in [(97, 40), (114, 40), (105, 33), (105, 48), (97, 33)] {
+test "a mark counts within five threads of a patch, on every side" {
+  for (pick, end) in [(95, 40), (116, 40), (105, 31), (105, 50), (95, 31)] {
     expect mark(pick, end, :wear).is_right(flaws)
   }
 
-  for (pick, end) in [(96, 40), (115, 40), (105, 32), (105, 49)] {
+  for (pick, end) in [(94, 40), (117, 40), (105, 30), (105, 51)] {
     expect not mark(pick, end, :wear).is_right(flaws)
   }
 }
@@ -43,6 +43,11 @@ test "where two flaws meet, a mark names the one of its own kind" {
   marks = [mark(105, 40, :wear), mark(105, 40, :mend)]
   expect is_named(flaws[1], marks) and not is_named(flaws[0], marks)
   expect wrong_marks(flaws, marks) == 1
+}
+
+test "a mark between two flaws of its kind names both" {
+  ends: List<Flaw> = [:misthreading(40, 2), :stray_end(50, :rust)]
+  expect ends.all(flaw => is_named(flaw, [mark(9, 45, :loom_fault)]))
 }
 
 test "a flaw is named, misnamed or missed" {

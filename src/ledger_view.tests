@@ -6,7 +6,7 @@ import ./grid { Spot }
 import ./player { Player, prose }
 
 type Digit = Int where 0 <= it <= 9
-type Miss = Int where -5 <= it <= 5
+type Miss = Int where -7 <= it <= 7
 
 // A mark near the middle of one of the flaws. With no kind, it has that flaw's.
 data Aim { flaw: u8, right: Miss, down: Miss, kind: Kind? }
@@ -25,12 +25,13 @@ table cost(kind: Kind) -> Int {
 
 fn money(amount: Int) -> Text { "{if amount < 0 { "-" } else { "" }}£{amount.abs()}" }
 
-fn is_near(spot: Spot, first: Spot, last: Spot) -> Bool {
-  first.pick - 3 <= spot.pick <= last.pick + 3 and first.end - 3 <= spot.end <= last.end + 3
+fn is_near(spot: Spot, first: Spot, last: Spot, threads: Int) -> Bool {
+  first.pick - threads <= spot.pick <= last.pick + threads
+    and first.end - threads <= spot.end <= last.end + threads
 }
 
 fn names(mark: Mark, flaw: Flaw) -> Bool {
-  mark.kind == flaw.kind() and is_near(mark.spot, flaw.area().first, flaw.area().last)
+  mark.kind == flaw.kind() and is_near(mark.spot, flaw.area().first, flaw.area().last, 5)
 }
 
 fn worth_with(flaws: [Flaw]) -> Int { 200 - flaws.sum(flaw => cost(flaw.kind())) }
@@ -43,7 +44,7 @@ fn make_marks(edit player: Player, flaws: [Flaw], aims: [Aim]) -> List<Mark> {
     middle = flaw.area().middle()
     spot = Spot.nearest(middle.pick + aim.right, middle.end + aim.down)
     kind = aim.kind else flaw.kind()
-    marks.retain(mark => not is_near(mark.spot, spot, spot))
+    marks.retain(mark => not is_near(mark.spot, spot, spot, 3))
     marks.push(Mark { spot, kind })
     player.state.cursor = spot
     expect player.press("{Int(kind) + 1}")
@@ -164,7 +165,7 @@ fn check_advice(screen: Str, flaws: [Flaw], marks: [Mark], lowest: Int) {
   if is_one_each or not asks_for_one_each { expect least <= lowest <= most }
 }
 
-type Near = Int where -3 <= it <= 3
+type Near = Int where -5 <= it <= 5
 
 test "her price is in the range that's shown, on the terms that are shown" (
   seed: u32,

@@ -1,5 +1,5 @@
 // One cloth of the bundle, and the player's dealings over it.
-import ./appraisal { Mark, is_named, mark_reach, value, wrong_marks }
+import ./appraisal { Mark, is_named, value, wrong_marks }
 import ./cloth { Cloth }
 import ./flaw { Flaw }
 import ./grid { Spot }
@@ -7,6 +7,10 @@ import ./seller { Seller, better_marks_never_cost }
 import ./tweeds { Tweed }
 
 pub const inspection_time = 3m
+
+// Erasing, or making a new mark, removes those up to this many threads away. That's less than one
+// step from afar, so marks on neighboring pixels can both stay.
+const erase_reach = 3
 
 pub type Offer = Int where 1 <= it <= 999
 
@@ -84,7 +88,9 @@ pub fn Lot.erase(edit self, spot: Spot) {
     @marks == (old @marks).filter(mark => are_apart(mark.spot, spot))
   }
 
-  if @can_inspect() { @marks.retain(mark => mark.spot.distance(spot) > mark_reach) }
+  if @can_inspect() {
+    @marks.retain(mark => mark.spot.distance(spot) > erase_reach)
+  }
 }
 
 // Whether the mark is right, and any that it replaces are wrong.

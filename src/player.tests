@@ -5,6 +5,7 @@ import extra/tui
 import ./app { App }
 import ./cloth { Cloth }
 import ./flaw { Flaw }
+import ./grid { Spot }
 import ./lot { Lot }
 import ./seller { Seller }
 import ./tweeds { Tweed }
@@ -35,6 +36,11 @@ pub fn Player.frame(edit self) -> tui.Frame {
 pub fn Player.press(edit self, keys: Str) -> Text {
   @session.send_keys(keys, uses_alt: false)
   @frame().text()
+}
+
+// Ends and picks are numbered from 1 here, as they are on the screen.
+pub fn Player.go_to(edit self, end: Int, pick: Int) {
+  @state.cursor = Spot.at(pick - 1, end - 1) else panic("that's off the cloth")
 }
 
 pub fn Player.wait(edit self, time: Duration) -> Text {

@@ -170,6 +170,45 @@ test "a mark from afar on the line that shimmers most names the misthreaded end"
   expect screen.contains("You named this misthreaded end (loom fault, £25 off).")
 }
 
+// Bundle 11's misthreaded end is end 33.
+test "at every zoom, a mark counts five threads from a loom fault, and not six" {
+  (end, price, remark) = each(
+    (27, 124, "You marked sound cloth."),
+    (28, 99, "You named this misthreaded end"),
+    (38, 99, "You named this misthreaded end"),
+    (39, 124, "You marked sound cloth."),
+  )
+  var player = Player.with_bundle(11)
+  player.state.zoom = each(Zoom.all)
+  player.go_to(end, pick: 145)
+  screen = player.press("1op")
+  expect screen.contains("she'd have taken £{price}.") and screen.contains(remark)
+}
+
+// Bundle 2's moth hole ends at pick 112.
+test "a mark and its remark reach five threads from a patch, and not six" {
+  (key, pick, price, remark) = each(
+    ("2", 117, 105, "You named this moth hole (wear, £35 off)."),
+    ("2", 118, 138, "You marked sound cloth."),
+    ("3", 117, 138, "You found but misnamed this moth hole (wear, £35 off)."),
+    ("3", 118, 138, "You marked sound cloth."),
+  )
+  var player = Player.with_bundle(2)
+  player.go_to(end: 35, pick: pick)
+  screen = player.press("{key}op")
+  expect screen.contains("she'd have taken £{price}.") and screen.contains(remark)
+}
+
+test "marks on neighboring pixels both stay, and the one that isn't erased still counts" {
+  var player = Player.with_bundle(11)
+  player.go_to(end: 29, pick: 145)
+  expect player.press("1j1").contains("estimate £150")
+  expect player.press("x").contains("estimate £175")
+  expect player.state.lot.marks.map(mark => mark.spot) == [Spot { pick: 144, end: 28 }]
+  expect player.press("o99\r")
+    .contains("Yours for £99 (she'd have taken £99). It's worth £150, so you make £51.")
+}
+
 fn Player.shows_color_of(edit self, kind: Kind) -> Bool {
   color = chalk.ink(chalk.color_of(kind))
   cloth_rows = @frame().runs().filter(row => row.any(run => run.text.contains("▀")))
