@@ -41,6 +41,14 @@ test "up close, the player can follow a thread over and under" {
   expect player.press("l").contains("peat end 73 under oatmeal pick 147")
 }
 
+test "up close, the line says that a moth hole's threads are gone, but not that any are thin" {
+  var player = Player.with_bundle(1)
+  _ = player.press(each("", "op") + each("+++", "++++"))
+  player.go_to(end: 63, pick: 247)
+  expect player.press("").contains(" peat end 63 and oatmeal pick 247 are gone here\n")
+  expect player.press("hhh").contains(" peat end 63 over oatmeal pick 244\n")
+}
+
 test "the cursor stops at the cloth's edges" {
   var player = Player()
   _ = player.press("LLLLLLLJJJJ")
