@@ -1,9 +1,13 @@
 // Until the deal, only the cloth tells what's wrong with it. These tests play the same keys over a
-// sound cloth and a flawed one, and compare all else that's on the two screens.
+// sound cloth and a flawed one, and compare all else that's on the two screens. The line under the
+// cloth counts as the cloth, so they also compare that with the picture.
 import random
 import ./cause { Cause }
+import ./grid { Area }
 import ./history
+import ./picture
 import ./player { Keys, Player }
+import ./zoom { Camera }
 
 const screen_size = (80, 20)
 
@@ -17,11 +21,24 @@ fn sound_and_flawed(cause: Cause, seed: u32) -> (Player, Player) {
   (sound, flawed)
 }
 
-// All that the status line may say of a crossing. It has no word for a thread's condition.
+// Whether the picture has only the table in the square of the crossing at the cursor.
+fn shows_no_thread(state: App) -> Bool {
+  camera = Camera { zoom: state.zoom, left: 0, top: 0, width: 0, height: 0 }
+  ((left, top), size) = (camera.locate(state.cursor), state.zoom.scale)
+  square = List.filled_by(
+    size * size,
+    at => picture.pixel(state.lot.cloth.fabric, camera, 0, left + at % size, top + at / size),
+  )
+  square.all(color => color == picture.table_top)
+}
+
+// All that the status line may say of a crossing. It has no word for thin, thick or new yarn.
 fn reading(state: App) -> Text {
   (spot, crossing) = (state.cursor, state.lot.cloth.fabric.at(state.cursor))
-  way = if crossing.top is :warp { "over" } else { "under" }
-  "{crossing.warp.dye.name} end {spot.end + 1} {way} {crossing.weft.dye.name} pick {spot.pick + 1}"
+  end = "{crossing.warp.dye.name} end {spot.end + 1}"
+  pick = "{crossing.weft.dye.name} pick {spot.pick + 1}"
+  if shows_no_thread(state) { return "{end} and {pick} are gone here" }
+  "{end} {if crossing.top is :warp { "over" } else { "under" }} {pick}"
 }
 
 // The screen's text and styles, without the picture's colors or a true reading of the crossing.
@@ -66,4 +83,53 @@ test "no keys give a flaw away before the deal" (cause: Cause, seed: u32, zoom: 
   var (sound, flawed) = sound_and_flawed(cause, seed)
   (sound.state.zoom, flawed.state.zoom) = (zoom, zoom)
   check_nothing_tells(edit sound, edit flawed, keys)
+}
+
+// Returns how many of these spots have no thread in the picture.
+fn check_readings(edit seen: Player, spots: [Spot]) -> Int {
+  var bare = 0
+  for spot in spots {
+    seen.state.cursor = spot
+    expect seen.press("").contains("  {reading(seen.state)}\n")
+    if shows_no_thread(seen.state) { bare += 1 }
+  }
+
+  bare
+}
+
+fn spots_in(area: Area) -> List<Spot> {
+  List.filled_by(area.width() * area.height(), at => Spot {
+    pick: area.first.pick + at % area.width(),
+    end: area.first.end + at / area.width(),
+  })
+}
+
+test "the line says that threads are gone just where the picture has none" (
+  seed: u32,
+  is_closest: Bool,
+  is_after_deal: Bool,
+) {
+  set_time_limit(120s)
+  var rng = random.new(seed)
+  flaws = history.secondhand(Player().state.lot.cloth.draft, 9, edit rng).flaws
+  var seen = Player(flaws, (80, 8))
+  if is_after_deal { _ = seen.press("op") }
+  seen.state.zoom = if is_closest { :threads } else { :glass }
+  hole = flaws[Int(Cause.moth_hole)]
+  expect check_readings(edit seen, spots_in(hole.area())) > 0
+  others = flaws.filter(flaw => flaw != hole).map(flaw => flaw.area().middle())
+  expect check_readings(edit seen, others) == 0
+}
+
+// No cloth is dealt like this, since patches are kept apart.
+test "where a snag leaves one thread across a hole, the line doesn't say that both are gone" {
+  hole = Area { first: Spot { pick: 100, end: 60 }, last: Spot { pick: 106, end: 66 } }
+  stretch = each(
+    Area { first: Spot { pick: 102, end: 63 }, last: Spot { pick: 112, end: 63 } },
+    Area { first: Spot { pick: 103, end: 62 }, last: Spot { pick: 103, end: 72 } },
+  )
+  var seen = Player([:moth_hole(hole), :snag(stretch)], (80, 8))
+  seen.state.zoom = each(Zoom.glass, :threads)
+  expect check_readings(edit seen, spots_in(hole)) > 0
+  expect check_readings(edit seen, spots_in(stretch)) == 0
 }
