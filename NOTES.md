@@ -4,7 +4,6 @@
 - Is a mark that replaces another "one more" under rule 5? Here it isn't. Two flaws come within three threads on 18% of cloths, and there a right mark can replace a right mark for the other flaw, and raise the price. Sparing just the marks that are right would break rule 7. The alternative is that no mark replaces another, so that changing one takes an `x` first.
 - How much must wear or a mend shimmer? The exact measure below was given only for misthreaded ends and mispicks. A patch has a ragged edge, so here one of its pixels has to meet it. The alternative is half of them, which 14% of moth holes and 10% of threadbare patches would miss today.
 - Does rule 8 apply with fewer than 256 colors? Here it doesn't: 8% of flaws then give no sign from afar, including a quarter of snags and moth holes. The alternative is to warn of such a terminal, or refuse it.
-- Should the line that names the threads say when they're gone? Here it still says which is over which in the middle of a moth hole, since naming the hole might break rule 7.
 
 ## Rules that must always hold
 1. Zooming never changes the cloth. What I see from afar is made from the same crossings that I see up close, and from nothing else.
@@ -16,6 +15,7 @@
 7. Until I've made my offer, only the cloth itself tells me what's wrong with it.
 8. Every flaw that I'm scored on gives me a sign from afar: a shimmer, or for a stray end, a line.
 9. From afar, a mark of the right kind on any pixel that a flaw makes shimmer names that flaw, wherever in the pixel the cursor is.
+10. The line under the cloth says that threads are gone exactly where the picture shows none.
 
 ## Other rules that a player would notice
 - The warp runs from left to right. A cloth has 144 ends and 288 picks.
@@ -23,7 +23,7 @@
 - Every misthreaded end and mispick shimmers: from afar, with 24-bit color, over one pass of the light, at least half of the pixels that it runs through rise and fall in lightness by 4 or more. Lightness is 30% of red, 59% of green and 11% of blue, from 0 to 255. One that wouldn't shimmer is never dealt.
 - Wear and mends have at least one pixel that rises and falls as much. A stray end makes at least half of its pixels lighter or darker than sound cloth's by 4 or more.
 - Sound cloth with no slub stays still.
-- At the two closest zooms, a line names the dyes of the two threads at the cursor, and which is on top. That counts as the cloth itself under rule 7. It says nothing of their condition.
+- At the two closest zooms, a line names the dyes of the two threads at the cursor, and says which is on top, or that both are gone. That counts as the cloth itself under rule 7. It says nothing of thin, thick or new yarn.
 - A mark counts for every flaw of its kind within five threads, at any zoom, and the remarks after the deal reach as far. A flaw counts once however often it's marked, though the estimate counts every mark.
 - A mark of the wrong kind earns nothing, and costs the same as one on sound cloth.
 - A new mark replaces any within three threads of it, and `x` erases that far, so marks on neighboring pixels from afar can both stay.

@@ -43,6 +43,7 @@ The cloth:
 The picture, in 24-bit color and before it's put on the terminal:
 - At the two farthest zooms, each pixel is the average of its crossings as they look in the hand, wherever the light and the window are. A crossing's shine is always less than 100%. The rest of how it looks in the hand is only tested.
 - At the two closest zooms, the middle of each crossing has the color of its upper thread, shaded, unless that thread is gone. Sound yarn's color is within a tenth of its dye's. The color of slubs, worn yarn and new yarn, and the rest of the square, are only tested.
+- At those two zooms, a crossing's square is all bare table just when both of its threads are gone.
 - At the closest zoom, each flaw changes at least one pixel from what sound cloth would have. How plainly it shows is only tested.
 
 Money:
@@ -69,6 +70,7 @@ No proof says what the keys do, or what the screens draw and say.
 - The offer and the ledger: that the digits typed are the ones shown and paid, and that the prices, verdicts and totals match books that the test keeps, over generated games.
 - That the seller's price is in the range that the offer screen suggests, if each mark names one flaw and no flaw is marked twice.
 - That after the deal, Tab comes to every flaw and wrong mark, and gives credit and blame rightly.
+- That the line under the cloth says that threads are gone just where the picture shows none.
 - That the clock runs just while the cloth is in view, and stops for Ctrl-Z.
 - That before the deal, no word or style on the screen depends on any of the nine flaws, apart from the line that names the threads at the cursor. That's tried on one pattern.
 

@@ -124,6 +124,7 @@ fn zoom_gauge(zoom: Zoom) -> Text {
 fn crossing_text(crossing: Crossing, spot: Spot) -> Text {
   warp = "{crossing.warp.dye.name} end {spot.end + 1}"
   weft = "{crossing.weft.dye.name} pick {spot.pick + 1}"
+  if crossing.is_hole() { return "{warp} and {weft} are gone here" }
   if crossing.top is :warp { "{warp} over {weft}" } else { "{warp} under {weft}" }
 }
 

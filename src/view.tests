@@ -49,6 +49,14 @@ test "up close, the line says that a moth hole's threads are gone, but not that 
   expect player.press("hhh").contains(" peat end 63 over oatmeal pick 244\n")
 }
 
+test "at 80 columns, the line about a hole fits, even with long names and numbers" {
+  hole = Area { first: Spot { pick: 200, end: 120 }, last: Spot { pick: 206, end: 126 } }
+  var player = Player([:stray_end(123, :charcoal), :moth_hole(hole)])
+  player.go_to(end: 124, pick: 204)
+  expect prose(player.press("++++"))
+    .contains("thread by thread charcoal end 124 and oatmeal pick 204 are gone here")
+}
+
 test "the cursor stops at the cloth's edges" {
   var player = Player()
   _ = player.press("LLLLLLLJJJJ")

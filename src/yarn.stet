@@ -41,6 +41,11 @@ pub fn Crossing.thread(self, side: Side) -> Thread {
 // The thread that shows on the face of the cloth.
 pub fn Crossing.upper(self) -> Thread { @thread(@top) }
 
+// Whether both threads are gone, so that the table shows through.
+pub fn Crossing.is_hole(self) -> Bool {
+  @warp.condition is :missing and @weft.condition is :missing
+}
+
 // The same crossing, with both of its threads in this condition.
 pub fn Crossing.in_condition(self, condition: Condition) -> Crossing {
   Crossing { warp: Thread { ..@warp, condition }, weft: Thread { ..@weft, condition }, top: @top }

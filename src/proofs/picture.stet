@@ -115,3 +115,28 @@ pub proof fn afar_is_local(
     level(pixel(a, camera, light, x, y), channel) == level(pixel(b, camera, light, x, y), channel)
   }
 }
+
+// At the two closest zooms, a hole's square is all bare table, and any other's middle isn't.
+pub proof fn only_a_hole_is_bare(
+  fabric: Fabric,
+  camera: Camera,
+  light: Light,
+  spot: Spot,
+  x: Int,
+  y: Int,
+) {
+  require camera.zoom is :glass | :threads
+  claim if fabric.at(spot).is_hole() and is_in_square(camera, spot, x, y) {
+    pixel(fabric, camera, light, x, y) == table_top
+  }
+
+  claim if not fabric.at(spot).is_hole() and is_middle(camera, spot, x, y) {
+    pixel(fabric, camera, light, x, y) != table_top
+  }
+}
+
+spec fn is_in_square(camera: Camera, spot: Spot, column: Int, row: Int) -> Bool {
+  size = camera.zoom.scale
+  0 <= camera.left + column - spot.pick * size < size
+    and 0 <= camera.top + row - spot.end * size < size
+}
