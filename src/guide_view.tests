@@ -42,3 +42,35 @@ test "at 50 by 12 with 16 colors, both warnings show in full, and the game plays
   expect screen.contains("Enter to the cloth")
   expect player.press("\r").contains("Cloth 1 of 5")
 }
+
+type Columns = Int where 50 <= it <= 110
+type Rows = Int where 12 <= it <= 36
+
+test "down to 50 by 12, each warning shows in full just while it applies" (
+  palette: ColorSupport,
+  sizes: [(Columns, Rows); 4],
+) {
+  var player = at_the_guide(palette, (80, 24))
+  for (columns, rows) in sizes {
+    player.session.resize((columns, rows))
+    screen = player.press("")
+    expect screen.contains(few_colors) == (palette is not :ansi256 | :true_color)
+    expect screen.contains(small_window) == (columns < 80 or rows < 24)
+    expect screen.contains("Enter to the cloth")
+    expect warnings_on(player.press("l")) == [] and player.press("h").contains("page 1 of")
+  }
+}
+
+test "nothing is cut short unless the guide warned of it" (
+  seed: u32,
+  columns: Columns,
+  rows: Rows,
+) {
+  set_time_limit(120s)
+  var player = Player.with_bundle(seed, (columns, rows))
+  is_warned = player.press("?").contains(small_window)
+  for keys in ["", "\r1L3", "++++", "o", "999\r", "\t", "nop".repeat(4) + "n"] {
+    screen = player.press(keys)
+    expect is_warned or not screen.contains("…")
+  }
+}
