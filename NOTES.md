@@ -3,7 +3,6 @@
 ## Open questions about the spec
 - Is a mark that replaces another "one more" under rule 5? Here it isn't. Two flaws come within three threads on 18% of cloths, and there a right mark can replace a right mark for the other flaw, and raise the price. Sparing just the marks that are right would break rule 7. The alternative is that no mark replaces another, so that changing one takes an `x` first.
 - How much must wear or a mend shimmer? The exact measure below was given only for misthreaded ends and mispicks. A patch has a ragged edge, so here one of its pixels has to meet it. The alternative is half of them, which 14% of moth holes and 10% of threadbare patches would miss today.
-- Does rule 8 apply with fewer than 256 colors? Here it doesn't: 8% of flaws then give no sign from afar, including a quarter of snags and moth holes. The alternative is to warn of such a terminal, or refuse it.
 
 ## Rules that must always hold
 1. Zooming never changes the cloth. What I see from afar is made from the same crossings that I see up close, and from nothing else.
@@ -13,7 +12,7 @@
 5. I pay only what I offered, once, and only if I get the cloth. One more right mark never raises the price.
 6. I get my three minutes with each cloth, and no more.
 7. Until I've made my offer, only the cloth itself tells me what's wrong with it.
-8. Every flaw that I'm scored on gives me a sign from afar: a shimmer, or for a stray end, a line.
+8. On a terminal of 256 colors or more, every flaw that I'm scored on gives me a sign from afar: a shimmer, or for a stray end, a line.
 9. From afar, a mark of the right kind on any pixel that a flaw makes shimmer names that flaw, wherever in the pixel the cursor is.
 10. The line under the cloth says that threads are gone exactly where the picture shows none.
 
@@ -27,6 +26,7 @@
 - A mark counts for every flaw of its kind within five threads, at any zoom, and the remarks after the deal reach as far. A flaw counts once however often it's marked, though the estimate counts every mark.
 - A mark of the wrong kind earns nothing, and costs the same as one on sound cloth.
 - A new mark replaces any within three threads of it, and `x` erases that far, so marks on neighboring pixels from afar can both stay.
+- The guide's warnings of a poor terminal are on its first page alone, and follow the window as it's resized. Both can be read in full down to 50 by 12, where other text gives way. At 80 by 24, none of the page's words do.
 - The clock runs only while the cloth is on the screen. It stops for the guide, the offer, the question about quitting and Ctrl-Z.
 - When the time is up, the player can still make an offer or pass. The offer waits for `o`, so that a late mark isn't taken as a digit. After the deal she can look for as long as she likes.
 - An offer is from £1 to £999, and its digits are kept while the player looks again. There's no purse, so the profit can be negative.

@@ -6,7 +6,9 @@ A terminal game of inspecting secondhand tweed. You're offered a bundle of five 
     tmp/main
     tmp/main --seed 2    # the same bundle every time
 
-It's best on a terminal of at least 80 by 24 with 24-bit color. With 256 colors the distant views are gray. With fewer, the cloth is drawn in shaded blocks, the fainter flaws are very hard to find, and some give no sign from afar.
+It's best with 24-bit color, and with 256 colors the distant views are gray. Below either of these limits the game still plays, but the guide's first page warns you:
+- **256 colors.** With fewer, the cloth is drawn in shaded blocks, the fainter flaws are very hard to find, and some give no sign from afar.
+- **80 columns by 24 rows.** In a smaller window, amounts and other text may be cut short.
 
 ## How to play
 | Key | What it does |
@@ -71,6 +73,7 @@ No proof says what the keys do, or what the screens draw and say.
 - That the seller's price is in the range that the offer screen suggests, if each mark names one flaw and no flaw is marked twice.
 - That after the deal, Tab comes to every flaw and wrong mark, and gives credit and blame rightly.
 - That the line under the cloth says that threads are gone just where the picture shows none.
+- That each of the guide's warnings shows in full just while it applies, down to 50 by 12, and that nothing is cut short without one.
 - That the clock runs just while the cloth is in view, and stops for Ctrl-Z.
 - That before the deal, no word or style on the screen depends on any of the nine flaws, apart from the line that names the threads at the cursor. That's tried on one pattern.
 

@@ -13,6 +13,13 @@ import ./sheen { Light }
 import ./widgets { is_typed, key_hints, kind_badge, pounds }
 import ./zoom { Zoom }
 
+// Every screen fits in a window of this size.
+const least_columns = 80
+const least_rows = 24
+
+// The guide has all of the window but the header.
+const header_rows = 1
+
 table in_brief(kind: Kind) -> Str {
   :loom_fault => "runs along one sound thread, from edge to edge"
   :wear       => "leaves threads thin and pale, or gone"
@@ -20,21 +27,39 @@ table in_brief(kind: Kind) -> Str {
 }
 
 pub fn show(edit state: App, palette: ColorSupport) {
-  specimen(state.guide, sheen.light_at(state.now), palette)
-  match state.guide.topic() {
-    :introduction => introduction()
-    :flaw(cause) => flaw_caption(cause)
-    :slub => {
-      ui.label("A slub is no flaw at all.", style: chalk.strong)
-      ui.text("It shimmers like a snag, but it's thick, and goes over and under in turn.")
+  ui.with_size((columns, rows) => {
+    if state.guide.topic() is :introduction { warnings(palette, columns, header_rows + rows) }
+    specimen(state.guide, sheen.light_at(state.now), palette)
+    match state.guide.topic() {
+      :introduction => introduction()
+      :flaw(cause) => flaw_caption(cause)
+      :slub => {
+        ui.label("A slub is no flaw at all.", style: chalk.strong)
+        ui.text("It shimmers like a snag, but it's thick, and goes over and under in turn.")
+      }
     }
-  }
 
-  turn = "page {state.guide.number + 1} of {topics.size}"
-  key_hints([("Enter", "to the cloth"), ("← →", turn), ("q", "quit")])
+    turn = "page {state.guide.number + 1} of {topics.size}"
+    key_hints([("Enter", "to the cloth"), ("← →", turn), ("q", "quit")])
+  })
+
   if ui.is_pressed(:right) or is_typed("l") { state.guide = state.guide.turned(1) }
   if ui.is_pressed(:left) or is_typed("h") { state.guide = state.guide.turned(-1) }
   if ui.is_pressed(:enter) or ui.is_pressed(:escape) or is_typed("?") { state.show_table() }
+}
+
+// These are labels with no padding, so that they fit in 50 columns, and paragraphs give way first.
+fn warnings(palette: ColorSupport, columns: Int, rows: Int) {
+  if palette is :ansi16 | :no_color | :plain {
+    ui.label("Too few colors: some flaws won't show from afar.", style: chalk.alarm)
+  }
+
+  if columns < least_columns or rows < least_rows {
+    ui.label(
+      "Small window: under {least_columns} by {least_rows}, amounts may be cut.",
+      style: chalk.alarm,
+    )
+  }
 }
 
 fn specimen(page: Page, light: Light, palette: ColorSupport) {
