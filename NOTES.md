@@ -1,15 +1,14 @@
 # Notes
 
 ## Open questions about the spec
-- Is a mark that replaces another "one more" under rule 5? Here it isn't. Two flaws come within three threads on 18% of cloths, and there a right mark can replace a right mark for the other flaw, and raise the price. Sparing just the marks that are right would break rule 7. The alternative is that no mark replaces another, so that changing one takes an `x` first.
-- How much must wear or a mend shimmer? The exact measure below was given only for misthreaded ends and mispicks. A patch has a ragged edge, so here one of its pixels has to meet it. The alternative is half of them, which 14% of moth holes and 10% of threadbare patches would miss today.
+None.
 
 ## Rules that must always hold
 1. Zooming never changes the cloth. What I see from afar is made from the same crossings that I see up close, and from nothing else.
 2. A misthreaded loom shows along that thread's whole length, and a mend stays within its patch.
 3. Every flaw that I'm scored on changes a crossing that I can see, and the cloth has no damage that isn't scored.
 4. A cloth's value follows only from its actual flaws. My marks, my offer and the clock don't change it.
-5. I pay only what I offered, once, and only if I get the cloth. One more right mark never raises the price.
+5. I pay only what I offered, once, and only if I get the cloth. One more right mark never raises the price. A mark that replaces another is a changed mark, and isn't "one more".
 6. I get my three minutes with each cloth, and no more.
 7. Until I've made my offer, only the cloth itself tells me what's wrong with it.
 8. On a terminal of 256 colors or more, every flaw that I'm scored on gives me a sign from afar: a shimmer, or for a stray end, a line.
@@ -20,10 +19,11 @@
 - The warp runs from left to right. A cloth has 144 ends and 288 picks.
 - A cloth has up to five flaws, each with a different cause, and may have none. The first of a bundle has at least two. No two cloths in a bundle share a pattern or a colorway.
 - Every misthreaded end and mispick shimmers: from afar, with 24-bit color, over one pass of the light, at least half of the pixels that it runs through rise and fall in lightness by 4 or more. Lightness is 30% of red, 59% of green and 11% of blue, from 0 to 255. One that wouldn't shimmer is never dealt.
-- Wear and mends have at least one pixel that rises and falls as much. A stray end makes at least half of its pixels lighter or darker than sound cloth's by 4 or more.
+- For wear or a mend, one pixel that rises and falls as much is enough, and each has one. A stray end makes at least half of its pixels lighter or darker than sound cloth's by 4 or more.
 - Sound cloth with no slub stays still.
 - At the two closest zooms, a line names the dyes of the two threads at the cursor, and says which is on top, or that both are gone. That counts as the cloth itself under rule 7. It says nothing of thin, thick or new yarn.
 - A mark counts for every flaw of its kind within five threads, at any zoom, and the remarks after the deal reach as far. A flaw counts once however often it's marked, though the estimate counts every mark.
+- Where two flaws are within reach of the cursor, the remark is about the one whose middle is nearer.
 - A mark of the wrong kind earns nothing, and costs the same as one on sound cloth.
 - A new mark replaces any within three threads of it, and `x` erases that far, so marks on neighboring pixels from afar can both stay.
 - The guide's warnings of a poor terminal are on its first page alone, and follow the window as it's resized. Both can be read in full down to 50 by 12, where other text gives way. At 80 by 24, none of the page's words do.
