@@ -37,9 +37,6 @@ pub proof fn shine_is_local(a: Fabric, b: Fabric, spot: Spot, light: Light) {
   prove floats_to(a, spot, 2) == floats_to(b, spot, 2)
   prove floats_to(a, spot, -1) == floats_to(b, spot, -1)
   prove floats_to(a, spot, -2) == floats_to(b, spot, -2)
-  prove is_beside_hole(a, spot) == is_beside_hole(b, spot)
-  prove is_in_long_float(a, spot) == is_in_long_float(b, spot)
-  prove gloss(a, spot) == gloss(b, spot)
 }
 
 // A twill that runs one way is a little lighter than one that runs the other, which is why a

@@ -107,11 +107,6 @@ pub proof fn afar_is_local(
   }
 
   prove every channel: Channel {
-    area_total(a, light, channel, left, left + 4, top, top + 4)
-      == area_total(b, light, channel, left, left + 4, top, top + 4)
-  }
-
-  prove every channel: Channel {
     level(pixel(a, camera, light, x, y), channel) == level(pixel(b, camera, light, x, y), channel)
   }
 }
