@@ -14,6 +14,9 @@ None.
 8. On a terminal of 256 colors or more, every flaw that I'm scored on gives me a sign from afar: a shimmer, or for a stray end, a line.
 9. From afar, a mark of the right kind on any pixel that a flaw makes shimmer names that flaw, wherever in the pixel the cursor is.
 10. The line under the cloth says that threads are gone exactly where the picture shows none.
+11. A piece earns its fee exactly when I bought its cloth and no flaw has changed a crossing inside it. No order pays twice in a bundle.
+12. Until the deal, only the cloth itself tells me whether a piece is clean, or whether one could fit.
+13. I can never beat the ledger's perfect figure, and perfect play reaches it.
 
 ## Other rules that a player would notice
 - The warp runs from left to right. A cloth has 144 ends and 288 picks.
@@ -26,9 +29,15 @@ None.
 - Where two flaws are within reach of the cursor, the remark is about the one whose middle is nearer.
 - A mark of the wrong kind earns nothing, and costs the same as one on sound cloth.
 - A new mark replaces any within three threads of it, and `x` erases that far, so marks on neighboring pixels from afar can both stay.
+- Chalking leaves the cursor where it is, even if the piece slides.
+- A piece's outline is a solid white line on the pixels next to the piece. A flaw's is dotted. Like a mark, it hides the cloth beneath it until it's rubbed out. The cursor, the marks and a flaw's outline are drawn over it.
+- With fewer than 256 colors, a piece's outline is drawn in lines, and a flaw's in plus signs. It takes the nearest characters that hold none of the piece, so its top or bottom may stand one pixel clear.
+- Where the cloth is larger than the window, the view goes two pixels past its edges, so that an outline there shows. Where the cloth only just fits, as it does from afar at 80 by 24, the whole cloth comes first, and a side of the outline that's beyond its edge may be out of sight.
+- After the deal, what became of the piece is said from afar only, beside the zoom's name. If several flaws spoil it, the first in Tab's order is named.
+- The page on orders is the guide's last.
 - The guide's warnings of a poor terminal are on its first page alone, and follow the window as it's resized. Both can be read in full down to 50 by 12, where other text gives way. At 80 by 24, none of the page's words do.
 - The clock runs only while the cloth is on the screen. It stops for the guide, the offer, the question about quitting and Ctrl-Z.
 - When the time is up, the player can still make an offer or pass. The offer waits for `o`, so that a late mark isn't taken as a digit. After the deal she can look for as long as she likes.
 - An offer is from £1 to £999, and its digits are kept while the player looks again. There's no purse, so the profit can be negative.
 - A bundle's number always deals the same cloths, flaws and sellers, from one version to the next. Dealing depends on the dyes' colors and on the gloss, so a change to those has to keep it so.
-- Enter at the ledger deals the bundle with the next number. Nothing is saved, and quitting prints the profit and the bundle's number.
+- Enter at the ledger deals the bundle with the next number. Nothing is saved, and quitting prints the profit, with the pieces, and the bundle's number.
