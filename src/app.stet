@@ -5,6 +5,7 @@ import ./cause { Kind }
 import ./grid { Spot, center }
 import ./guide { Page }
 import ./lot { Lot, Offer, inspection_time }
+import ./tailor { Order, Piece }
 import ./zoom { Zoom }
 
 const max_offer_digits = 3
@@ -98,6 +99,10 @@ pub fn App.move_cursor(edit self, right: i8, down: i8) {
 pub fn App.mark(edit self, kind: Kind) { @lot.mark(Mark { spot: @cursor, kind }) }
 
 pub fn App.erase(edit self) { @lot.erase(@cursor) }
+
+pub fn App.chalk(edit self, order: Order) { @lot.chalk(Piece(order, @cursor)) }
+
+pub fn App.rub_out(edit self) { @lot.chalk(none) }
 
 // Moves the cursor to the spot after the one that it's on, or else to the first.
 pub fn App.visit_next(edit self, spots: [Spot]) {

@@ -18,6 +18,7 @@ pub fn mark_style(kind: Kind) -> Style {
   Style { color: ink(color_of(kind)), background: :black, bold: true, reverse: true }
 }
 
+pub const chalked = Style { bold: true, reverse: true }
 pub const strong = Style { bold: true }
 pub const quiet = Style { dim: true }
 pub const alarm = Style { color: :red, bold: true, reverse: true }

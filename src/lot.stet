@@ -4,6 +4,7 @@ import ./cloth { Cloth }
 import ./flaw { Flaw }
 import ./grid { Spot }
 import ./seller { Seller, better_marks_never_cost }
+import ./tailor { Piece }
 import ./tweeds { Tweed }
 
 pub const inspection_time = 3m
@@ -21,6 +22,7 @@ pub type Lot {
   pub readonly cloth: Frozen<Cloth>,
   pub readonly seller: Seller,
   pub readonly marks: List<Mark> = [],
+  pub readonly piece: Piece? = none,  // This is what's chalked on the cloth.
   pub readonly time_left: Duration = inspection_time,
   pub readonly outcome: Outcome? = none,
 }
@@ -40,8 +42,15 @@ pub type Lot {
     @time_left <= old @time_left and (old @time_left > 0s or @marks == old @marks)
   }
 
+  // The chalk changes only while the marks can, and never along with them, the clock or the deal.
+  claim every method {
+    @piece == old @piece
+      or (@outcome is none and @time_left == old @time_left > 0s and @marks == old @marks)
+  }
+
 pub fn Lot.new(tweed: Tweed, take cloth: Cloth, seller: Seller) -> Lot {
   claim result.time_left == 3m and result.outcome is none and result.marks.is_empty()
+  claim result.piece is none
 
   Lot { tweed, cloth: Frozen.of(cloth), seller }
 }
@@ -91,6 +100,14 @@ pub fn Lot.erase(edit self, spot: Spot) {
   if @can_inspect() {
     @marks.retain(mark => mark.spot.distance(spot) > erase_reach)
   }
+}
+
+// A cloth holds one piece, so this replaces the last. Passing none rubs it out.
+pub fn Lot.chalk(edit self, piece: Piece?) {
+  claim if old @outcome is none and old @time_left > 0s { @piece == piece }
+  claim identical(self, Lot { ..old self, piece: @piece })
+
+  if @can_inspect() { @piece = piece }
 }
 
 // Whether the mark is right, and any that it replaces are wrong.

@@ -5,10 +5,10 @@ import ./player { Player }
 import ./tweeds { Colorway, Pattern, Tweed }
 
 // The pixels of the rows that the cloth is drawn on, which are all but the header and the last
-// three.
+// four.
 fn pixels_on_screen(frame: Frame) -> List<List<tui.Color>> {
   var pixels = List<List<tui.Color>>()
-  for row in frame.runs()[1..frame.rows - 3] {
+  for row in frame.runs()[1..frame.rows - 4] {
     expect row.flat_map(run => run.text.char_list()) == List.filled(frame.columns, '▀')
     pixels.push(row.flat_map(run => List.filled(run.text.char_count(), run.style.color)))
     pixels.push(row.flat_map(run => List.filled(run.text.char_count(), run.style.background)))

@@ -61,6 +61,9 @@ pub type Key =
   | wear
   | mend
   | erase
+  | cap
+  | jacket
+  | rub_out
   | tab
   | offer
   | digit
@@ -84,6 +87,9 @@ table bytes_of(key: Key) -> Str {
   :wear          => "2"
   :mend          => "3"
   :erase         => "x"
+  :cap           => "4"
+  :jacket        => "7"
+  :rub_out       => "0"
   :tab           => "\t"
   :offer         => "o"
   :digit         => "9"

@@ -11,6 +11,7 @@ import ./lot { Outcome }
 import ./paint { Scene }
 import ./review
 import ./sheen
+import ./tailor { Order }
 import ./widgets { is_typed, key_for, key_hints, kind_badge, pounds }
 import ./yarn { Crossing }
 import ./zoom { Zoom }
@@ -44,6 +45,7 @@ pub fn show(edit state: App, palette: ColorSupport) {
     if is_typed("n") { state.next_cloth() }
   } else {
     tally(state.lot.marks)
+    order_book(Order.all, state.lot.piece?.order)
     key_hints([
       ("arrows", "move"),
       ("+ -", "zoom"),
@@ -106,12 +108,36 @@ fn tally(marks: [Mark]) {
   })
 }
 
+// Shows each open order's key and fee, and which one is chalked.
+fn order_book(open: [Order], chalked: Order?) {
+  ui.row(gap: 2, () => {
+    for order in open {
+      text = " {order.name} {pounds(order.fee)}"
+      runs: List<Run> = if chalked == order {
+        [Run { text: "{order.key}{text} (chalked)", style: chalk.chalked }]
+      } else {
+        [Run { text: order.key, style: chalk.strong }, Run { text }]
+      }
+
+      ui.styled_text(runs, wraps: false)
+    }
+
+    ui.spacer()
+    if chalked is not none { key_hints([("0", "rub out")]) }
+  })
+}
+
 fn marking_keys(edit state: App) {
   for kind in Kind.all {
     if is_typed(key_for(kind)) { state.mark(kind) }
   }
 
+  for order in Order.all {
+    if is_typed(order.key) { state.chalk(order) }
+  }
+
   if is_typed("x") { state.erase() }
+  if is_typed("0") { state.rub_out() }
   if ui.is_pressed(:tab) { state.visit_next(state.lot.marks.map(mark => mark.spot)) }
   if is_typed("o") { state.screen = :offer }
 }

@@ -63,14 +63,21 @@ fn check_nothing_tells(edit sound: Player, edit flawed: Player, keys: [player.Ke
     expect all_but_the_cloth(edit sound) == all_but_the_cloth(edit flawed)
     expect sound.state.cursor == flawed.state.cursor
       and sound.state.lot.marks == flawed.state.lot.marks
+      and sound.state.lot.piece == flawed.state.lot.piece
   }
 }
 
-test "no flaw is given away at any zoom, by any mark, or on any screen" {
+test "no flaw is given away at any zoom, by any mark or piece, or on any screen" {
   var (sound, flawed) = sound_and_flawed(each(Cause.all), 1)
   var tour = List<player.Key>()
-  for _ in Zoom.all { tour.extend([:tab, :loom, :wear, :mend, :erase, :closer]) }
-  for mark in [player.Key.loom, :wear, :mend] { tour.extend([mark, :offer, :digit, :back]) }
+  for _ in Zoom.all {
+    tour.extend([:tab, :loom, :wear, :mend, :erase, :cap, :rub_out, :closer])
+  }
+
+  for key in [player.Key.loom, :wear, :mend, :cap, :jacket] {
+    tour.extend([key, :offer, :digit, :back])
+  }
+
   tour.extend([:left, :left, :up, :tab, :next, :guide, :back, :quit, :back])
   tour.extend([:wait_a_minute, :wait_a_minute, :wait_a_minute, :back])
   check_nothing_tells(edit sound, edit flawed, tour)
