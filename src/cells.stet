@@ -20,6 +20,9 @@ pub fn cell(upper: Pixel, lower: Pixel, zoom: Zoom, palette: ColorSupport) -> (S
   }
 }
 
+// Whether a cell can give each of its two pixels a color of its own.
+pub fn has_halves(palette: ColorSupport) -> Bool { palette is :true_color | :ansi256 }
+
 fn halves(upper: Rgb, lower: Rgb) -> (Str, Style) {
   ("▀", Style { color: ink(upper), background: ink(lower) })
 }

@@ -4,6 +4,7 @@ import ./cause { Kind }
 import ./rgb { Rgb }
 
 pub const cursor = Rgb(0xfff04a)
+pub const piece = Rgb(0xf5a0ff)
 
 pub table color_of(kind: Kind) -> Rgb {
   :loom_fault => Rgb(0x6ecdff)
@@ -18,7 +19,7 @@ pub fn mark_style(kind: Kind) -> Style {
   Style { color: ink(color_of(kind)), background: :black, bold: true, reverse: true }
 }
 
-pub const chalked = Style { bold: true, reverse: true }
+pub const piece_style = Style { color: ink(piece), background: :black, bold: true }
 pub const strong = Style { bold: true }
 pub const quiet = Style { dim: true }
 pub const alarm = Style { color: :red, bold: true, reverse: true }

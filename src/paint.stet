@@ -1,14 +1,14 @@
-// Puts the picture of a cloth on the terminal's cells, with the cursor and the marks over it.
+// Puts the picture of a cloth on the terminal's cells, with the cursor and the chalk over it.
 //
 // A cell is twice as tall as it's wide, so it holds two pixels, one above the other.
 import colors { ColorSupport }
-import extra/tui { Frame }
+import extra/tui { Frame, Style }
 import ./appraisal { Mark }
-import ./cells { Pixel, cell }
+import ./cells { Pixel, cell, has_halves }
 import ./chalk
 import ./fabric { Fabric }
 import ./flaw { Flaw }
-import ./grid { Spot }
+import ./grid { Area, Spot }
 import ./picture
 import ./sheen { Light }
 import ./zoom { Camera, Zoom }
@@ -33,10 +33,35 @@ fn is_cursor_tick(target: Bounds, x: Int, y: Int) -> Bool {
   y == (target.top + target.bottom) / 2 and (target.left - x is 1..=2 or x - target.right is 1..=2)
 }
 
-// An outline is dotted, and stands a pixel clear of what's inside it.
+// This is 0 on the rectangle's own edges, and negative within them.
+fn Bounds.outside_by(self, x: Int, y: Int) -> Int {
+  max(max(@left - x, x - @right), max(@top - y, y - @bottom))
+}
+
+// A flaw's outline is dotted, and stands a pixel clear of what's inside it.
 fn is_on_outline(inner: Bounds, x: Int, y: Int) -> Bool {
-  outside = max(max(inner.left - x, x - inner.right), max(inner.top - y, y - inner.bottom))
-  outside == 1 and (x + y) % 2 == 0
+  inner.outside_by(x, y) == 1 and (x + y) % 2 == 0
+}
+
+// With few colors, chalk takes a whole cell. So a piece's outline is ruled in the nearest cells
+// that hold none of the piece. Returns none for any other cell.
+fn ruled_line(outline: Bounds, column: Int, row: Int) -> Str? {
+  box = Bounds {
+    ..outline,
+    top: (outline.top - 1).floor_div(2),
+    bottom: (outline.bottom + 1).floor_div(2),
+  }
+
+  if box.outside_by(column, row) != 0 { return none }
+  [left, middle, right] = if row == box.top {
+    ["┏", "━", "┓"]
+  } else if row == box.bottom {
+    ["┗", "━", "┛"]
+  } else {
+    ["┃", "", "┃"]
+  }
+
+  if column == box.left { left } else if column == box.right { right } else { middle }
 }
 
 pub data Scene {
@@ -48,15 +73,14 @@ pub data Scene {
   has_cursor: Bool = false,  // It points at the focus.
   marks: [Mark] = [],
   revealed: [Flaw] = [],  // These are outlined.
+  piece: Area? = none,    // So is this, in a solid line.
 }
 
 pub fn draw(edit frame: Frame, scene: Scene) {
   camera = Camera.on(scene.focus, scene.zoom, frame.columns, 2 * frame.rows)
   for row in 0..frame.rows {
     for column in 0..frame.columns {
-      upper = scene.pixel(camera, column, 2 * row)
-      lower = scene.pixel(camera, column, 2 * row + 1)
-      (glyph, style) = cell(upper, lower, scene.zoom, scene.palette)
+      (glyph, style) = scene.cell_at(camera, column, row)
       frame.put(column, row, glyph, style)
     }
   }
@@ -66,6 +90,19 @@ pub fn draw(edit frame: Frame, scene: Scene) {
     middle = scene.zoom.scale / 2
     frame.put(x + middle, (y + middle).floor_div(2), mark.kind.letter, chalk.mark_style(mark.kind))
   }
+}
+
+fn Scene.cell_at(self, camera: Camera, column: Int, row: Int) -> (Str, Style) {
+  (upper, lower) = (@pixel(camera, column, 2 * row), @pixel(camera, column, 2 * row + 1))
+  if @piece is some(area)
+      and not has_halves(@palette)
+      and upper is :cloth(_)
+      and lower is :cloth(_) {
+    outline = around(camera, area.first, area.last)
+    if ruled_line(outline, column, row) is some(line) { return (line, chalk.piece_style) }
+  }
+
+  cell(upper, lower, @zoom, @palette)
 }
 
 fn Scene.pixel(self, camera: Camera, x: Int, y: Int) -> Pixel {
@@ -78,6 +115,10 @@ fn Scene.pixel(self, camera: Camera, x: Int, y: Int) -> Pixel {
     if is_on_outline(around(camera, area.first, area.last), x, y) {
       return :chalk(chalk.color_of(flaw.kind()))
     }
+  }
+
+  if @piece is some(area) and has_halves(@palette) {
+    if around(camera, area.first, area.last).outside_by(x, y) == 0 { return :chalk(chalk.piece) }
   }
 
   :cloth(picture.pixel(@fabric, camera, @light, x, y))

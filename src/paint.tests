@@ -2,6 +2,7 @@ import random
 import ./cause { Cause }
 import ./history
 import ./player { Player }
+import ./tailor { Order, Piece }
 import ./tweeds { Colorway, Pattern, Tweed }
 
 // The pixels of the rows that the cloth is drawn on, which are all but the header and the last
@@ -65,4 +66,103 @@ fn characters(fabric: Fabric, focus: Spot) -> Text {
   var frame = Frame.new((12, 6))
   draw(edit frame, Scene { fabric, zoom: :threads, focus, light: 0, palette: :no_color })
   frame.text()
+}
+
+// Each cell's character and style, by row and then by column.
+fn cells_of(scene: Scene, columns: Int, rows: Int) -> List<List<(Char, Style)>> {
+  var frame = Frame.new((columns, rows))
+  draw(edit frame, scene)
+  frame.runs()
+    .map(row => row.flat_map(run => run.text.char_list().map(glyph => (glyph, run.style))))
+}
+
+// Whether any of the area's crossings are drawn in these pixels, which are counted on the window.
+fn holds_part_of(area: Area, camera: Camera, xs: (Int, Int), ys: (Int, Int)) -> Bool {
+  ((left, top), (right, bottom)) = (camera.locate(area.first), camera.locate(area.last))
+  size = camera.zoom.scale
+  xs.1 >= left and xs.0 < right + size and ys.1 >= top and ys.0 < bottom + size
+}
+
+// Chalk has to change all that touches the piece from outside, and nothing else. That's judged by
+// the pixel, or with few colors by the cell.
+fn check_outline(area: Area, focus: Spot, zoom: Zoom, palette: ColorSupport, rows: Int) {
+  fabric = Player().state.lot.cloth.fabric
+  scene = Scene { fabric, zoom, focus, light: 0, palette }
+  (bare, chalked) = (cells_of(scene, 80, rows), cells_of(Scene { ..scene, piece: area }, 80, rows))
+  camera = Camera.on(focus, zoom, 80, 2 * rows)
+  height = if palette is :true_color | :ansi256 { 1 } else { 2 }
+  for y in 0..2 * rows by height {
+    for x in 0..80 {
+      is_outline = holds_part_of(area, camera, (x - 1, x + 1), (y - height, y + 2 * height - 1))
+        and not holds_part_of(area, camera, (x, x), (y, y + height - 1))
+      (before, after) = (bare[y / 2][x], chalked[y / 2][x])
+      if height == 2 {
+        expect if is_outline { "┏━┓┃┗┛".char_list().has(after.0) } else { after == before }
+      } else {
+        (was, now) = if y % 2 == 0 {
+          (before.1.color, after.1.color)
+        } else {
+          (before.1.background, after.1.background)
+        }
+
+        expect now == if is_outline { chalk.ink(chalk.piece) } else { was }
+      }
+    }
+  }
+}
+
+test "a piece's outline lies just outside it, and hides nothing inside" (
+  order: Order,
+  spot: Spot,
+  zoom: Zoom,
+  palette: ColorSupport,
+  rows: Rows,
+) {
+  set_time_limit(120s)
+  area = Piece(order, spot).area()
+  for focus in [area.first, area.last] { check_outline(area, focus, zoom, palette, rows) }
+}
+
+fn Player.shows_outline(edit self) -> Bool {
+  color = chalk.ink(chalk.piece)
+  @frame().runs()[1..19].any(row => row.any(run => if @palette is :no_color {
+    run.text.contains("┃")
+  } else {
+    run.style.color == color
+  }))
+}
+
+test "the outline shows at every zoom, before and after the deal, even in a corner of the cloth" {
+  var player = Player()
+  player.palette = each(ColorSupport.true_color, :ansi256, :no_color)
+  (end, pick) = each((1, 1), (60, 100), (144, 288))
+  player.go_to(end, pick)
+  expect not player.shows_outline()
+  for keys in ["4", "op"] {
+    _ = player.press(keys)
+    for _ in Zoom.all {
+      expect player.shows_outline()
+      _ = player.press("+")
+    }
+  }
+}
+
+test "with no colors, a piece's outline is ruled and a flaw's is dotted" {
+  var player = Player([:misthreading(72, 2)])
+  player.palette = :no_color
+  player.go_to(end: 41, pick: 41)
+  screen = player.press("5op")
+  expect screen.contains("┗{"━".repeat(36)}┛")
+  expect screen.lines().any(line => line.count("+") > 30 and not line.contains("━"))
+}
+
+test "at 80 by 24, the whole of a chalked cloth shows from afar, before and after the deal" {
+  var player = Player()
+  player.go_to(end: each(1, 144), pick: 1)
+  rows = player.press("7" + each("", "op", "o999\r")).lines().count(line => line.contains("▀"))
+  camera = Camera.on(player.state.cursor, :afar, 80, 2 * rows)
+  for corner in [Spot { pick: 0, end: 0 }, Spot { pick: 287, end: 143 }] {
+    (x, y) = camera.locate(corner)
+    expect 0 <= x < 80 and 0 <= y < 2 * rows
+  }
 }

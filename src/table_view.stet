@@ -79,6 +79,7 @@ fn cloth_on_table(state: App, palette: ColorSupport) {
     light: sheen.light_at(state.now),
     marks: state.lot.marks,
     revealed,
+    piece: state.lot.piece?.area(),
   }
 
   ui.canvas((edit frame) => paint.draw(edit frame, scene))
@@ -114,7 +115,7 @@ fn order_book(open: [Order], chalked: Order?) {
     for order in open {
       text = " {order.name} {pounds(order.fee)}"
       runs: List<Run> = if chalked == order {
-        [Run { text: "{order.key}{text} (chalked)", style: chalk.chalked }]
+        [Run { text: "{order.key}{text} (chalked)", style: chalk.piece_style }]
       } else {
         [Run { text: order.key, style: chalk.strong }, Run { text }]
       }

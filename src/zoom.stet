@@ -20,6 +20,9 @@ pub fn Zoom.farther(self) -> Zoom { Zoom.all[max(Int(self) - 1, 0)] }
 // The pixel where the crossing with this number begins, along either side of the cloth.
 pub fn Zoom.pixel_of(self, crossing: Int) -> Int { crossing * @scale / @span }
 
+// The window can go this many pixels past the cloth's edges, to show an outline that's drawn there.
+const margin = 2
+
 // A window on the cloth. `left` and `top` are in pixels, from the cloth's top left corner.
 pub data Camera { zoom: Zoom, left: Int, top: Int, width: Size, height: Size }
 
@@ -29,10 +32,10 @@ pub fn Camera.on(spot: Spot, zoom: Zoom, width: Size, height: Size) -> Camera {
   Camera { zoom, left, top, width, height }
 }
 
-// Centers the window on the target as far as the cloth's edges allow, or centers a cloth that fits.
+// Centers the window on the target as far as the margin allows, or centers a cloth that fits.
 fn window_start(target: Int, window: Size, cloth: Int) -> Int {
   if cloth <= window { return (cloth - window) / 2 }
-  (target - window / 2).clamp(0, cloth - window)
+  (target - window / 2).clamp(-margin, cloth - window + margin)
 }
 
 // The first pixel of this spot, counted from the window's top left corner.
