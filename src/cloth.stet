@@ -3,7 +3,7 @@
 import ./draft { Draft, Shaft, Treadle, top_side }
 import ./fabric { Fabric }
 import ./flaw { Flaw, Site }
-import ./grid { End, Pick, Spot }
+import ./grid { Area, End, Pick, Spot }
 import ./picture { faces_are_drawn_apart, is_drawn_apart }
 import ./yarn { Crossing, Thread }
 
@@ -154,6 +154,28 @@ fn Cloth.crossing_after(self, flaw: Flaw, spot: Spot) -> Crossing {
 fn Cloth.is_telltale(self, altered: Fabric, spot: Spot) -> Bool {
   @flaws.all(earlier => not earlier.covers(spot))
     and altered.at(spot).face() != @draft.crossing(spot).face()
+}
+
+// The first of the flaws that has changed a crossing in the area, or none if the area is clean.
+pub fn Cloth.spoiler(self, area: Area) -> Flaw? {
+  claim (result is none) == @is_as_drafted(area)
+
+  @flaws.first_where(flaw => {
+    flaw.area().overlap(area) is some(both) and both.find(spot => @is_changed(spot)) is not none
+  })
+}
+
+// Slubs are in the draft, so they aren't changes.
+fn Cloth.is_changed(self, spot: Spot) -> Bool { @fabric.at(spot) != @draft.crossing(spot) }
+
+// Whether every crossing in the area is just as a faultless loom wove it.
+pub spec fn Cloth.is_as_drafted(self, area: Area) -> Bool {
+  every spot: Spot {
+    if area.first.pick <= spot.pick <= area.last.pick
+        and area.first.end <= spot.end <= area.last.end {
+      @fabric.at(spot) == @draft.crossing(spot)
+    }
+  }
 }
 
 // The shaft that this end was really threaded through.

@@ -1,4 +1,6 @@
+import ./bundle
 import ./grid { Area, end_count, pick_count }
+import ./tailor { Order, Piece }
 import ./tweeds { Pattern, Tweed }
 import ./yarn { Condition }
 
@@ -115,4 +117,54 @@ test "a mend can cross a misthreaded end, but can't cover an earlier mend" {
   expect cloth.suffer(:misthreading(40, 2))
   expect cloth.suffer(:reweave(patch))
   expect not cloth.suffer(:darn(patch))
+}
+
+test "slubs don't spoil an area, and nor do the sound corners of a worn patch" {
+  var cloth = sound(:herringbone)
+  flaw = each(Flaw.threadbare(patch), :moth_hole(patch))
+  expect cloth.suffer(flaw)
+  beyond = Area { first: patch.last, last: Spot { pick: 287, end: 143 } }
+  expect beyond.find(spot => cloth.fabric.at(spot).upper().condition is :slub) is not none
+  expect cloth.spoiler(beyond) is none
+  expect cloth.spoiler(Area { ..beyond, first: patch.middle() }) == flaw
+}
+
+test "one crossing of a mend spoils an area" {
+  var cloth = sound(:herringbone)
+  mend = each(Flaw.darn(patch), :inset(patch), :reweave(patch))
+  expect cloth.suffer(mend)
+  expect cloth.spoiler(Area { first: Spot { pick: 0, end: 0 }, last: patch.first }) == mend
+  expect cloth.spoiler(Area { first: Spot { pick: 0, end: 0 }, last: Spot { pick: 99, end: 143 } })
+    is none
+}
+
+// Each flaw is given to a cloth of its own, so that no change can be put down to the wrong one.
+test "a piece is spoiled by the first flaw that changes a crossing in it" (
+  seed: u32,
+  order: Order,
+) {
+  set_time_limit(120s)
+  cloth = bundle.deal(seed)[0].cloth
+  changed = cloth.flaws.map(flaw => {
+    var alone = Cloth(cloth.draft)
+    expect alone.suffer(flaw)
+    changes(alone)
+  })
+
+  // These pieces have a corner at or beside a corner of each flaw.
+  for near in cloth.flaws.map(flaw => flaw.area()) {
+    for step in -3..=1 {
+      for corner in [
+        Spot.nearest(near.last.pick + step, near.last.end + step),
+        Spot.nearest(
+          near.first.pick - order.picks + 1 - step,
+          near.first.end - order.ends + 1 - step,
+        ),
+      ] {
+        area = Piece(order, corner).area()
+        first = changed.find_where(spots => spots.any(spot => area.has(spot)))
+        expect cloth.spoiler(area) == first.map(index => cloth.flaws[index])
+      }
+    }
+  }
 }

@@ -51,6 +51,13 @@ pub fn Area.middle(self) -> Spot {
   Spot { pick: (@first.pick + @last.pick) / 2, end: (@first.end + @last.end) / 2 }
 }
 
+// The crossings that are in both areas, if there are any.
+pub fn Area.overlap(self, other: Area) -> Area? {
+  first = Spot { pick: max(@first.pick, other.first.pick), end: max(@first.end, other.first.end) }
+  last = Spot { pick: min(@last.pick, other.last.pick), end: min(@last.end, other.last.end) }
+  if first.pick <= last.pick and first.end <= last.end { Area { first, last } } else { none }
+}
+
 // How many threads outside the area a spot is.
 pub fn Area.distance(self, spot: Spot) -> Int {
   spot.distance(Spot {
