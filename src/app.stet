@@ -100,7 +100,10 @@ pub fn App.mark(edit self, kind: Kind) { @lot.mark(Mark { spot: @cursor, kind })
 
 pub fn App.erase(edit self) { @lot.erase(@cursor) }
 
-pub fn App.chalk(edit self, order: Order) { @lot.chalk(Piece(order, @cursor)) }
+// This does nothing if the order has been filled.
+pub fn App.chalk(edit self, order: Order) {
+  if bundle.open_orders(@done).has(order) { @lot.chalk(Piece(order, @cursor)) }
+}
 
 pub fn App.rub_out(edit self) { @lot.chalk(none) }
 

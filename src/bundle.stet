@@ -4,6 +4,7 @@ import ./appraisal { value }
 import ./history
 import ./lot { Lot }
 import ./seller { Seller, share_of }
+import ./tailor { Order }
 import ./tweeds { Colorway, Pattern, Tweed }
 
 pub const bundle_size = 5
@@ -48,8 +49,9 @@ spec fn is_fair(lot: Lot) -> Bool {
 
 pub fn profit(lots: [Lot]) -> Int {
   // The books balance: the profit is what the cloths that were bought are worth, less all that was
-  // paid.
-  claim result == lots.sum(lot => fetched(lot)) - lots.sum(lot => paid(lot))
+  // paid, with the fee or the loss on each piece that was cut.
+  claim result
+    == lots.sum(lot => fetched(lot)) - lots.sum(lot => paid(lot)) + lots.sum(lot => earned(lot))
 
   lots.sum(lot => lot.profit())
 }
@@ -60,6 +62,19 @@ spec fn fetched(lot: Lot) -> Int {
 
 spec fn paid(lot: Lot) -> Int {
   if lot.outcome is some(:bought(price)) { price } else { 0 }
+}
+
+spec fn earned(lot: Lot) -> Int {
+  if lot.outcome is some(:bought(_)) and lot.piece is some(piece) {
+    if lot.cloth.is_as_drafted(piece.area()) { piece.order.fee } else { -Int(piece.order.fee) }
+  } else {
+    0
+  }
+}
+
+// The orders that none of these cloths has filled.
+pub fn open_orders(lots: [Lot]) -> List<Order> {
+  Order.all.filter(order => not lots.any(lot => lot.fills(order)))
 }
 
 // What the player would make by naming every flaw, and offering just the seller's lowest price.

@@ -4,7 +4,7 @@ import ./cloth { Cloth }
 import ./flaw { Flaw }
 import ./grid { Spot }
 import ./seller { Seller, better_marks_never_cost }
-import ./tailor { Piece }
+import ./tailor { Order, Piece }
 import ./tweeds { Tweed }
 
 pub const inspection_time = 3m
@@ -150,7 +150,7 @@ pub fn Lot.pass(edit self) {
 }
 
 // The player resells what she buys at its true value.
-pub fn Lot.profit(self) -> Int {
+pub fn Lot.cloth_profit(self) -> Int {
   claim if @outcome is some(:bought(price)) {
     result + price == value(@cloth.flaws)
   } else {
@@ -159,3 +159,39 @@ pub fn Lot.profit(self) -> Int {
 
   if @outcome is some(:bought(price)) { @value() - price } else { 0 }
 }
+
+// The piece is cut only if the player buys the cloth.
+fn Lot.cut_piece(self) -> Piece? {
+  if @outcome is some(:bought(_)) { @piece } else { none }
+}
+
+// Whether a clean piece was cut for this order.
+pub fn Lot.fills(self, order: Order) -> Bool {
+  claim result
+    == (@outcome is some(:bought(_))
+      and @piece is some(piece)
+      and piece.order == order
+      and @cloth.is_as_drafted(piece.area()))
+
+  @cut_piece() is some(piece) and piece.order == order and @cloth.spoiler(piece.area()) is none
+}
+
+// The fee for a clean piece, or the loss on a spoiled one. Returns none if nothing was cut.
+pub fn Lot.piece_profit(self) -> Int? {
+  claim if @outcome is some(:bought(_)) and @piece is some(piece) {
+    result is some(amount)
+      and amount
+        == if @cloth.is_as_drafted(piece.area()) {
+          Int(piece.order.fee)
+        } else {
+          -Int(piece.order.fee)
+        }
+  } else {
+    result is none
+  }
+
+  order = (try @cut_piece()).order
+  if @fills(order) { Int(order.fee) } else { -Int(order.fee) }
+}
+
+pub fn Lot.profit(self) -> Int { @cloth_profit() + (@piece_profit() else 0) }

@@ -48,6 +48,15 @@ test "a seed chooses the bundle, and is printed at the end" {
   expect Stdout.out.contains("Profit: -£55. To see this bundle again, pass --seed 2")
 }
 
+test "the profit that's printed includes the piece" {
+  run_as_written()
+  Env.arguments = ["--seed", "11"]
+  Stdin.after(1s, "\r")
+  Stdin.after(2s, "4o114\r")
+  Stdin.after(3s, "qy")
+  expect main() == 0 and Stdout.out.contains("Profit: £51.")
+}
+
 test "Esc and a key that arrives right behind it are both read" {
   run_as_written()
   Stdin.after(1s, "\ro")

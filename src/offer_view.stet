@@ -1,17 +1,19 @@
-// The screen for making an offer. All that it says comes from the player's marks and the seller's
-// mood, and none of it from the cloth's flaws.
+// The screen for making an offer. All that it says comes from the player's marks and chalk and
+// the seller's mood, and none of it from the cloth's flaws.
 import extra/term_ui as ui
 import ./app { App }
 import ./appraisal { Mark, estimate, sound_value }
 import ./cause { Kind }
 import ./chalk
 import ./seller { Mood, share_of, wrong_mark_penalty }
+import ./tailor { Order }
 import ./widgets { card, is_typed, key_hints, ledger_line, pounds }
 
 pub fn show(edit state: App) {
   card("Your offer", () => {
     reckoning(state.lot.marks)
     ui.text(advice(state.lot.seller.mood, estimate(state.lot.marks)))
+    if state.lot.piece is some(piece) { ui.text(stake(piece.order)) }
     ui.label("You offer £{state.typed_offer}_", style: chalk.strong)
   })
 
@@ -55,4 +57,8 @@ fn advice(mood: Mood, worth: Int) -> Text {
   }
 
   "The seller is {mood.words}. {prospect} Each wrong mark adds {pounds(wrong_mark_penalty)}, and she hears only one offer."
+}
+
+fn stake(order: Order) -> Text {
+  "You've chalked the {order.name}. If you buy, it earns {pounds(order.fee)} if it's clean, and loses as much if it's spoiled."
 }

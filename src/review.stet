@@ -4,6 +4,7 @@ import ./cause { Cause }
 import ./flaw { Flaw }
 import ./grid { Spot }
 import ./lot { Lot, Outcome }
+import ./tailor { Piece }
 import ./widgets { pounds }
 
 pub table how_to_tell(cause: Cause) -> Str {
@@ -27,10 +28,24 @@ pub fn verdict(lot: Lot, outcome: Outcome) -> Text {
     :refused(offer) =>
       "She refuses {pounds(offer)}, but would have taken {lowest}. It's worth {worth}."
     :bought(price) => {
-      result = if lot.profit() < 0 { "lose" } else { "make" }
-      "Yours for {pounds(price)} (she'd have taken {lowest}). It's worth {worth}, so you {result} {pounds(lot.profit().abs())}."
+      result = if lot.cloth_profit() < 0 { "lose" } else { "make" }
+      "Yours for {pounds(price)} (she'd have taken {lowest}). It's worth {worth}, so you {result} {pounds(lot.cloth_profit().abs())}."
     }
   }
+}
+
+// What became of the piece, or would have if the player had bought the cloth.
+pub fn piece_verdict(lot: Lot, piece: Piece) -> Text {
+  proved require not lot.is_open()
+
+  state = if lot.cloth.spoiler(piece.area()) is some(flaw) {
+    "spoiled by the {flaw.cause().title}"
+  } else {
+    "clean"
+  }
+
+  amount = lot.piece_profit() else return "The {piece.order.name} would have been {state}."
+  "The {piece.order.name} is {state}: {pounds(amount.abs())} {if amount < 0 { "less" } else { "more" }}."
 }
 
 // The places worth a second look: every flaw, and then every wrong mark.

@@ -4,6 +4,7 @@ import extra/term_ui as ui
 import extra/tui { Key, Run }
 import ./app { App }
 import ./appraisal { Mark }
+import ./bundle
 import ./cause { Kind }
 import ./chalk
 import ./grid { Spot }
@@ -45,7 +46,7 @@ pub fn show(edit state: App, palette: ColorSupport) {
     if is_typed("n") { state.next_cloth() }
   } else {
     tally(state.lot.marks)
-    order_book(Order.all, state.lot.piece?.order)
+    order_book(bundle.open_orders(state.done), state.lot.piece?.order)
     key_hints([
       ("arrows", "move"),
       ("+ -", "zoom"),
@@ -85,9 +86,19 @@ fn cloth_on_table(state: App, palette: ColorSupport) {
   ui.canvas((edit frame) => paint.draw(edit frame, scene))
   ui.row(gap: 2, () => {
     ui.label(zoom_gauge(state.zoom))
-    ui.spacer()
     if state.zoom.scale > 1 {
+      ui.spacer()
       ui.label(crossing_text(scene.fabric.at(state.cursor), state.cursor))
+    }
+
+    // After the deal, the cloth needs every other row to show whole at 80 by 24.
+    if state.zoom is :afar and not state.lot.is_open() and state.lot.piece is some(piece) {
+      ui.label(
+        review.piece_verdict(state.lot, piece),
+        style: chalk.strong,
+        align: :right,
+        width: :fill,
+      )
     }
   })
 }
@@ -112,6 +123,7 @@ fn tally(marks: [Mark]) {
 // Shows each open order's key and fee, and which one is chalked.
 fn order_book(open: [Order], chalked: Order?) {
   ui.row(gap: 2, () => {
+    if open.is_empty() { ui.label("Every order is filled.", style: chalk.quiet) }
     for order in open {
       text = " {order.name} {pounds(order.fee)}"
       runs: List<Run> = if chalked == order {

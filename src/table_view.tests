@@ -92,6 +92,20 @@ test "no keys give a flaw away before the deal" (cause: Cause, seed: u32, zoom: 
   check_nothing_tells(edit sound, edit flawed, keys)
 }
 
+test "nothing tells that a cloth has no room for a piece" {
+  var sound = Player([], screen_size)
+  var flawed = Player([:misthreading(48, 2), :stray_end(96, :rust)], screen_size)
+  check_nothing_tells(edit sound, edit flawed, [
+    :cap,
+    :offer,
+    :back,
+    :jacket,
+    :offer,
+    :back,
+    :guide,
+  ])
+}
+
 // Returns how many of these spots have no thread in the picture.
 fn check_readings(edit seen: Player, spots: [Spot]) -> Int {
   var bare = 0
