@@ -77,9 +77,25 @@ pub fn open_orders(lots: [Lot]) -> List<Order> {
   Order.all.filter(order => not lots.any(lot => lot.fills(order)))
 }
 
-// What the player would make by naming every flaw, and offering just the seller's lowest price.
+// What the player would make by naming every flaw, offering just the seller's lowest price, and
+// cutting the best pieces.
 pub fn best_profit(lots: [Lot]) -> Int {
-  lots.sum(lot => lot.value() - share_of(lot.value(), lot.seller.share))
+  lots.sum(lot => lot.value() - share_of(lot.value(), lot.seller.share)) + best_fees(lots)
+}
+
+// The most that clean pieces could earn, with one from each cloth and one for each order. A cloth
+// with room for a piece has room for any cheaper one, so it's best to start with the dearest, and
+// every cloth that's been cut is among those that the next order fits on.
+fn best_fees(lots: [Lot]) -> Int {
+  var fees = 0, cloths_cut = 0
+  for order in reverse Order.all {
+    if lots.count(lot => order.fits_on(lot.cloth.value)) > cloths_cut {
+      fees += order.fee
+      cloths_cut += 1
+    }
+  }
+
+  fees
 }
 
 pub fn reputation(made: Int, best: Int) -> Str {

@@ -1,10 +1,13 @@
 import codec
 import sha256
 import ./appraisal { Mark }
+import ./cloth { Cloth }
+import ./cutter { Survey }
 import ./eye
 import ./flaw { Flaw }
-import ./grid { Area, Spot }
+import ./grid { Area, End, Spot }
 import ./lot { Offer }
+import ./tailor { Piece }
 
 test "a bundle has five different tweeds, each worth something" (seed: u32) {
   lots = deal(seed)
@@ -13,9 +16,12 @@ test "a bundle has five different tweeds, each worth something" (seed: u32) {
   expect lots.all(lot => lot.value() >= 45 and lot.is_open()) and lots[0].cloth.flaws.size >= 2
 }
 
-test "a player who marks each flaw and guesses each price makes the best profit" (seed: u32) {
+test "perfect marks, pieces and offers make the best profit" (seed: u32) {
+  set_time_limit(120s)
   var lots = deal(seed)
-  for edit lot in lots {
+  plan = cutter.best_plan(lots.map(lot => Survey(lot.cloth.value)))
+  for index, edit lot in lots {
+    if plan[index] is some(cut) { lot.chalk(Piece(Order.all[Int(cut.garment)], cut.cursor)) }
     for flaw in copy lot.cloth.flaws {
       lot.mark(Mark { spot: flaw.area().middle(), kind: flaw.kind() })
     }
@@ -25,6 +31,15 @@ test "a player who marks each flaw and guesses each price makes the best profit"
   }
 
   expect profit(lots) == best_profit(lots)
+}
+
+test "the best profit counts a piece that just fits, and not one that's a thread too wide" {
+  (last_fault, fee) =
+    each((97, 70), (96, 50), (89, 50), (88, 30), (73, 30), (72, 15), (57, 15), (56, 0))
+  tweed = Tweed { pattern: :herringbone, colors: :moorland }
+  var cloth = Cloth(tweed.draft())
+  for end in [0, last_fault, 100] { expect cloth.suffer(:stray_end(End(end), :rust)) }
+  expect best_fees([Lot(tweed, cloth, Seller { mood: :keen, share: 60 })]) == fee
 }
 
 test "buying without looking loses money in the long run" {

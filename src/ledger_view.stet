@@ -9,9 +9,9 @@ import ./widgets { card, key_hints, ledger_line, pounds }
 pub fn show(edit state: App) {
   lots = state.lots_so_far()
   (made, best) = (bundle.profit(lots), bundle.best_profit(lots))
-  card("The day's takings", () => {
+  card("The day's takings", width: 78, () => {
     ui.column(() => {
-      ledger_line("", columns(["named", "worth", "paid", "profit"]), chalk.quiet)
+      ledger_line("", columns(["named", "worth", "paid", "piece", "profit"]), chalk.quiet)
       for lot in lots { ledger_line(lot.tweed.title(), figures(lot)) }
       ui.separator()
       ledger_line("Your profit", pounds(made), chalk.strong)
@@ -28,7 +28,8 @@ pub fn show(edit state: App) {
 fn figures(lot: Lot) -> Text {
   named = "{lot.named_count()}/{lot.cloth.flaws.size}"
   paid = if lot.outcome is some(:bought(price)) { pounds(price) } else { "-" }
-  columns([named, pounds(lot.value()), paid, pounds(lot.profit())])
+  piece = if lot.piece_profit() is some(amount) { pounds(amount) } else { "-" }
+  columns([named, pounds(lot.value()), paid, piece, pounds(lot.profit())])
 }
 
 fn columns(cells: [Str]) -> Text { cells.map(cell => cell.pad_start(6)).join(" ") }

@@ -30,11 +30,11 @@ pub fn kind_badge(kind: Kind) -> Run {
 }
 
 // A box in the middle of the room that the other rows leave.
-pub fn card(title: Str, children: fn()) {
+pub fn card(title: Str, width: Size = 72, children: fn()) {
   ui.spacer()
   ui.row(() => {
     ui.spacer()
-    ui.panel(title, width: :fixed(72), gap: 1, padding: (2, 1), children)
+    ui.panel(title, width: :fixed(width), gap: 1, padding: (2, 1), children)
     ui.spacer()
   })
 

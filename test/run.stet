@@ -17,7 +17,9 @@ const steps = [
   ("", "2:5"),
   ("++++", "thread by thread"),
   ("3", "estimate £190"),
+  ("7", "jacket £70 (chalked)"),
   ("o999\r", "Yours for £999"),
+  ("", "The jacket is "),
   ("\t", "off)."),
   ("nopnopnopnopn", "The day's takings"),
   ("q", "Profit: -£"),
