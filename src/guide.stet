@@ -1,15 +1,16 @@
-// The pocket guide: how to play, and then a specimen of each thing that the player may find.
+// The pocket guide: how to play, a specimen of each thing that the player may find, and the orders.
 import ./cause { Cause }
 import ./cloth { Cloth }
 import ./fabric { Fabric }
 import ./flaw { Flaw }
 import ./grid { Area, Spot }
+import ./tailor { Piece }
 import ./tweeds { Tweed }
 
-pub type Topic = introduction | flaw(Cause) | slub
+pub type Topic = introduction | flaw(Cause) | slub | orders
 
 pub const topics: List<Topic> =
-  [Topic.introduction] + Cause.all.map(cause => Topic.flaw(cause)) + [Topic.slub]
+  [Topic.introduction] + Cause.all.map(cause => Topic.flaw(cause)) + [Topic.slub, Topic.orders]
 
 // This grain happens to put a slub in the weft near the middle.
 const specimen_tweed = Tweed { pattern: :herringbone, colors: :moorland, grain: 2 }
@@ -31,6 +32,11 @@ pub fn Page.new(number: Size) -> Page {
 }
 
 pub fn Page.topic(self) -> Topic { topics[@number] }
+
+// The page on orders shows a corner of a chalked piece.
+pub fn Page.piece(self) -> Piece? {
+  if @topic() is :orders { Piece(:cap, @focus) } else { none }
+}
 
 // The last page is followed by the first.
 pub fn Page.turned(self, pages: i8) -> Page { Page((@number + pages).floor_mod(topics.size)) }
@@ -69,5 +75,6 @@ test "each page's specimen shows what the page is about" {
     :introduction => expect page.number == 0
     :flaw(cause) => expect example(cause).cause() == cause and example(cause).covers(page.focus)
     :slub => expect page.specimen.at(page.focus).weft.condition is :slub
+    :orders => expect page.piece()?.corner == page.focus
   }
 }

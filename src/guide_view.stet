@@ -10,6 +10,7 @@ import ./guide { Page, topics }
 import ./paint { Scene }
 import ./review { how_to_tell }
 import ./sheen { Light }
+import ./tailor { Order }
 import ./widgets { is_typed, key_hints, kind_badge, pounds }
 import ./zoom { Zoom }
 
@@ -37,6 +38,7 @@ pub fn show(edit state: App, palette: ColorSupport) {
         ui.label("A slub is no flaw at all.", style: chalk.strong)
         ui.text("It shimmers like a snag, but it's thick, and goes over and under in turn.")
       }
+      :orders => orders()
     }
 
     turn = "page {state.guide.number + 1} of {topics.size}"
@@ -65,7 +67,15 @@ fn warnings(palette: ColorSupport, columns: Int, rows: Int) {
 fn specimen(page: Page, light: Light, palette: ColorSupport) {
   ui.row(gap: 2, () => {
     for zoom in [Zoom.in_hand, :glass] {
-      scene = Scene { fabric: page.specimen.value, zoom, focus: page.focus, light, palette }
+      scene = Scene {
+        fabric: page.specimen.value,
+        zoom,
+        focus: page.focus,
+        light,
+        palette,
+        piece: page.piece()?.area(),
+      }
+
       ui.column(width: :fill, () => {
         ui.canvas((edit frame) => paint.draw(edit frame, scene))
         ui.label(zoom.title, style: chalk.quiet, align: :right)
@@ -87,7 +97,7 @@ fn introduction() {
     })
 
     ui.text(
-      "Mark each flaw just once, and then make one offer. Each flaw that you name brings the seller's price down, and each that you miss comes out of your profit. → shows specimens."
+      "Mark each flaw just once, and then make one offer. Each flaw that you name brings the seller's price down, and each that you miss comes out of your profit. → shows specimens. ← explains orders."
     )
   })
 }
@@ -96,4 +106,25 @@ fn flaw_caption(cause: Cause) {
   text = " {cause.kind.title}, {pounds(cause.kind.cost)} off: {cause.title}"
   ui.styled_text([kind_badge(cause.kind), Run { text, style: chalk.strong }])
   ui.text(how_to_tell(cause))
+}
+
+fn orders() {
+  ui.column(gap: 1, padding: (2, 0), () => {
+    ui.text(
+      "A tailor has four orders for clean pieces. An order's key chalks its piece, with the top left corner at the cursor. A cloth holds one, and 0 rubs it out."
+    )
+    ui.column(() => {
+      for order in Order.all {
+        size = "{order.picks} picks by {order.ends} ends".pad_start(20)
+        ui.styled_text([
+          Run { text: " {order.key} ", style: chalk.piece_style },
+          Run { text: " {order.name.pad_end(10)}  {pounds(order.fee)}  {size}" },
+        ])
+      }
+    })
+
+    ui.text(
+      "If you buy the cloth, the piece is cut. A clean one earns its fee, and fills its order for the rest of the bundle. If any flaw has changed a crossing in it, even a mend, it's spoiled: you lose as much as the fee, and the order stays open. Slubs do no harm."
+    )
+  })
 }

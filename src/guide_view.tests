@@ -1,4 +1,4 @@
-import ./player { Player }
+import ./player { Player, prose }
 
 const few_colors = "Too few colors: some flaws won't show from afar."
 const small_window = "Small window: under 80 by 24, amounts may be cut."
@@ -72,5 +72,24 @@ test "nothing is cut short unless the guide warned of it" (
   for keys in ["", "\r1L3", "++++", "o", "999\r", "\t", "nop".repeat(4) + "n"] {
     screen = player.press(keys)
     expect is_warned or not screen.contains("…")
+  }
+}
+
+test "at 80 by 24, the first page points to the one on orders, and all of that fits" {
+  var player = at_the_guide(:no_color, (80, 24))
+  expect prose(player.press("")).contains("← explains orders.")
+  screen = prose(player.press("h"))
+  for text in [
+    "┏━━",
+    "A tailor has four orders",
+    "0 rubs it out.",
+    "4 cap £15 96 picks by 56 ends",
+    "5 waistcoat £30 144 picks by 72 ends",
+    "6 skirt £50 168 picks by 88 ends",
+    "7 jacket £70 192 picks by 96 ends",
+    "Slubs do no harm.",
+    "page 12 of 12",
+  ] {
+    expect screen.contains(text)
   }
 }

@@ -369,8 +369,9 @@ test "the guide has a page for each flaw, and the clock waits for it" {
   expect player.press("?").contains("three minutes with each")
   for cause in Cause.all { expect player.press(right).contains("off: {cause.title}") }
   expect player.press("l").contains("A slub is no flaw")
-    and player.press("l").contains("page 1 of 11")
-  expect player.press("h").contains("page 11 of 11")
+    and player.press("l").contains("A tailor has four orders")
+    and player.press("l").contains("page 1 of 12")
+  expect player.press("h").contains("page 12 of 12")
   _ = player.wait(1h)
   expect player.press("\r").contains("2:50")
 }
@@ -380,7 +381,7 @@ test "at 80 by 24, the guide's first page says to look for still lines, and all 
   screen = player.press("?")
   words = screen.words().list().join(" ")
   expect words.contains("A flaw may shimmer, or show as a still line of the wrong color.")
-  for text in ["▀", "You've been offered", "mark flaws:", "→ shows specimens.", "page 1 of 11"] {
+  for text in ["▀", "You've been offered", "mark flaws:", "→ shows specimens.", "page 1 of 12"] {
     expect words.contains(text)
   }
 
@@ -454,7 +455,7 @@ test "every screen can be drawn at any size" (columns: u8, rows: u8) {
 
 test "nothing is cut short on a screen of 80 by 24" {
   var player = Player.with_bundle(each(2, 3))
-  for keys in ["?"] + List.filled(10, "l") + ["\r"] { expect not player.press(keys).contains("…") }
+  for keys in ["?"] + List.filled(11, "l") + ["\r"] { expect not player.press(keys).contains("…") }
   for _ in 0..5 {
     for keys in ["++++1", "o", "999\r", "\t", "\t", "\t", "\t", "\t", "n"] {
       expect not player.press(keys).contains("…")
