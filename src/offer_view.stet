@@ -12,8 +12,11 @@ import ./widgets { card, is_typed, key_hints, ledger_line, pounds }
 pub fn show(edit state: App) {
   card("Your offer", () => {
     reckoning(state.lot.marks)
-    ui.text(advice(state.lot.seller.mood, estimate(state.lot.marks)))
-    if state.lot.piece is some(piece) { ui.text(stake(piece.order)) }
+
+    // These are one text, so that in a short window they give way before the amount does.
+    var words = advice(state.lot.seller.mood, estimate(state.lot.marks))
+    if state.lot.piece is some(piece) { words.add("\n\n{stake(piece.order)}") }
+    ui.text(words)
     ui.label("You offer £{state.typed_offer}_", style: chalk.strong)
   })
 

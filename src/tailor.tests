@@ -144,3 +144,8 @@ test "at 80 by 24, what's said of any piece and any flaw is said in full" {
   for keys in [order.key, "o", deal] { expect not player.press(keys).contains("…") }
   expect prose(player.press("")).contains("from afar The {order.name} {said}")
 }
+
+test "in a small window, the lines about the piece don't crowd out the offer" {
+  var player = Player([], (50, each(12..24)))
+  expect player.press("5o114").contains("You offer £114_")
+}
