@@ -1,6 +1,6 @@
 // The state of the interface, and what the player can do to it.
 import ./appraisal { Mark }
-import ./bundle
+import ./bundle { times_filled }
 import ./cause { Kind }
 import ./grid { Spot, center }
 import ./guide { Page }
@@ -12,22 +12,31 @@ const max_offer_digits = 3
 
 pub type Screen = guide | table | time_up | offer | ledger
 
-pub data App {
-  seed: u32,
-  done: List<Lot> = [],
-  lot: Lot,  // This is the cloth on the table.
-  waiting: List<Lot> = [],
-  screen: Screen = :table,
-  is_leaving: Bool = false,  // The player is being asked whether she means to quit.
-  guide: Page = Page(0),
-  cursor: Spot = center,
-  zoom: Zoom = :afar,
-  typed_offer: Text = "",
-  now: Duration = 0s,  // How long the program had run when `keep_time` was last called.
+pub type App {
+  pub readonly seed: u32,
+  pub readonly done: List<Lot> = [],
+  pub readonly lot: Lot,  // This is the cloth on the table.
+  pub readonly waiting: List<Lot>,
+  pub screen: Screen = :table,
+  pub is_leaving: Bool = false,  // The player is being asked whether she means to quit.
+  pub guide: Page = Page(0),
+  pub cursor: Spot = center,
+  pub zoom: Zoom = :afar,
+  pub readonly typed_offer: Text = "",
+  // How long the program had run when `keep_time` was last called.
+  pub readonly now: Duration = 0s,
 }
+  // No order pays twice, since a filled one is never chalked again.
+  claim every order: Order { times_filled(@done + [@lot], order) <= 1 }
+  claim if @lot.piece is some(piece) { times_filled(@done, piece.order) == 0 }
+  claim every lot in @waiting { lot.piece is none }
 
-pub fn App.new(seed: u32) -> App {
-  var waiting = bundle.deal(seed)
+pub fn App.new(seed: u32) -> App { App.with_lots(seed, bundle.deal(seed)) }
+
+pub fn App.with_lots(seed: u32, take lots: List<Lot>) -> App {
+  require not lots.is_empty() and lots.all(lot => lot.piece is none)
+
+  var waiting = lots
   lot = waiting.remove(0)
   App { seed, lot, waiting }
 }
@@ -102,6 +111,14 @@ pub fn App.erase(edit self) { @lot.erase(@cursor) }
 
 // This does nothing if the order has been filled.
 pub fn App.chalk(edit self, order: Order) {
+  claim if old @lot.outcome is none
+      and old @lot.time_left > 0s
+      and times_filled(@done, order) == 0 {
+    @lot.piece == Piece(order, @cursor)
+  } else {
+    identical(@lot, old @lot)
+  }
+
   if bundle.open_orders(@done).has(order) { @lot.chalk(Piece(order, @cursor)) }
 }
 

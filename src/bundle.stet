@@ -45,6 +45,7 @@ spec fn is_fair(lot: Lot) -> Bool {
     and value(lot.cloth.flaws) > 0
     and lot.time_left == 3m
     and lot.outcome is none
+    and lot.piece is none
 }
 
 pub fn profit(lots: [Lot]) -> Int {
@@ -72,8 +73,12 @@ spec fn earned(lot: Lot) -> Int {
   }
 }
 
+pub spec fn times_filled(lots: [Lot], order: Order) -> Int { lots.count(lot => lot.fills(order)) }
+
 // The orders that none of these cloths has filled.
 pub fn open_orders(lots: [Lot]) -> List<Order> {
+  claim every order: Order { result.has(order) == (times_filled(lots, order) == 0) }
+
   Order.all.filter(order => not lots.any(lot => lot.fills(order)))
 }
 

@@ -3,7 +3,7 @@ import ./appraisal { Mark, is_named, value, wrong_marks }
 import ./cloth { Cloth }
 import ./flaw { Flaw }
 import ./grid { Spot }
-import ./seller { Seller, better_marks_never_cost }
+import ./seller { Seller, better_marks_never_cost, share_of }
 import ./tailor { Order, Piece }
 import ./tweeds { Tweed }
 
@@ -31,6 +31,11 @@ pub type Lot {
     identical(@cloth, old @cloth)
       and @seller == old @seller
       and (old @outcome is none or identical(self, old self))
+  }
+
+  // No cloth is bought for less than the seller's share of what it's worth.
+  claim if @outcome is some(:bought(price)) {
+    price >= share_of(value(@cloth.flaws), @seller.share)
   }
 
   // The verdict is on the marks that the seller was shown.

@@ -19,7 +19,7 @@ pub fn Player.new(flaws: [Flaw] = [], size: (Int, Int) = (80, 24)) -> Player {
   var cloth = Cloth(tweed.draft())
   for flaw in flaws { expect cloth.suffer(flaw) }
   lot = Lot(tweed, cloth, Seller { mood: :keen, share: 60 })
-  Player { state: App { seed: 0, lot }, session: ui.Session.new(size) }
+  Player { state: App.with_lots(0, [lot]), session: ui.Session.new(size) }
 }
 
 pub fn Player.with_bundle(seed: u32, size: (Int, Int) = (80, 24)) -> Player {
