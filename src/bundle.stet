@@ -1,10 +1,12 @@
 // A bundle of tweeds, and how the player did with it.
+part proofs/bundle
+
 import random
 import ./appraisal { value }
 import ./history
 import ./lot { Lot }
 import ./seller { Seller, share_of }
-import ./tailor { Order }
+import ./tailor { Order, Piece }
 import ./tweeds { Colorway, Pattern, Tweed }
 
 pub const bundle_size = 5
@@ -85,6 +87,14 @@ pub fn open_orders(lots: [Lot]) -> List<Order> {
 // What the player would make by naming every flaw, offering just the seller's lowest price, and
 // cutting the best pieces.
 pub fn best_profit(lots: [Lot]) -> Int {
+  // It can't be beaten. App claims that no order is filled twice, and `deal` that each cloth is
+  // worth something.
+  claim if fills_each_once(lots) and every lot in lots { value(lot.cloth.flaws) > 0 } {
+    profit(lots) <= result
+  } by {
+    fees_add_up(lots)
+  }
+
   lots.sum(lot => lot.value() - share_of(lot.value(), lot.seller.share)) + best_fees(lots)
 }
 
@@ -92,6 +102,8 @@ pub fn best_profit(lots: [Lot]) -> Int {
 // with room for a piece has room for any cheaper one, so it's best to start with the dearest, and
 // every cloth that's been cut is among those that the next order fits on.
 fn best_fees(lots: [Lot]) -> Int {
+  claim if fills_each_once(lots) { result >= fees_for_filled(lots) } by { fills_need_room(lots) }
+
   var fees = 0, cloths_cut = 0
   for order in reverse Order.all {
     if lots.count(lot => order.fits_on(lot.cloth.value)) > cloths_cut {

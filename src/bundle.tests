@@ -7,7 +7,6 @@ import ./eye
 import ./flaw { Flaw }
 import ./grid { Area, End, Spot }
 import ./lot { Offer }
-import ./tailor { Piece }
 
 test "a bundle has five different tweeds, each worth something" (seed: u32) {
   lots = deal(seed)
