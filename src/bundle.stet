@@ -91,8 +91,6 @@ pub fn best_profit(lots: [Lot]) -> Int {
   // worth something.
   claim if fills_each_once(lots) and every lot in lots { value(lot.cloth.flaws) > 0 } {
     profit(lots) <= result
-  } by {
-    fees_add_up(lots)
   }
 
   lots.sum(lot => lot.value() - share_of(lot.value(), lot.seller.share)) + best_fees(lots)

@@ -16,12 +16,6 @@ spec fn with_room(lots: [Lot], order: Order) -> Int {
   lots.count(lot => order.fits_on(lot.cloth.value))
 }
 
-proof fn fees_add_up(lots: [Lot]) {
-  claim lots.sum(lot => earned(lot)) <= fees_for_filled(lots)
-
-  if not lots.is_empty() { fees_add_up(lots[..lots.size - 1]) }
-}
-
 // Each cloth that filled an order, or a dearer one, has room for it.
 proof fn fills_need_room(lots: [Lot]) {
   spec jackets = times_filled(lots, :jacket)
@@ -35,6 +29,7 @@ proof fn fills_need_room(lots: [Lot]) {
   last = lots.last() else return
   fills_need_room(lots[..lots.size - 1])
   if last.piece is some(piece) {
+    // The reason is the same for every order, though the prover doesn't need to be told of each.
     smaller_fits(last, piece, :cap)
     smaller_fits(last, piece, :waistcoat)
     smaller_fits(last, piece, :skirt)
