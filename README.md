@@ -1,6 +1,6 @@
 # The Invisible Mend
 
-A terminal game of inspecting secondhand tweed. You're offered a bundle of five old cloths, and have three minutes with each. From afar a flaw is only a shimmer, or a still line of the wrong color. Zoom in until you can follow each thread over and under, mark what you find, and make one offer.
+A terminal game of inspecting secondhand tweed. You're offered a bundle of five old cloths, and have three minutes with each. From afar a flaw is only a shimmer, or a still line of the wrong color. Zoom in until you can follow each thread over and under, mark what you find, chalk out a clean piece for the tailor, and make one offer.
 
     stet build
     tmp/main
@@ -17,10 +17,12 @@ It's best with 24-bit color, and with 256 colors the distant views are gray. Bel
 | `+` `-` | Zoom, through five levels |
 | `1` `2` `3` | Mark a loom fault, wear or a mend |
 | `x` | Erase the mark at the cursor |
+| `4` `5` `6` `7` | Chalk out a piece for an open order |
+| `0` | Rub the piece out |
 | Tab | Go to your next mark, or after the deal, to the next flaw |
 | `o` | Make an offer, or pass |
 | `n` | After the deal, take the next cloth |
-| `?` | Open the guide, which has a specimen of each flaw |
+| `?` | Open the guide, which has a specimen of each flaw, and a page on orders |
 | `q` | Quit |
 
 A sound length resells for £200, and each flaw takes something off.
@@ -33,7 +35,23 @@ A sound length resells for £200, and each flaw takes something off.
 
 A stray end never shimmers. From afar it's a still line of the wrong color, so look for lines too. Slubs, the thick places in the yarn, shimmer too, but they aren't flaws.
 
-The seller takes each cloth to be sound, and wants 55% to 85% of its worth, according to her mood. She allows once for each flaw that you name rightly, and adds £10 for each wrong mark. Your profit is what the cloth is really worth, less what you paid.
+The seller takes each cloth to be sound, and wants 55% to 85% of its worth, according to her mood. She allows once for each flaw that you name rightly, and adds £10 for each wrong mark. Your profit is what the cloth is really worth, less what you paid, with the fee or the loss on any piece.
+
+### Orders
+Every bundle starts with four orders open.
+
+| Key | Piece | Picks by ends | Fee |
+|-|-|-|-|
+| `4` | cap | 96 by 56 | £15 |
+| `5` | waistcoat | 144 by 72 | £30 |
+| `6` | skirt | 168 by 88 | £50 |
+| `7` | jacket | 192 by 96 | £70 |
+
+While you can mark, an open order's key chalks its piece with the top left crossing at the cursor. If it would overhang, it slides left or up to lie on the cloth. It's never turned, and a cloth holds one piece, so a new one replaces the last. Its outline is a solid line just outside it.
+
+If you buy the cloth, the piece is cut. It's spoiled if any flaw, marked or not, has changed a crossing inside it. Mends count, but slubs and the sound corners of a worn patch don't. A clean piece earns its fee, and fills its order for the rest of the bundle. A spoiled one loses as much, and the order stays open. If you pass or she refuses, nothing is cut. The cloth's worth, your estimate and her price leave the piece out.
+
+The ledger's perfect figure includes the most that clean pieces could have earned, with at most one from each cloth and one for each order.
 
 ## What's proved
 The cloth:
@@ -54,12 +72,19 @@ Money:
 - If two cloths differ only on a flaw's thread or in its patch, and that changes a pixel from afar in any light, a mark of the flaw's kind anywhere in that pixel names it.
 - A right mark never raises the seller's lowest price, unless it replaces another right mark. If you name every flaw and nothing else, that price is below the value of any cloth that's worth something. Its exact amount is only tested.
 - The seller accepts an offer exactly when it reaches her lowest price. You pay the number in the offer's field, or nothing if she refuses or you pass, and a deal is final. Marking, erasing and the clock never make a deal, and a deal leaves the marks as they were.
-- The profit on a list of cloths is the value of those that were bought, less what was paid. Taking the next cloth loses none from the bundle, and repeats none.
+- The profit on a list of cloths is the value of those that were bought, less what was paid, with the fee or the loss on each piece that was cut. Taking the next cloth loses none from the bundle, and repeats none.
+
+Orders:
+- A piece lies on the cloth. It starts at the cursor, or has slid just far enough. The orders' sizes and fees are only tested.
+- Chalking an open order puts its piece on the cloth, until the deal or the end of the time. Chalking a filled one does nothing. Once there's a deal or the time is up, the chalk can't change. Chalk and marks never change each other, and a cloth is dealt with no chalk.
+- A piece earns its fee exactly when its cloth was bought, and every crossing inside it is as the draft says. Any other piece on a cloth that was bought loses as much. Which flaw is blamed is only tested.
+- No order is filled twice in a bundle.
+- If no order is filled twice and each cloth is worth something, as in every bundle, the profit is never above the perfect figure. That perfect play reaches it is only tested.
 
 Time and secrecy:
 - A cloth is dealt with three minutes on its clock, which never gains time. Marking and erasing take none, and the clock leaves the marks alone. Once it has run out, they can't change.
 - Each time that the clock is moved on, it loses just the time that has passed if the cloth is on the table before its deal, and otherwise none. When it reaches zero, the cloth is put away. The clock never brings it back, or opens the offer.
-- Before a deal, the list of flaws to outline is empty, and the verdict, the remarks on flaws and Tab's list of them are never worked out.
+- Before a deal, the list of flaws to outline is empty, and the verdicts on the offer and the piece, the remarks on flaws and Tab's list of them are never worked out.
 
 No proof says what the keys do, or what the screens draw and say.
 
@@ -69,13 +94,14 @@ No proof says what the keys do, or what the screens draw and say.
 - The signs from afar: that wear and mends shimmer, that a stray end shows as a line, and that sound cloth with no slub stays still. That each misthreaded end and mispick shimmers is also checked on every cloth as it's dealt, and a cloth that fails is given another history.
 - That on the cloths that are dealt, a mark on any of a flaw's shimmer names it, and that the remarks reach as far as a mark does.
 - Dealing: that each flaw finds room, and that bundles 0 to 999 keep their cloths, flaws and sellers.
-- The offer and the ledger: that the digits typed are the ones shown and paid, and that the prices, verdicts and totals match books that the test keeps, over generated games.
+- The offer and the ledger: that the digits typed are the ones shown and paid, and that the prices, verdicts, pieces and totals match books that the test keeps, over generated games. The perfect figure is compared with a search of every place for a piece, and every way to share the orders.
+- That a piece's outline shows at every zoom, lies just outside it and hides nothing inside, with or without colors.
 - That the seller's price is in the range that the offer screen suggests, if each mark names one flaw and no flaw is marked twice.
 - That after the deal, Tab comes to every flaw and wrong mark, and gives credit and blame rightly.
 - That the line under the cloth says that threads are gone just where the picture shows none.
 - That each of the guide's warnings shows in full just while it applies, down to 50 by 12, and that nothing is cut short without one.
 - That the clock runs just while the cloth is in view, and stops for Ctrl-Z.
-- That before the deal, no word or style on the screen depends on any of the nine flaws, apart from the line that names the threads at the cursor. That's tried on one pattern.
+- That before the deal, no word or style on the screen depends on any of the nine flaws, with or without a piece over it, apart from the line that names the threads at the cursor. That's tried on one pattern.
 
 Indexes and arithmetic that the compiler can't prove safe are checked at run time.
 
@@ -85,7 +111,7 @@ Indexes and arithmetic that the compiler can't prove safe are checked at run tim
 | grid, yarn, draft, tweeds | Threads, crossings, and the patterns that they're woven in |
 | cause, flaw, cloth, history | What can go wrong, the rules that every cloth keeps, and the dealing of flaws |
 | fabric, zoom, picture, sheen, shimmer | The crossings, how they look from each distance, and whether a fault shimmers |
-| appraisal, seller, lot, bundle | Marks, value, haggling and the clock |
+| appraisal, seller, tailor, lot, bundle | Marks, value, haggling, orders and the clock |
 | app, guide, review | The state of the interface, and what it explains |
 | view, the other views, paint, cells | The screens and their keys |
-| proofs/ | The terms and lemmas for the claims about the picture |
+| proofs/ | The terms and lemmas for the claims about the picture and the perfect figure |
