@@ -1,7 +1,7 @@
 # Notes
 
 ## Open questions about the spec
-None.
+- A piece's outline can lie over a small flaw just outside the piece, and so cover its shimmer until the piece is moved or rubbed out. A mark can do the same, so rule 8 is taken to be about cloth that the player hasn't drawn over. Is that right? The outline can't make way for flaws, since that would give them away.
 
 ## Rules that must always hold
 1. Zooming never changes the cloth. What I see from afar is made from the same crossings that I see up close, and from nothing else.
@@ -30,7 +30,7 @@ None.
 - A mark of the wrong kind earns nothing, and costs the same as one on sound cloth.
 - A new mark replaces any within three threads of it, and `x` erases that far, so marks on neighboring pixels from afar can both stay.
 - Chalking leaves the cursor where it is, even if the piece slides.
-- A piece's outline is a solid pink line on the pixels next to the piece. A flaw's is dotted. Like a mark, it hides the cloth beneath it until it's rubbed out. The cursor, the marks and a flaw's outline are drawn over it.
+- A piece's outline is a solid pink line on the pixels next to the piece. The cursor, the marks and a flaw's dotted outline are drawn over it.
 - With fewer than 256 colors, a piece's outline is drawn in lines, and a flaw's in plus signs. It takes the nearest characters that hold none of the piece, so its top or bottom may stand one pixel clear.
 - Where the cloth is larger than the window, the view goes two pixels past its edges, so that an outline there shows. Where the cloth only just fits, as it does from afar at 80 by 24, the whole cloth comes first, and a side of the outline that's beyond its edge may be out of sight.
 - After the deal, what became of the piece is said from afar only, beside the zoom's name. If several flaws spoil it, the first in Tab's order is named.
