@@ -1,7 +1,7 @@
 # Notes
 
 ## Open questions about the spec
-- A piece's outline can lie over a small flaw just outside the piece, and so cover its shimmer until the piece is moved or rubbed out. A mark can do the same, so rule 8 is taken to be about cloth that the player hasn't drawn over. Is that right? The outline can't make way for flaws, since that would give them away.
+- The guide stops the clock, so a cloth that's held up there could be studied for ever, against rule 6. So before the deal, the clock runs while the guide shows the player's cloth. Is that right? If comparing should be free, rule 6 needs an exception.
 
 ## Rules that must always hold
 1. Zooming never changes the cloth. What I see from afar is made from the same crossings that I see up close, and from nothing else.
@@ -11,12 +11,14 @@
 5. I pay only what I offered, once, and only if I get the cloth. One more right mark never raises the price. A mark that replaces another is a changed mark, and isn't "one more".
 6. I get my three minutes with each cloth, and no more.
 7. Until I've made my offer, only the cloth itself tells me what's wrong with it.
-8. On a terminal of 256 colors or more, every flaw that I'm scored on gives me a sign from afar: a shimmer, or for a stray end, a line.
+8. On a terminal of 256 colors or more, every flaw that I'm scored on gives me a sign from afar: a shimmer, or for a stray end, a line. That's promised only on cloth that I haven't drawn over.
 9. From afar, a mark of the right kind on any pixel that a flaw makes shimmer names that flaw, wherever in the pixel the cursor is.
 10. The line under the cloth says that threads are gone exactly where the picture shows none.
 11. A piece earns its fee exactly when I bought its cloth and no flaw has changed a crossing inside it. No order pays twice in a bundle.
 12. Until the deal, only the cloth itself tells me whether a piece is clean, or whether one could fit.
 13. I can never beat the ledger's perfect figure, and perfect play reaches it.
+14. My cloth in the guide shows the same crossings, drawn the same way, as it does under the glass at the table.
+15. Comparing never changes my cursor, zoom, marks or chalk.
 
 ## Other rules that a player would notice
 - The warp runs from left to right. A cloth has 144 ends and 288 picks.
@@ -35,8 +37,10 @@
 - Where the cloth is larger than the window, the view goes two pixels past its edges, so that an outline there shows. Where the cloth only just fits, as it does from afar at 80 by 24, the whole cloth comes first, and a side of the outline that's beyond its edge may be out of sight.
 - After the deal, what became of the piece is said from afar only, beside the zoom's name. If several flaws spoil it, the first in Tab's order is named.
 - The page on orders is the guide's last.
+- The player's cloth stays up as the guide's pages turn. The first page and the page on orders never show it, and `c` does nothing there. The guide opens at the page where it was left, but always without her cloth.
 - The guide's warnings of a poor terminal are on its first page alone, and follow the window as it's resized. Both can be read in full down to 50 by 12, where other text gives way. At 80 by 24, none of the page's words do.
-- The clock runs only while the cloth is on the screen. It stops for the guide, the offer, the question about quitting and Ctrl-Z.
+- The clock runs only while the cloth is on the screen. It stops for the offer, the question about quitting, Ctrl-Z and any page of the guide that isn't showing the player's cloth.
+- While the clock runs in the guide, it's shown in the top right corner. If it runs out there, the guide closes, and the time is up just as at the table.
 - When the time is up, the player can still make an offer or pass. The offer waits for `o`, so that a late mark isn't taken as a digit. After the deal she can look for as long as she likes.
 - An offer is from £1 to £999, and its digits are kept while the player looks again. There's no purse, so the profit can be negative.
 - A bundle's number always deals the same cloths, flaws and sellers, from one version to the next. Dealing depends on the dyes' colors and on the gloss, so a change to those has to keep it so.
