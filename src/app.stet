@@ -10,7 +10,13 @@ import ./zoom { Zoom }
 
 const max_offer_digits = 3
 
-pub type Screen = guide | table | time_up | offer | ledger
+pub type Screen =
+  | guide
+  | comparing  // This is the guide too, with the player's cloth held up beside each specimen.
+  | table
+  | time_up
+  | offer
+  | ledger
 
 pub type App {
   pub readonly seed: u32,
@@ -99,6 +105,13 @@ pub fn App.show_table(edit self) {
 
   if @lot.can_inspect() or not @lot.is_open() { @screen = :table } else { @screen = :time_up }
 }
+
+// Holds the cloth up beside the guide's specimen, or puts it down again.
+pub fn App.toggle_comparing(edit self) {
+  @screen = if @screen is :comparing { :guide } else { :comparing }
+}
+
+pub fn App.is_cloth_in_guide(self) -> Bool { @screen is :comparing and @guide.can_compare() }
 
 // Moves the cursor by a number of steps, whose length suits the zoom.
 pub fn App.move_cursor(edit self, right: i8, down: i8) {

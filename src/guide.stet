@@ -33,6 +33,9 @@ pub fn Page.new(number: Size) -> Page {
 
 pub fn Page.topic(self) -> Topic { topics[@number] }
 
+// Whether the player can hold her own cloth up beside this page's specimen.
+pub fn Page.can_compare(self) -> Bool { @topic() is :flaw(_) | :slub }
+
 // The page on orders shows a corner of a chalked piece.
 pub fn Page.piece(self) -> Piece? {
   if @topic() is :orders { Piece(:cap, @focus) } else { none }

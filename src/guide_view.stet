@@ -6,10 +6,10 @@ import ./app { App }
 import ./appraisal { sound_value }
 import ./cause { Cause, Kind }
 import ./chalk
-import ./guide { Page, topics }
+import ./guide { topics }
 import ./paint { Scene }
 import ./review { how_to_tell }
-import ./sheen { Light }
+import ./sheen
 import ./tailor { Order }
 import ./widgets { is_typed, key_hints, kind_badge, pounds }
 import ./zoom { Zoom }
@@ -30,7 +30,7 @@ table in_brief(kind: Kind) -> Str {
 pub fn show(edit state: App, palette: ColorSupport) {
   ui.with_size((columns, rows) => {
     if state.guide.topic() is :introduction { warnings(palette, columns, header_rows + rows) }
-    specimen(state.guide, sheen.light_at(state.now), palette)
+    pictures(state, palette)
     match state.guide.topic() {
       :introduction => introduction()
       :flaw(cause) => flaw_caption(cause)
@@ -41,12 +41,12 @@ pub fn show(edit state: App, palette: ColorSupport) {
       :orders => orders()
     }
 
-    turn = "page {state.guide.number + 1} of {topics.size}"
-    key_hints([("Enter", "to the cloth"), ("← →", turn), ("q", "quit")])
+    line_of_keys(state)
   })
 
   if ui.is_pressed(:right) or is_typed("l") { state.guide = state.guide.turned(1) }
   if ui.is_pressed(:left) or is_typed("h") { state.guide = state.guide.turned(-1) }
+  if state.guide.can_compare() and is_typed("c") { state.toggle_comparing() }
   if ui.is_pressed(:enter) or ui.is_pressed(:escape) or is_typed("?") { state.show_table() }
 }
 
@@ -64,24 +64,47 @@ fn warnings(palette: ColorSupport, columns: Int, rows: Int) {
   }
 }
 
-fn specimen(page: Page, light: Light, palette: ColorSupport) {
-  ui.row(gap: 2, () => {
-    for zoom in [Zoom.in_hand, :glass] {
-      scene = Scene {
-        fabric: page.specimen.value,
-        zoom,
-        focus: page.focus,
-        light,
-        palette,
-        piece: page.piece()?.area(),
-      }
+fn pictures(state: App, palette: ColorSupport) {
+  (page, light) = (state.guide, sheen.light_at(state.now))
+  specimen = Scene {
+    fabric: page.specimen.value,
+    zoom: :glass,
+    focus: page.focus,
+    light,
+    palette,
+    piece: page.piece()?.area(),
+  }
 
-      ui.column(width: :fill, () => {
-        ui.canvas((edit frame) => paint.draw(edit frame, scene))
-        ui.label(zoom.title, style: chalk.quiet, align: :right)
-      })
+  ui.row(gap: 2, () => {
+    if state.is_cloth_in_guide() {
+      fabric = state.lot.cloth.fabric
+      picture(Scene { fabric, zoom: :glass, focus: state.cursor, light, palette }, "your cloth")
+    } else {
+      picture(Scene { ..specimen, zoom: :in_hand }, Zoom.in_hand.title)
     }
+
+    picture(specimen, specimen.zoom.title)
   })
+}
+
+fn picture(scene: Scene, label: Str) {
+  ui.column(width: :fill, () => {
+    ui.canvas((edit frame) => paint.draw(edit frame, scene))
+    ui.label(label, style: chalk.quiet, align: :right)
+  })
+}
+
+fn line_of_keys(state: App) {
+  turn = "page {state.guide.number + 1} of {topics.size}"
+  var hints: List<(Str, Str)> = [("Enter", "to the cloth"), ("← →", turn)]
+  if state.guide.can_compare() {
+    hints.push(
+      ("c", if state.is_cloth_in_guide() { "specimen again" } else { "compare with yours" })
+    )
+  }
+
+  hints.push(("q", "quit"))
+  key_hints(hints)
 }
 
 fn introduction() {

@@ -1,3 +1,6 @@
+import extra/tui { Frame, Style }
+import ./grid { Spot }
+import ./picture { table_top }
 import ./player { Player, prose }
 
 const few_colors = "Too few colors: some flaws won't show from afar."
@@ -92,4 +95,138 @@ test "at 80 by 24, the first page points to the one on orders, and all of that f
   ] {
     expect screen.contains(text)
   }
+}
+
+// Characters and their styles, by row and then by column.
+type Cells = List<List<(Char, Style)>>
+
+fn cells_in(frame: Frame, columns: (Int, Int), rows: (Int, Int)) -> Cells {
+  frame.runs()[rows.0..rows.1].map(row => {
+    cells = row.flat_map(run => run.text.char_list().map(glyph => (glyph, run.style)))
+    copy cells[columns.0..columns.1]
+  })
+}
+
+// At 80 by 24, each of a specimen's pictures is 39 columns by 19 rows.
+fn Player.left_picture(edit self) -> Cells { cells_in(@frame(), (0, 39), (1, 20)) }
+
+fn Player.right_picture(edit self) -> Cells { cells_in(@frame(), (41, 80), (1, 20)) }
+
+// A picture of that size, of the cloth alone under the glass. Ends and picks are numbered from 1.
+fn Player.bare_cloth(self, end: Int, pick: Int) -> Cells {
+  focus = Spot.at(pick - 1, end - 1) else panic("that's off the cloth")
+  fabric = @state.lot.cloth.fabric
+  var frame = Frame.new((39, 19))
+  paint.draw(edit frame, Scene { fabric, zoom: :glass, focus, light: 0, palette: @palette })
+  cells_in(frame, (0, 39), (0, 19))
+}
+
+fn pixel_in(cells: Cells, x: Int, y: Int) -> tui.Color {
+  style = cells[y / 2][x].1
+  if y % 2 == 0 { style.color } else { style.background }
+}
+
+fn has_own_cloth(screen: Str) -> Bool {
+  expect screen.contains("your cloth") != screen.contains("in the hand")
+  screen.contains("your cloth")
+}
+
+test "c puts the player's cloth beside the specimen, under the glass, and c takes it away" {
+  var player = Player.with_bundle(2)
+  player.go_to(end: 34, pick: 110)
+  expect player.press("+++").contains("are gone here")
+  before = player.press("---?lllll")
+  (left, right) = (player.left_picture(), player.right_picture())
+  expect before.contains("off: moth hole") and not has_own_cloth(before)
+
+  screen = player.press("c")
+  expect has_own_cloth(screen) and screen.lines()[21..23] == before.lines()[21..23]
+  expect player.left_picture() == player.bare_cloth(end: 34, pick: 110)
+  expect pixel_in(player.left_picture(), 19, 19) == chalk.ink(table_top)
+  expect player.right_picture() == right
+
+  expect player.press("c") == before and player.left_picture() == left
+  table = player.press("\r")
+  expect table.contains("moss and straw herringbone") and table.contains("from afar")
+  expect player.press("+++").contains("end 34 and straw pick 110 are gone here")
+}
+
+test "the cloth in the guide has no cursor, mark or outline, and they're still there at the table" {
+  var marked = Player.with_bundle(1), plain = Player.with_bundle(1)
+  marked.go_to(end: 42, pick: 74)
+  plain.go_to(end: 42, pick: 74)
+  _ = marked.press("34")
+  table = marked.frame().runs()
+  expect marked.press("?lllllllc").contains("off: darn") and has_own_cloth(plain.press("?lllllllc"))
+  expect marked.frame().runs() == plain.frame().runs()
+  expect marked.left_picture() == marked.bare_cloth(end: 42, pick: 74)
+
+  screen = marked.press("\r")
+  expect screen.contains("estimate £190") and screen.contains("cap £15 (chalked)")
+  expect marked.frame().runs() == table
+}
+
+test "at the cloth's corner, the guide shows two pixels of bare table" {
+  var player = Player.with_bundle(1)
+  player.go_to(end: 1, pick: 1)
+  _ = player.press("?lc")
+  (cells, bare) = (player.left_picture(), chalk.ink(table_top))
+  for across in 0..2 {
+    for x in 0..39 { expect pixel_in(cells, x, across) == bare }
+    for y in 0..38 { expect pixel_in(cells, across, y) == bare }
+  }
+
+  expect pixel_in(cells, 2, 2) != bare
+}
+
+test "the cloth stays up as pages turn, but not on the first or the last, or once the guide shuts" {
+  var player = Player(), plain = Player()
+  expect has_own_cloth(player.press("?hhc")) and plain.press("?hh").contains("page 11 of 12")
+  for number in [12, 1] {
+    expect player.press("l").contains("page {number} of 12")
+    _ = plain.press("l")
+    expect player.frame().runs() == plain.frame().runs()
+  }
+
+  _ = (player.press("c"), plain.press("c"))
+  expect player.frame().runs() == plain.frame().runs()
+  expect has_own_cloth(player.press("l")) and not has_own_cloth(plain.press("l"))
+  screen = player.press(each("\r", "\x1b", "?") + "?")
+  expect screen.contains("page 2 of 12") and not has_own_cloth(screen)
+}
+
+test "after the deal, the guide shows the cloth with no outlines, and then the next cloth" {
+  var player = Player.with_bundle(11)
+  expect player.press("op\t\t").contains("You missed this stray end")
+  expect player.press("+++").contains("straw end 137")
+  expect has_own_cloth(player.press("?llc"))
+  expect player.left_picture() == player.bare_cloth(end: 137, pick: 144)
+
+  expect player.press("\rn").contains("charcoal and mist herringbone")
+  expect has_own_cloth(player.press("?c"))
+  expect player.left_picture() == player.bare_cloth(end: 73, pick: 145)
+}
+
+test "the first cloth can be held up as the game starts, with or without colors" {
+  var player = Player.with_bundle(11)
+  (player.palette, player.state.screen) = (each(ColorSupport.all), :guide)
+  screen = player.press("\x1b[Cc")
+  expect has_own_cloth(screen) and player.left_picture() == player.bare_cloth(end: 73, pick: 145)
+  expect screen.contains("▓") == (player.palette is not :true_color | :ansi256)
+  expect player.press("\r").contains("moss and straw houndstooth")
+}
+
+test "at 80 by 24, the line of keys names c on just the specimens' pages, and all of it fits" {
+  var player = at_the_guide(each(:true_color, :no_color), (80, 24))
+  expect player.press("").contains("page 1 of 12  q quit")
+  for number in 2..=11 {
+    for (key, hint) in [("l", "compare with yours"), ("c", "specimen again")] {
+      screen = player.press(key)
+      expect screen.contains("page {number} of 12  c {hint}  q quit") and not screen.contains("…")
+    }
+
+    _ = player.press("c")
+  }
+
+  expect player.press("l").contains("page 12 of 12  q quit")
 }

@@ -25,7 +25,7 @@ pub fn show(edit state: App, palette: ColorSupport) {
   if state.is_leaving { return leaving_question(edit state) }
 
   match state.screen {
-    :guide => guide_view.show(edit state, palette)
+    :guide | :comparing => guide_view.show(edit state, palette)
     :table => table_view.show(edit state, palette)
     :time_up => time_up_notice(edit state)
     :offer => offer_view.show(edit state)
@@ -54,7 +54,7 @@ fn leaving_question(edit state: App) {
 }
 
 fn header(state: App) {
-  if state.screen is :guide | :ledger {
+  if state.screen is :guide | :comparing | :ledger {
     return ui.label("The Invisible Mend: bundle {state.seed}", style: chalk.strong)
   }
 
