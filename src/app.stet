@@ -76,13 +76,23 @@ pub fn App.is_mid_bundle(self) -> Bool {
 
 pub fn App.lots_so_far(self) -> List<Lot> { @done + [@lot] }
 
-// The clock runs only while the cloth is on the screen. Telling it the same time again does
-// nothing.
+// The clock runs only while the cloth is on the screen, at the table or in the guide.
+pub fn App.is_clock_running(self) -> Bool {
+  (@screen is :table or @is_cloth_in_guide()) and not @is_leaving and @lot.is_open()
+}
+
+// Pages 2 to 11 are the ones with a specimen.
+spec fn App.is_cloth_in_view(self) -> Bool {
+  not @is_leaving
+    and (@screen is :table or (@screen is :comparing and 2 <= @guide.number + 1 <= 11))
+}
+
+// Telling the clock the same time again does nothing.
 pub fn App.keep_time(edit self, now: Duration) {
   claim @now == now
-  claim if old @screen is :table and not old @is_leaving and old @lot.outcome is none {
+  claim if (old self).is_cloth_in_view() and old @lot.outcome is none {
     @lot.time_left == max(old @lot.time_left - (now - old @now), 0s)
-      and (@screen is :table) == (@lot.time_left > 0s)
+      and @screen == if @lot.time_left > 0s { old @screen } else { :time_up }
       and @lot.marks == old @lot.marks
       and @lot.outcome is none
   } else {
@@ -94,9 +104,9 @@ pub fn App.keep_time(edit self, now: Duration) {
   claim (@screen is :offer) == (old @screen is :offer)
 
   passed = now - replace(edit @now, now)
-  if @screen is not :table or @is_leaving { return }
+  if not @is_clock_running() { return }
   @lot.spend(passed)
-  @show_table()
+  if not @lot.can_inspect() { @screen = :time_up }
 }
 
 // Once the time is up, the cloth stays folded until the deal is over.

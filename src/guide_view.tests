@@ -230,3 +230,40 @@ test "at 80 by 24, the line of keys names c on just the specimens' pages, and al
 
   expect player.press("l").contains("page 12 of 12  q quit")
 }
+
+test "the clock runs and shows while the guide has the player's cloth, and waits on other pages" {
+  var player = Player()
+  for (keys, clock) in [
+    ("?h", none),
+    ("h", none),
+    ("c", some("2:50")),
+    ("l", none),
+    ("l", none),
+    ("l", some("2:40")),
+    ("q", none),
+    ("n", some("2:30")),
+    ("c", none),
+  ] {
+    _ = player.press(keys)
+    header = Text(player.wait(10s).lines()[0])
+    expect prose(header) == "The Invisible Mend: bundle 0 {clock else ""}".trim_end()
+  }
+
+  expect player.press("\r").contains("2:30")
+}
+
+test "when the time runs out in the guide, the cloth is folded away until the deal" {
+  var player = Player()
+  _ = player.wait(1m)
+  _ = player.press("?lc")
+  expect has_own_cloth(player.wait(2m - 1ms))
+  expect player.wait(1ms).contains("Time's up")
+  for key in ["c", "l", "?", "c", "\r", "\x1b"] {
+    screen = player.press(key)
+    expect screen.contains("Time's up") and not screen.contains("▀")
+  }
+
+  _ = player.press("p?c")
+  screen = player.wait(1h)
+  expect has_own_cloth(screen) and screen.lines()[0].trim_end() == "The Invisible Mend: bundle 0"
+}

@@ -55,7 +55,10 @@ fn leaving_question(edit state: App) {
 
 fn header(state: App) {
   if state.screen is :guide | :comparing | :ledger {
-    return ui.label("The Invisible Mend: bundle {state.seed}", style: chalk.strong)
+    return ui.row(gap: 2, () => {
+      ui.label("The Invisible Mend: bundle {state.seed}", style: chalk.strong, width: :fill)
+      if state.is_clock_running() { clock(state.lot.time_left) }
+    })
   }
 
   lot = state.lot
@@ -64,12 +67,16 @@ fn header(state: App) {
     ui.label(title, style: chalk.strong, width: :fill)
     ui.label("profit {pounds(bundle.profit(state.lots_so_far()))}")
     if lot.is_open() {
-      style = if lot.time_left <= warning_time { chalk.alarm } else { chalk.strong }
-      ui.label(clock_text(lot.time_left), style: style)
+      clock(lot.time_left)
     } else {
       ui.label("named {lot.named_count()}/{lot.cloth.flaws.size}", style: chalk.strong)
     }
   })
+}
+
+fn clock(time_left: Duration) {
+  style = if time_left <= warning_time { chalk.alarm } else { chalk.strong }
+  ui.label(clock_text(time_left), style: style)
 }
 
 // This rounds up, so that 0:00 means that there's no time left.
