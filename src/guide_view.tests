@@ -1,7 +1,7 @@
 import extra/tui { Frame, Style }
 import ./grid { Spot }
 import ./picture { table_top }
-import ./player { Player, prose }
+import ./player { Key, Player, prose }
 
 const few_colors = "Too few colors: some flaws won't show from afar."
 const small_window = "Small window: under 80 by 24, amounts may be cut."
@@ -266,4 +266,96 @@ test "when the time runs out in the guide, the cloth is folded away until the de
   _ = player.press("p?c")
   screen = player.wait(1h)
   expect has_own_cloth(screen) and screen.lines()[0].trim_end() == "The Invisible Mend: bundle 0"
+}
+
+type Deals = Int where 0 <= it < 5
+type PageNumber = Int where 2 <= it <= 11
+
+data Comparison {
+  deals_done: Deals,
+  is_after_deal: Bool,
+  cursor: Spot,
+  zoom: Zoom,
+  page: PageNumber,
+  palette: ColorSupport,
+  size: (Columns, Rows),
+}
+
+test "the cloth in the guide is the one under the glass at a table of that size, less the cursor" (
+  seed: u32,
+  look: Comparison,
+) {
+  set_time_limit(120s)
+  var player = Player.with_bundle(seed, look.size)
+  _ = player.press("opn".repeat(look.deals_done))
+  (player.state.cursor, player.state.zoom, player.palette) = (look.cursor, :glass, look.palette)
+  at_table = copy player.state
+
+  player.state.zoom = look.zoom
+  _ = player.press("24" + if look.is_after_deal { "op" } else { "" })
+  lines = player.press("?" + "l".repeat(look.page - 1) + "c").lines().map(line => Text(line))
+  label_row = lines.find_where(line => line.contains("your cloth")) else panic("it has no label")
+  (columns, rows) = (lines[label_row].cut_text("your cloth").0.size + 10, label_row - 1)
+  held_up = cells_in(player.frame(), (0, columns), (1, 1 + rows))
+
+  // The table has a header above the cloth, and four lines below it.
+  player.state = at_table
+  player.session.resize((columns, rows + 5))
+  var cursor_cells = 0
+  for row, cells in cells_in(player.frame(), (0, columns), (1, 1 + rows)) {
+    for column, (glyph, style) in cells {
+      if [style.color, style.background].has(chalk.ink(chalk.cursor)) {
+        cursor_cells += 1
+      } else {
+        expect held_up[row][column] == (glyph, style)
+      }
+    }
+  }
+
+  expect cursor_cells <= 8
+}
+
+// The guide's own keys have cases of their own, so that they come up often.
+type GuideStep = forward | back | compare | reopen | ask_to_quit | wait | other(Key)
+type GuideWalk = List<GuideStep> where it.size <= 30
+
+test "no keys in the guide change the player's work, or let her look for over three minutes" (
+  is_after_deal: Bool,
+  walk: GuideWalk,
+) {
+  set_time_limit(120s)
+  var player = Player([], (60, 12)), page = 2, is_held_up = false, looked = 0s
+  _ = player.press("L1J4" + (if is_after_deal { "op" } else { "" }) + "+?l")
+  before = copy player.state
+  for step in walk {
+    was_shown = player.press("").contains("your cloth")
+    match step {
+      :forward | :back | :other(:left) => {
+        page = if step is :forward { page % 12 + 1 } else { (page + 10) % 12 + 1 }
+        _ = player.press(if step is :forward { "l" } else { "h" })
+      }
+      :compare | :other(:compare) => {
+        if 2 <= page <= 11 { is_held_up = not is_held_up }
+        _ = player.press("c")
+      }
+      :reopen | :other(:enter | :guide | :back) => {
+        is_held_up = false
+        _ = player.press("\r?")
+      }
+      :ask_to_quit | :other(:quit) => if player.state.is_mid_bundle() { _ = player.press("qn") }
+      :wait | :other(:wait_a_minute) => {
+        if was_shown and not is_after_deal { looked += 1m }
+        _ = player.wait(1m)
+      }
+      :other(key) => _ = player.take_step(key)
+    }
+
+    (screen, now) = (player.press(""), player.state)
+    expect now.cursor == before.cursor and now.zoom == before.zoom
+    expect now.lot.marks == before.lot.marks and now.lot.piece == before.lot.piece
+    expect now.lot.time_left == 3m - looked and screen.contains("Time's up") == (looked == 3m)
+    if looked == 3m { return }
+    expect screen.contains("page {page} of 12")
+    expect screen.contains("your cloth") == (is_held_up and 2 <= page <= 11)
+  }
 }

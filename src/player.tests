@@ -71,6 +71,7 @@ pub type Key =
   | pass
   | next
   | guide
+  | compare
   | back
   | quit
   | wait_a_minute
@@ -97,6 +98,7 @@ table bytes_of(key: Key) -> Str {
   :pass          => "p"
   :next          => "n"
   :guide         => "?"
+  :compare       => "c"
   :back          => "\x1b"
   :quit          => "q"
   :wait_a_minute => ""

@@ -78,7 +78,7 @@ test "no flaw is given away at any zoom, by any mark or piece, or on any screen"
     tour.extend([key, :offer, :digit, :back])
   }
 
-  tour.extend([:left, :left, :up, :tab, :next, :guide, :back, :quit, :back])
+  tour.extend([:left, :left, :up, :tab, :next, :guide, :left, :left, :compare, :back, :quit, :back])
   tour.extend([:wait_a_minute, :wait_a_minute, :wait_a_minute, :back])
   check_nothing_tells(edit sound, edit flawed, tour)
   expect flawed.press("").contains("Time's up")

@@ -434,7 +434,9 @@ test "no keys get the player more than three minutes with a cloth, or fewer" (ke
   var player = Player.with_bundle(1, (80, 12)), looked = [0s; 5]
   var screen = player.press("")
   for key in keys {
-    (number, was_looking) = (player.state.done.size, screen.contains("estimate"))
+    number = player.state.done.size
+    was_looking =
+      screen.contains("estimate") or (screen.contains("your cloth") and player.state.lot.is_open())
     screen = player.take_step(key)
     if player.session.has_quit() { break }
     if key is :wait_a_minute and was_looking { looked[number] += 1m }
@@ -445,7 +447,7 @@ test "no keys get the player more than three minutes with a cloth, or fewer" (ke
 test "every screen can be drawn at any size" (columns: u8, rows: u8) {
   var player = Player([darn], (Int(columns) / 2, Int(rows) / 4))
   _ = player.wait(1s)
-  for keys in ["?", "l", "\r1q", "no", "p", "\t", "n"] {
+  for keys in ["?", "l", "c", "\r1q", "no", "p", "\t", "n"] {
     _ = player.press(keys)
     expect not player.session.has_quit()
   }

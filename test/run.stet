@@ -18,6 +18,8 @@ const steps = [
   ("++++", "thread by thread"),
   ("3", "estimate £190"),
   ("7", "jacket £70 (chalked)"),
+  ("?lc", "your cloth"),
+  ("\r", "jacket £70 (chalked)"),
   ("o999\r", "Yours for £999"),
   ("", "The jacket is "),
   ("\t", "off)."),
