@@ -99,6 +99,12 @@ pub fn App.keep_time(edit self, now: Duration) {
     identical(@lot, old @lot) and @screen == old @screen
   }
 
+  // No cloth is left in view once its time is up, unless there's been a deal.
+  claim if @is_cloth_in_view() { @lot.time_left > 0s or @lot.outcome is not none }
+
+  // The clock leaves the player's place and her chalk alone.
+  claim @cursor == old @cursor and @zoom == old @zoom and @lot.piece == old @lot.piece
+
   // Only the player opens the offer. If the clock did, a key that was meant for the cloth could
   // become part of the amount.
   claim (@screen is :offer) == (old @screen is :offer)

@@ -28,6 +28,10 @@ table in_brief(kind: Kind) -> Str {
 }
 
 pub fn show(edit state: App, palette: ColorSupport) {
+  // No key here changes the cursor, the zoom, or the cloth with its marks and its chalk.
+  claim state.cursor == old state.cursor and state.zoom == old state.zoom
+  claim identical(state.lot, old state.lot)
+
   ui.with_size((columns, rows) => {
     if state.guide.topic() is :introduction { warnings(palette, columns, header_rows + rows) }
     pictures(state, palette)
