@@ -23,6 +23,7 @@ It's best with 24-bit color, and with 256 colors the distant views are gray. Bel
 | `o` | Make an offer, or pass |
 | `n` | After the deal, take the next cloth |
 | `?` | Open the guide, which has a specimen of each flaw, and a page on orders |
+| `c` | In the guide, hold your cloth up beside a specimen, or put it down |
 | `q` | Quit |
 
 A sound length resells for £200, and each flaw takes something off.
@@ -36,6 +37,11 @@ A sound length resells for £200, and each flaw takes something off.
 A stray end never shimmers. From afar it's a still line of the wrong color, so look for lines too. Slubs, the thick places in the yarn, shimmer too, but they aren't flaws.
 
 The seller takes each cloth to be sound, and wants 55% to 85% of its worth, according to her mood. She allows once for each flaw that you name rightly, and adds £10 for each wrong mark. Your profit is what the cloth is really worth, less what you paid, with the fee or the loss on any piece.
+
+### Comparing
+On the guide's pages 2 to 11, `c` puts your cloth in place of the left picture, and `c` again brings the specimen back. It's shown under the glass, centered on the cursor, with no cursor, marks or outlines. It stays up as you turn pages, until you close the guide.
+
+The guide stops the clock, except while it shows your cloth. Before the deal, that counts toward your three minutes.
 
 ### Orders
 Every bundle starts with four orders open.
@@ -83,10 +89,13 @@ Orders:
 
 Time and secrecy:
 - A cloth is dealt with three minutes on its clock, which never gains time. Marking and erasing take none, and the clock leaves the marks alone. Once it has run out, they can't change.
-- Each time that the clock is moved on, it loses just the time that has passed if the cloth is on the table before its deal, and otherwise none. When it reaches zero, the cloth is put away. The clock never brings it back, or opens the offer.
+- Each time that the clock is moved on, it loses just the time that has passed if the cloth is in view before its deal, on the table or held up on the guide's pages 2 to 11, and otherwise none. When it reaches zero, the cloth is put away. The clock never brings it back, or opens the offer.
 - Before a deal, the list of flaws to outline is empty, and the verdicts on the offer and the piece, the remarks on flaws and Tab's list of them are never worked out.
 
-No proof says what the keys do, or what the screens draw and say.
+The guide:
+- None of the guide's keys changes the cursor, the zoom, the marks or the chalk, and nor does the clock.
+
+No proof says what else the keys do, or what the screens draw and say.
 
 ## What's only tested
 - The picture of the cloths that are dealt: that each pixel at the three closest zooms shows the thread that it should, and that the screen has that picture and no hint.
@@ -100,6 +109,7 @@ No proof says what the keys do, or what the screens draw and say.
 - That after the deal, Tab comes to every flaw and wrong mark, and gives credit and blame rightly.
 - That the line under the cloth says that threads are gone just where the picture shows none.
 - That each of the guide's warnings shows in full just while it applies, down to 50 by 12, and that nothing is cut short without one.
+- That your cloth in the guide matches, cell for cell, what a table of the same size shows under the glass, less the cursor, marks and outlines. That it shows on just the pages where it should.
 - That the clock runs just while the cloth is in view, and stops for Ctrl-Z.
 - That before the deal, no word or style on the screen depends on any of the nine flaws, with or without a piece over it, apart from the line that names the threads at the cursor. That's tried on one pattern.
 
