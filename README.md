@@ -60,42 +60,44 @@ If you buy the cloth, the piece is cut. It's spoiled if any flaw, marked or not,
 The ledger's perfect figure includes the most that clean pieces could have earned, with at most one from each cloth and one for each order.
 
 ## What's proved
+The proofs are about the game's rules, and about actions such as marking, chalking and making an offer. That each key does the right action at the cursor, and that the screens show the right pictures, words and totals, is only tested.
+
+A *crossing* is where two threads meet. A cloth's *draft* is the plan that it's woven from, which has slubs but no flaws.
+
 The cloth:
-- A misthreaded end, a stray end and a mispick each run from edge to edge, except where another flaw meets them. A stray end shows wherever it's on top. The other two show each time that the weave comes back to the treadle or shaft that first gave them away. That this happens in every four crossings is only tested.
-- A mend changes no crossing outside its patch, and every crossing that no listed flaw covers is just as the draft says. What wear and mends do inside their patches is only tested.
-- Each listed flaw changes what shows at a crossing that no other flaw covers: which thread is on top, or its dye or condition. That's checked whenever a flaw is added, and one that wouldn't show is left out.
+- A misthreaded end, a stray end and a mispick each run from edge to edge, except where another flaw meets them. A stray end shows wherever it's on top, and the other two show in every repeat of the weave. That they show in every four crossings is only tested.
+- A mend changes no crossing outside its patch, and every crossing that no flaw covers is just as the draft says. What wear and mends do inside their patches is only tested.
+- Each flaw that you're scored on changes what shows at a crossing that no other flaw covers: which thread is on top, or its dye or condition. That's checked whenever a flaw is added, and one that wouldn't show is left out.
 - A bundle has five cloths. Each has at most five flaws, and is worth something.
 
 The picture, in 24-bit color and before it's put on the terminal:
-- At the two farthest zooms, each pixel is the average of its crossings as they look in the hand, wherever the light and the window are. A crossing's shine is always less than 100%. The rest of how it looks in the hand is only tested.
-- At the two closest zooms, the middle of each crossing has the color of its upper thread, shaded, unless that thread is gone. Sound yarn's color is within a tenth of its dye's. The color of slubs, worn yarn and new yarn, and the rest of the square, are only tested.
+- At the two farthest zooms, each pixel is the average of its crossings as they look in the hand, wherever the light and the window are. The light's share of a crossing's color is always less than 100%. The rest of how a crossing looks in the hand is only tested.
+- At the two closest zooms, the middle of each crossing has the color of its upper thread, shaded, unless that thread is gone. Before shading, sound yarn's color is within a tenth of its dye's. The color of slubs, worn yarn and new yarn, and the rest of the square, are only tested.
 - At those two zooms, a crossing's square is all bare table just when both of its threads are gone.
 - At the closest zoom, each flaw changes at least one pixel from what sound cloth would have. How plainly it shows is only tested.
 
 Money:
-- A cloth's value is £200, less the costs above for its listed flaws, each of the kind that the table gives. Marks, offers and the clock don't change the cloth.
-- A mark names just the flaws of its kind within five threads. A new mark replaces just the marks within three threads, and `x` erases just those.
-- If two cloths differ only on a flaw's thread or in its patch, and that changes a pixel from afar in any light, a mark of the flaw's kind anywhere in that pixel names it.
+- A cloth's value is £200, less the cost of each flaw in the table above. Marks, offers and the clock don't change the cloth.
+- A mark names just the flaws of its kind within five threads. A new mark replaces just the marks within three threads, and erasing reaches just as far.
+- From afar, if a flaw changes a pixel in any light, a mark of its kind anywhere in that pixel names it.
 - A right mark never raises the seller's lowest price, unless it replaces another right mark. If you name every flaw and nothing else, that price is below the value of any cloth that's worth something. Its exact amount is only tested.
-- The seller accepts an offer exactly when it reaches her lowest price. You pay the number in the offer's field, or nothing if she refuses or you pass, and a deal is final. Marking, erasing and the clock never make a deal, and a deal leaves the marks as they were.
-- The profit on a list of cloths is the value of those that were bought, less what was paid, with the fee or the loss on each piece that was cut. Taking the next cloth loses none from the bundle, and repeats none.
+- The seller accepts an offer exactly when it reaches her lowest price. You pay what you offered, or nothing if she refuses or you pass, and a deal is final. Marking, erasing and the clock never make a deal, and a deal leaves the marks as they were.
+- Your profit is the value of the cloths that you bought, less what you paid, with the fee or the loss on each piece that was cut. Taking the next cloth loses none from the bundle, and repeats none. That the total counts every cloth so far is only tested.
 
 Orders:
-- A piece lies on the cloth. It starts at the cursor, or has slid just far enough. The orders' sizes and fees are only tested.
+- A piece lies on the cloth. It starts at the cursor, or has slid just far enough to fit. The orders' sizes and fees are only tested.
 - Chalking an open order puts its piece on the cloth, until the deal or the end of the time. Chalking a filled one does nothing. Once there's a deal or the time is up, the chalk can't change. Chalk and marks never change each other, and a cloth is dealt with no chalk.
 - A piece earns its fee exactly when its cloth was bought, and every crossing inside it is as the draft says. Any other piece on a cloth that was bought loses as much. Which flaw is blamed is only tested.
 - No order is filled twice in a bundle.
-- If no order is filled twice and each cloth is worth something, as in every bundle, the profit is never above the perfect figure. That perfect play reaches it is only tested.
+- A bundle's profit is never above the perfect figure. That perfect play reaches it is only tested.
 
 Time and secrecy:
 - A cloth is dealt with three minutes on its clock, which never gains time. Marking and erasing take none, and the clock leaves the marks alone. Once it has run out, they can't change.
-- Each time that the clock is moved on, it loses just the time that has passed if the cloth is in view before its deal, on the table or held up on the guide's pages 2 to 11, and otherwise none. When it reaches zero, the cloth is put away. The clock never brings it back, or opens the offer.
-- Before a deal, the list of flaws to outline is empty, and the verdicts on the offer and the piece, the remarks on flaws and Tab's list of them are never worked out.
+- Before the deal, the clock runs just while the cloth is in view, on the table or held up on the guide's pages 2 to 11. When it reaches zero, the cloth is put away. The clock never brings it back, or opens the offer. That the clock is kept up to date with real time is only tested.
+- Before a deal, the game has no flaws to outline. It doesn't work out the verdicts on the offer and the piece, the remarks on flaws, or Tab's tour of them. That nothing else on the screen gives a flaw away is only tested.
 
 The guide:
-- None of the guide's keys changes the cursor, the zoom, the marks or the chalk, and nor does the clock.
-
-No proof says what else the keys do, or what the screens draw and say.
+- The keys that turn its pages, hold your cloth up and close it never change the cursor, the zoom, the marks or the chalk. Nor does the clock. For opening the guide, and for pressing `q` there and then staying, that's only tested.
 
 ## What's only tested
 - The picture of the cloths that are dealt: that each pixel at the three closest zooms shows the thread that it should, and that the screen has that picture and no hint.
