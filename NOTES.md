@@ -1,7 +1,7 @@
 # Notes
 
 ## Open questions about the spec
-- The guide stops the clock, so a cloth that's held up there could be studied for ever, against rule 6. So before the deal, the clock runs while the guide shows the player's cloth. Is that right? If comparing should be free, rule 6 needs an exception.
+None.
 
 ## Rules that must always hold
 1. Zooming never changes the cloth. What I see from afar is made from the same crossings that I see up close, and from nothing else.
@@ -17,7 +17,7 @@
 11. A piece earns its fee exactly when I bought its cloth and no flaw has changed a crossing inside it. No order pays twice in a bundle.
 12. Until the deal, only the cloth itself tells me whether a piece is clean, or whether one could fit.
 13. I can never beat the ledger's perfect figure, and perfect play reaches it.
-14. My cloth in the guide shows the same crossings, drawn the same way, as it does under the glass at the table.
+14. My cloth in the guide shows the same crossings, drawn the same way, as it does under the glass at the table. With few colors, it may pair the same pixels into other characters.
 15. Comparing never changes my cursor, zoom, marks or chalk.
 
 ## Other rules that a player would notice
@@ -30,7 +30,7 @@
 - A mark counts for every flaw of its kind within five threads, at any zoom, and the remarks after the deal reach as far. A flaw counts once however often it's marked, though the estimate counts every mark.
 - Where two flaws are within reach of the cursor, the remark is about the one whose middle is nearer.
 - A mark of the wrong kind earns nothing, and costs the same as one on sound cloth.
-- A new mark replaces any within three threads of it, and `x` erases that far, so marks on neighboring pixels from afar can both stay.
+- A new mark replaces any within three threads of it, and `x` erases that far, so marks on neighboring pixels from afar can both stay. Two that share a character there show as one.
 - Chalking leaves the cursor where it is, even if the piece slides.
 - A piece's outline is a solid pink line on the pixels next to the piece. The cursor, the marks and a flaw's dotted outline are drawn over it.
 - With fewer than 256 colors, a piece's outline is drawn in lines, and a flaw's in plus signs. It takes the nearest characters that hold none of the piece, so its top or bottom may stand one pixel clear.
@@ -43,5 +43,6 @@
 - While the clock runs in the guide, it's shown in the top right corner. If it runs out there, the guide closes, and the time is up just as at the table.
 - When the time is up, the player can still make an offer or pass. The offer waits for `o`, so that a late mark isn't taken as a digit. After the deal she can look for as long as she likes.
 - An offer is from £1 to £999, and its digits are kept while the player looks again. There's no purse, so the profit can be negative.
+- Alt-Backspace is read as Esc and then Backspace, so it leaves the offer.
 - A bundle's number always deals the same cloths, flaws and sellers, from one version to the next. Dealing depends on the dyes' colors and on the gloss, so a change to those has to keep it so.
 - Enter at the ledger deals the bundle with the next number. Nothing is saved, and quitting prints the profit, with the pieces, and the bundle's number.
