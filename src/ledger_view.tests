@@ -12,7 +12,16 @@ type Miss = Int where -7 <= it <= 7
 // A mark near the middle of one of the flaws. With no kind, it has that flaw's.
 data Aim { flaw: u8, right: Miss, down: Miss, kind: Kind? }
 
-type Typing = digit(Digit) | backspace | look_again
+type Typing =
+  | digit(Digit)
+  | point
+  | comma
+  | backspace
+  | look_again
+  | look_until_time_is_up
+  | ask_to_quit
+  | stray_key
+
 type Ending = offer_as_typed | offer_near_her_price(Miss) | pass
 
 type Chalking = at(Garment, Spot) | where_clean(Garment) | rub_out
@@ -97,29 +106,45 @@ fn chalk_out(
   piece
 }
 
-// Returns the amount that the screen then shows, or 0 if it shows none.
+// Returns the whole pounds that the screen then shows, or 0 if it shows none.
 fn type_amount(edit player: Player, typing: [Typing]) -> Int {
-  var amount = 0
+  var field = "", has_come_back = false
   for step in typing {
     screen = match step {
-      :digit(digit) => {
-        if amount < 100 { amount = 10 * amount + digit }
-        player.press("{digit}")
+      :digit(_) | :point | :comma => {
+        if has_come_back { (field, has_come_back) = ("", false) }
+        key: Text = match step {
+          :digit(digit) => "{digit}"
+          :comma => ","
+          else => "."
+        }
+
+        if not field.has('.') {
+          field = if step is :digit(_) { (field + key).first_bytes(3) } else { field + "." }
+        }
+
+        if field == "0" { field = "" }
+        player.press(key)
       }
       :backspace => {
-        amount /= 10
+        has_come_back = false
+        _ = field.pop()
         player.press("\x7f")
       }
-      :look_again => {
-        _ = player.press("\x1b")
+      :look_again | :look_until_time_is_up => {
+        // Once the time is up, Esc doesn't leave the offer.
+        if not player.press("\x1b").contains("You offer") { has_come_back = true }
+        if step is :look_until_time_is_up { _ = player.wait(3m) }
         player.press("o")
       }
+      :ask_to_quit => player.press(if player.state.is_mid_bundle() { "qn" } else { "" })
+      :stray_key => player.press("o-x\t")
     }
 
-    expect screen.contains(if amount == 0 { "You offer £_" } else { "You offer £{amount}_" })
+    expect screen.contains("You offer £{field}_")
   }
 
-  amount
+  field.trim_suffix(".").to_int() else 0
 }
 
 // Returns the offer that was made, if any, and the screen's answer.
@@ -129,7 +154,7 @@ fn haggle(edit player: Player, turn: Turn, lowest: Int) -> (Int?, Text) {
   var amount = type_amount(edit player, turn.typing)
   if turn.ending is :offer_near_her_price(miss) {
     amount = lowest + miss
-    expect player.press("\x7f\x7f\x7f{amount}").contains("You offer £{amount}_")
+    expect player.press("\x7f\x7f\x7f\x7f{amount}").contains("You offer £{amount}_")
   }
 
   if turn.ending is :pass { return (none, player.press("p")) }
@@ -208,6 +233,28 @@ test "what's typed is what's paid, and the ledger adds up" (seed: u32, turns: [T
   check_books(seed, turns)
 }
 
+// Each burst is some digits and then another key, so that the field is often full.
+test "whatever is typed, and however often she comes back, the offer is the pounds in the field" (
+  bursts: [([Digit; 4], u8, Typing); 6],
+) {
+  set_time_limit(120s)
+  var player = Player(), typing = List<Typing>()
+  for (digits, count, last) in bursts {
+    for digit in digits[..count % 5] { typing.push(:digit(digit)) }
+    typing.push(last)
+  }
+
+  _ = player.wait(1s)
+  _ = player.press("o")
+  amount = type_amount(edit player, typing)
+  screen = player.press("\r")
+  if amount == 0 {
+    expect player.state.lot.is_open() and screen.contains("You offer")
+  } else {
+    expect screen.contains(if amount < 120 { "refuses £{amount}," } else { "Yours for £{amount} " })
+  }
+}
+
 test "the ledger adds up a gain, a loss, a refusal, a pass and an empty offer" {
   aims = List.filled_by(5, flaw => Aim { flaw: u8(flaw), right: 0, down: 0, kind: none })
   turn = Turn {
@@ -220,7 +267,7 @@ test "the ledger adds up a gain, a loss, a refusal, a pass and an empty offer" {
 
   check_books(8, [
     Turn { ..turn, ending: :offer_near_her_price(0) },
-    Turn { ..turn, typing: [:digit(9), :digit(0), :look_again, :digit(9), :digit(1)] },
+    Turn { ..turn, typing: [:digit(1), :look_again, :digit(9), :digit(0), :digit(9), :digit(1)] },
     Turn { ..turn, ending: :offer_near_her_price(-1) },
     Turn { ..turn, typing: [:digit(9), :digit(9), :digit(9)], ending: :pass },
     turn,
