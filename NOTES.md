@@ -19,6 +19,7 @@ None.
 13. I can never beat the ledger's perfect figure, and perfect play reaches it.
 14. My cloth in the guide shows the same crossings, drawn the same way, as it does under the glass at the table. With few colors, it may pair the same pixels into other characters.
 15. Comparing never changes my cursor, zoom, marks or chalk.
+16. I offer exactly the whole pounds that the field shows. Pence never join them, and old digits join new ones only if I'm editing the old amount.
 
 ## Other rules that a player would notice
 - The warp runs from left to right. A cloth has 144 ends and 288 picks.
@@ -42,7 +43,7 @@ None.
 - The clock runs only while the cloth is on the screen. It stops for the offer, the question about quitting, Ctrl-Z and any page of the guide that isn't showing the player's cloth.
 - While the clock runs in the guide, it's shown in the top right corner. If it runs out there, the guide closes, and the time is up just as at the table.
 - When the time is up, the player can still make an offer or pass. The offer waits for `o`, so that a late mark isn't taken as a digit. After the deal she can look for as long as she likes.
-- An offer is from £1 to £999, and its digits are kept while the player looks again. There's no purse, so the profit can be negative.
+- There's no purse, so the profit can be negative.
 - Alt-Backspace is read as Esc and then Backspace, so it leaves the offer.
 - A bundle's number always deals the same cloths, flaws and sellers, from one version to the next. Dealing depends on the dyes' colors and on the gloss, so a change to those has to keep it so.
 - Enter at the ledger deals the bundle with the next number. Nothing is saved, and quitting prints the profit, with the pieces, and the bundle's number.

@@ -38,6 +38,11 @@ A stray end never shimmers. From afar it's a still line of the wrong color, so l
 
 The seller takes each cloth to be sound, and wants 55% to 85% of its worth, according to her mood. She allows once for each flaw that you name rightly, and adds £10 for each wrong mark. Your profit is what the cloth is really worth, less what you paid, with the fee or the loss on any piece.
 
+### The offer
+Type the amount in whole pounds, from £1 to £999. A leading zero and a fourth digit are ignored. A point or a comma ends the pounds: the field shows a point, and takes nothing more until Backspace removes it. Enter offers the whole pounds, and does nothing if there are none.
+
+Esc lets you look again. When you come back, even after the time is up, the old amount still shows, and Enter offers it. Press Backspace first to edit it. If you type a digit, a point or a comma first, that starts a new amount. Being asked whether to quit, and staying, isn't coming back.
+
 ### Comparing
 On the guide's pages 2 to 11, `c` puts your cloth in place of the left picture, and `c` again brings the specimen back. It's shown under the glass, centered on the cursor, with no cursor, marks or outlines. It stays up as you turn pages, until you close the guide.
 
@@ -124,6 +129,6 @@ Indexes and arithmetic that the compiler can't prove safe are checked at run tim
 | cause, flaw, cloth, history | What can go wrong, the rules that every cloth keeps, and the dealing of flaws |
 | fabric, zoom, picture, sheen, shimmer | The crossings, how they look from each distance, and whether a fault shimmers |
 | appraisal, seller, tailor, lot, bundle | Marks, value, haggling, orders and the clock |
-| app, guide, review | The state of the interface, and what it explains |
+| app, amount, guide, review | The state of the interface, and what it explains |
 | view, the other views, paint, cells | The screens and their keys |
 | proofs/ | The terms and lemmas for the claims about the picture and the perfect figure |

@@ -1,14 +1,13 @@
 // The state of the interface, and what the player can do to it.
+import ./amount { Amount }
 import ./appraisal { Mark }
 import ./bundle { times_filled }
 import ./cause { Kind }
 import ./grid { Spot, center }
 import ./guide { Page }
-import ./lot { Lot, Offer, inspection_time }
+import ./lot { Lot, inspection_time }
 import ./tailor { Order, Piece }
 import ./zoom { Zoom }
-
-const max_offer_digits = 3
 
 pub type Screen =
   | guide
@@ -28,7 +27,7 @@ pub type App {
   pub guide: Page = Page(0),
   pub cursor: Spot = center,
   pub zoom: Zoom = :afar,
-  pub readonly typed_offer: Text = "",
+  pub amount: Amount = Amount(),
   // How long the program had run when `keep_time` was last called.
   pub readonly now: Duration = 0s,
 }
@@ -159,18 +158,17 @@ pub fn App.visit_next(edit self, spots: [Spot]) {
   @cursor = spots[if spots.find(@cursor) is some(index) { (index + 1) % spots.size } else { 0 }]
 }
 
-pub fn App.type_digit(edit self, digit: Char) {
-  is_leading_zero = digit == '0' and @typed_offer.is_empty()
-  if @typed_offer.size < max_offer_digits and not is_leading_zero { @typed_offer.push_char(digit) }
+pub fn App.open_offer(edit self) {
+  @screen = :offer
+  @amount.make_old()
 }
 
-pub fn App.delete_digit(edit self) { _ = @typed_offer.pop() }
-
-// This does nothing until an amount has been typed.
+// This does nothing until some pounds have been typed.
 pub fn App.make_offer(edit self) {
-  // The amount that was typed is the one that's paid, if any is.
-  claim if old @lot.outcome is none and (old @typed_offer).to_int() is some(typed) {
-    @typed_offer == ""
+  // The pounds in the field are the ones that are paid, if any are.
+  claim if old @lot.outcome is none
+      and (old @amount).text().trim_suffix(".").to_int() is some(typed) {
+    @amount.text() == ""
       and if typed >= (old @lot).lowest_price() {
         @lot.outcome is some(:bought(paid)) and paid == typed
       } else {
@@ -180,8 +178,8 @@ pub fn App.make_offer(edit self) {
     identical(@lot, old @lot)
   }
 
-  amount = @typed_offer.to_int() else return
-  @lot.make_offer(Offer(amount))
+  offer = @amount.offer() else return
+  @lot.make_offer(offer)
   @show_outcome()
 }
 
@@ -192,4 +190,4 @@ pub fn App.pass(edit self) {
   @show_outcome()
 }
 
-fn App.show_outcome(edit self) { (@screen, @zoom, @typed_offer) = (:table, :afar, "") }
+fn App.show_outcome(edit self) { (@screen, @zoom, @amount) = (:table, :afar, Amount()) }

@@ -17,19 +17,24 @@ pub fn show(edit state: App) {
     var words = advice(state.lot.seller.mood, estimate(state.lot.marks))
     if state.lot.piece is some(piece) { words.add("\n\n{stake(piece.order)}") }
     ui.text(words)
-    ui.label("You offer £{state.typed_offer}_", style: chalk.strong)
+    ui.label("You offer £{state.amount.text()}_", style: chalk.strong)
   })
 
   var hints: List<(Str, Str)> = [("0-9", "amount"), ("Enter", "offer it"), ("p", "pass")]
   if state.lot.can_inspect() { hints.push(("Esc", "look again")) }
   key_hints(hints)
 
-  for digit in "0123456789".chars {
-    if ui.is_pressed(:char(digit)) { state.type_digit(digit) }
+  for digit in 0..=9 {
+    if is_typed("{digit}") { state.amount.type_digit(digit) }
   }
 
+  if is_typed(".,") { state.amount.type_point() }
+
   // Some terminals send Ctrl-H for Backspace.
-  if ui.is_pressed(:backspace) or ui.is_pressed(:char('h'), mods: :ctrl) { state.delete_digit() }
+  if ui.is_pressed(:backspace) or ui.is_pressed(:char('h'), mods: :ctrl) {
+    state.amount.backspace()
+  }
+
   if ui.is_pressed(:enter) { state.make_offer() }
   if is_typed("p") { state.pass() }
   if state.lot.can_inspect() and ui.is_pressed(:escape) { state.show_table() }

@@ -152,7 +152,7 @@ fn marking_keys(edit state: App) {
   if is_typed("x") { state.erase() }
   if is_typed("0") { state.rub_out() }
   if ui.is_pressed(:tab) { state.visit_next(state.lot.marks.map(mark => mark.spot)) }
-  if is_typed("o") { state.screen = :offer }
+  if is_typed("o") { state.open_offer() }
 }
 
 fn zoom_gauge(zoom: Zoom) -> Text {

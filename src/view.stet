@@ -41,7 +41,7 @@ pub fn show(edit state: App, palette: ColorSupport) {
 fn time_up_notice(edit state: App) {
   card("Time's up", () => ui.text("The seller folds the cloth away. Press o to make your offer."))
   key_hints([("o", "offer"), ("p", "pass")])
-  if is_typed("o") { state.screen = :offer }
+  if is_typed("o") { state.open_offer() }
   if is_typed("p") { state.pass() }
 }
 

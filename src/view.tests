@@ -272,7 +272,7 @@ test "whenever the time runs out, the offer is empty when the player first opens
   for key in before.filter(key => key is not :offer | :pass) { _ = player.take_step(key) }
   _ = player.wait(3m)
   for key in after.filter(key => key is not :offer | :pass) { _ = player.take_step(key) }
-  expect player.state.lot.is_open() and player.state.typed_offer == ""
+  expect player.state.lot.is_open() and player.state.amount.text() == ""
   if player.session.has_quit() { return }
 
   // The question about quitting may be open, and the guide beneath it.

@@ -1,0 +1,44 @@
+// The amount that the player types for her offer.
+import ./lot { Offer }
+
+type Digit = Int where 0 <= it <= 9
+type Pounds = Int where 0 <= it <= 999
+
+pub type Amount {
+  pub readonly pounds: Pounds = 0,  // This is 0 while there are none.
+  pub readonly has_point: Bool = false,
+  // It was left from an earlier visit to the offer, and the player hasn't begun to edit it.
+  pub readonly is_old: Bool = false,
+}
+
+pub fn Amount.new() -> Amount { Amount {} }
+
+// What the field shows.
+pub fn Amount.text(self) -> Text {
+  // It reads as the pounds that would be offered, and as no number if there are none.
+  claim result.trim_suffix(".").to_int() == if @pounds > 0 { some(Int(@pounds)) } else { none }
+  claim result.ends_with(".") == @has_point
+
+  digits: Text = if @pounds > 0 { "{@pounds}" } else { "" }
+  if @has_point { digits + "." } else { digits }
+}
+
+// Returns none if there are no pounds.
+pub fn Amount.offer(self) -> Offer? { Offer.of(@pounds) }
+
+pub fn Amount.make_old(edit self) { @is_old = true }
+
+pub fn Amount.type_digit(edit self, digit: Digit) {
+  if @is_old { self = Amount() }
+  if not @has_point and @pounds < 100 { @pounds = 10 * @pounds + digit }
+}
+
+pub fn Amount.type_point(edit self) {
+  if @is_old { self = Amount() }
+  @has_point = true
+}
+
+pub fn Amount.backspace(edit self) {
+  @is_old = false
+  if @has_point { @has_point = false } else { @pounds /= 10 }
+}
