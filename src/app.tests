@@ -1,5 +1,6 @@
 // Tab's tour of the marks before the deal, and of the flaws and wrong marks after it.
 import ./player { Player }
+import ./review
 
 const left = "\x1b[D"
 const down = "\x1b[B"
@@ -49,4 +50,95 @@ test "Tab gets past two flaws that have the same middle" {
   var player = Player([:misthreading(71, 2), :mispick(143, 1), :stray_end(20, :rust)])
   _ = player.press("op")
   for end in [72, 21, 72, 21] { expect player.spot_after("\t") == (144, end) }
+}
+
+// A plain version of the tour. Each stop is numbered as it's made, and keeps its number.
+type Itinerary { stops: List<(Int, Spot)> = [], made: Int = 0, last_visited: Int = 0 }
+
+fn Itinerary.add(edit self, spot: Spot) {
+  @made += 1
+  @stops.push((@made, spot))
+}
+
+fn Itinerary.erase(edit self, cursor: Spot) {
+  @stops.retain(((_, spot)) => spot.distance(cursor) > 3)
+}
+
+// Returns where the cursor should be after Tab.
+fn Itinerary.tab(edit self, cursor: Spot) -> Spot {
+  in_turn = @stops.sorted_by(((number, _)) => (number <= @last_visited, number))
+  (number, spot) =
+    in_turn.first_where(((_, spot)) => spot != cursor) else in_turn.first() else return cursor
+  @last_visited = number
+  spot
+}
+
+type TourStep =
+  | tab
+  | nudge
+  | stride
+  | closer
+  | farther
+  | walk_to_stop(u8)
+  | mark(Kind)
+  | erase
+  | chalk
+  | guide
+  | look_at_offer
+  | ask_to_quit
+  | deal_or_next_cloth(is_pass: Bool)
+
+// Each leg is two steps, and then perhaps a Tab, so that Tab comes up often.
+test "whatever the player does between Tabs, each goes to the next stop in the order" (
+  seed: u32,
+  legs: [(TourStep, TourStep, Bool); 12],
+) {
+  set_time_limit(120s)
+  var player = Player.with_bundle(seed, (40, 10)), tour = Itinerary {}
+  var steps: List<TourStep> = [:mark(:wear), :stride, :mark(:mend), :stride, :mark(:wear), :tab]
+  for (first, second, ends_with_tab) in legs {
+    steps.extend([first, second])
+    if ends_with_tab { steps.push(:tab) }
+  }
+
+  _ = player.wait(1s)
+  for step in steps {
+    (cursor, is_open) = (player.state.cursor, player.state.lot.is_open())
+    match step {
+      :tab => {
+        _ = player.press("\t")
+        expect player.state.cursor == tour.tab(cursor)
+      }
+      :nudge => _ = player.press("l")
+      :stride => _ = player.press("L")
+      :closer => _ = player.press("++")
+      :farther => _ = player.press("-")
+      :walk_to_stop(which) => if not tour.stops.is_empty() {
+        player.state.cursor = tour.stops[which % tour.stops.size].1
+      }
+      :mark(kind) => {
+        _ = player.press("{Int(kind) + 1}")
+        if is_open {
+          tour.erase(cursor)
+          tour.add(cursor)
+        }
+      }
+      :erase => {
+        _ = player.press("x")
+        if is_open { tour.erase(cursor) }
+      }
+      :chalk => _ = player.press("4")
+      :guide => _ = player.press("?l?")
+      :look_at_offer => _ = player.press("o\x1b")
+      :ask_to_quit => _ = player.press("qn")
+      :deal_or_next_cloth(is_pass) => {
+        _ = player.press(if not is_open { "n" } else if is_pass { "op" } else { "o999\r" })
+        if player.state.screen is :ledger { return }
+        tour = Itinerary {}
+        if is_open {
+          for spot in review.stops(player.state.lot) { tour.add(spot) }
+        }
+      }
+    }
+  }
 }
