@@ -20,6 +20,7 @@ None.
 14. My cloth in the guide shows the same crossings, drawn the same way, as it does under the glass at the table. With few colors, it may pair the same pixels into other characters.
 15. Comparing never changes my cursor, zoom, marks or chalk.
 16. I offer exactly the whole pounds that the field shows. Pence never join them, and old digits join new ones only if I'm editing the old amount.
+17. Moving the cursor or zooming never loses my place in Tab's tour.
 
 ## Other rules that a player would notice
 - The warp runs from left to right. A cloth has 144 ends and 288 picks.
@@ -32,6 +33,7 @@ None.
 - Where two flaws are within reach of the cursor, the remark is about the one whose middle is nearer.
 - A mark of the wrong kind earns nothing, and costs the same as one on sound cloth.
 - A new mark replaces any within three threads of it, and `x` erases that far, so marks on neighboring pixels from afar can both stay. Two that share a character there show as one.
+- Tab passes over a stop only if the cursor is on its very crossing, at any zoom. If that's the only stop, the cursor stays, and it counts as visited.
 - Chalking leaves the cursor where it is, even if the piece slides.
 - A piece's outline is a solid pink line on the pixels next to the piece. The cursor, the marks and a flaw's dotted outline are drawn over it.
 - With fewer than 256 colors, a piece's outline is drawn in lines, and a flaw's in plus signs. It takes the nearest characters that hold none of the piece, so its top or bottom may stand one pixel clear.

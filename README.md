@@ -38,6 +38,11 @@ A stray end never shimmers. From afar it's a still line of the wrong color, so l
 
 The seller takes each cloth to be sound, and wants 55% to 85% of its worth, according to her mood. She allows once for each flaw that you name rightly, and adds £10 for each wrong mark. Your profit is what the cloth is really worth, less what you paid, with the fee or the loss on any piece.
 
+### Tab's tour
+Before the deal, the stops are your marks, in the order that you made them, so a mark that replaces another comes last. After it, they're the flaws and then your wrong marks.
+
+Tab goes to the stop after the one that it last took you to, wherever you've moved since, and from the last to the first. If that mark has since been erased or replaced, Tab goes on from where it stood in the order. It passes over a stop that the cursor is already on. The tour starts from the first stop with each new cloth, and again at the deal.
+
 ### The offer
 Type the amount in whole pounds, from £1 to £999. A leading zero and a fourth digit are ignored. A point or a comma ends the pounds: the field shows a point, and takes nothing more until Backspace removes it. Enter offers the whole pounds, and does nothing if there are none.
 

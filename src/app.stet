@@ -5,7 +5,7 @@ import ./bundle { times_filled }
 import ./cause { Kind }
 import ./grid { Spot, center }
 import ./guide { Page }
-import ./lot { Lot, inspection_time }
+import ./lot { Lot, inspection_time, survives }
 import ./tailor { Order, Piece }
 import ./zoom { Zoom }
 
@@ -27,6 +27,8 @@ pub type App {
   pub guide: Page = Page(0),
   pub cursor: Spot = center,
   pub zoom: Zoom = :afar,
+  // How many of the stops on Tab's tour come up to and include the one that it last went to.
+  pub readonly stops_behind: Size = 0,
   pub amount: Amount = Amount(),
   // How long the program had run when `keep_time` was last called.
   pub readonly now: Duration = 0s,
@@ -66,7 +68,7 @@ pub fn App.next_cloth(edit self) {
   }
 
   @done.push(replace(edit @lot, @waiting.remove(0)))
-  (@cursor, @zoom) = (center, :afar)
+  (@cursor, @zoom, @stops_behind) = (center, :afar, 0)
 }
 
 pub fn App.is_mid_bundle(self) -> Bool {
@@ -133,9 +135,16 @@ pub fn App.move_cursor(edit self, right: i8, down: i8) {
   @cursor = Spot.nearest(@cursor.pick + right * @zoom.step, @cursor.end + down * @zoom.step)
 }
 
-pub fn App.mark(edit self, kind: Kind) { @lot.mark(Mark { spot: @cursor, kind }) }
+pub fn App.mark(edit self, kind: Kind) {
+  @erase()  // This keeps the tour's place if the new mark replaces any.
+  @lot.mark(Mark { spot: @cursor, kind })
+}
 
-pub fn App.erase(edit self) { @lot.erase(@cursor) }
+pub fn App.erase(edit self) {
+  if not @lot.can_inspect() { return }
+  @stops_behind = @lot.marks[..@stops_behind].count(mark => survives(mark, @cursor))
+  @lot.erase(@cursor)
+}
 
 // This does nothing if the order has been filled.
 pub fn App.chalk(edit self, order: Order) {
@@ -152,10 +161,18 @@ pub fn App.chalk(edit self, order: Order) {
 
 pub fn App.rub_out(edit self) { @lot.chalk(none) }
 
-// Moves the cursor to the spot after the one that it's on, or else to the first.
-pub fn App.visit_next(edit self, spots: [Spot]) {
-  if spots.is_empty() { return }
-  @cursor = spots[if spots.find(@cursor) is some(index) { (index + 1) % spots.size } else { 0 }]
+// Moves the cursor to the tour's next stop that it isn't already on. The first follows the last.
+pub fn App.visit_next(edit self, stops: [Spot]) {
+  require @stops_behind <= stops.size
+
+  if stops.is_empty() { return }
+  index = if stops[@stops_behind..].find_where(stop => stop != @cursor) is some(skipped) {
+    @stops_behind + skipped
+  } else {
+    stops.find_where(stop => stop != @cursor) else 0
+  }
+
+  (@cursor, @stops_behind) = (stops[index], index + 1)
 }
 
 pub fn App.open_offer(edit self) {
@@ -190,4 +207,6 @@ pub fn App.pass(edit self) {
   @show_outcome()
 }
 
-fn App.show_outcome(edit self) { (@screen, @zoom, @amount) = (:table, :afar, Amount()) }
+fn App.show_outcome(edit self) {
+  (@screen, @zoom, @amount, @stops_behind) = (:table, :afar, Amount(), 0)
+}

@@ -102,10 +102,11 @@ pub fn Lot.erase(edit self, spot: Spot) {
     @marks == (old @marks).filter(mark => are_apart(mark.spot, spot))
   }
 
-  if @can_inspect() {
-    @marks.retain(mark => mark.spot.distance(spot) > erase_reach)
-  }
+  if @can_inspect() { @marks.retain(mark => survives(mark, spot)) }
 }
+
+// Whether the mark is out of the reach of erasing at this spot.
+pub fn survives(mark: Mark, spot: Spot) -> Bool { mark.spot.distance(spot) > erase_reach }
 
 // A cloth holds one piece, so this replaces the last. Passing none rubs it out.
 pub fn Lot.chalk(edit self, piece: Piece?) {
