@@ -124,6 +124,19 @@ test "Backspace takes a digit back, whichever byte the terminal sends for it" {
   expect player.state.lot.outcome == :refused(85)
 }
 
+// Under tmux, the keypad's Enter arrives as a line feed.
+test "a line feed works wherever Enter does, and does nothing at the table" {
+  var player = Player.with_bundle(2)
+  player.state.screen = :guide
+  table = player.press("\n")
+  expect table.contains("Cloth 1 of 5")
+  expect player.press("\n") == table and player.state.cursor == Spot { pick: 144, end: 72 }
+  expect player.press("o199\n")
+    .contains("Yours for £199 (she'd have taken £128). It's worth £95, so you lose £104.")
+  expect player.press("nop".repeat(4) + "n").contains("The day's takings")
+  expect player.press("\n").contains("Cloth 1 of 5") and player.state.seed == 3
+}
+
 test "a key that terminals send in two ways does the same on every screen" {
   (usual, other) = each(
     (backspace, "\x08"),
