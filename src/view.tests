@@ -4,7 +4,7 @@ import tasks
 import ./cause { Cause, Kind }
 import ./flaw { Flaw }
 import ./grid { Area, Spot }
-import ./player { Keys, Player, prose }
+import ./player { Key, Keys, Player, prose }
 import ./zoom { Zoom }
 
 const right = "\x1b[C"
@@ -139,6 +139,8 @@ test "a line feed works wherever Enter does, and does nothing at the table" {
 
 test "a key that terminals send in two ways does the same on every screen" {
   (usual, other) = each(
+    ("\r", "\n"),
+    ("\r", "\x1bOM"),
     (backspace, "\x08"),
     ("\x1b[A", "\x1bOA"),
     (down, "\x1bOB"),
@@ -149,6 +151,25 @@ test "a key that terminals send in two ways does the same on every screen" {
   for keys in ["?", "\r1", "o123", "\r", "n"] {
     _ = (first.press(keys + usual), second.press(keys + other))
     expect first.frame().runs() == second.frame().runs()
+  }
+}
+
+// Single keys seldom get far, so each step also takes one of these ways to some screen.
+const routes = ["?", "?lc", "o", "o150", "op", "opn", "q", "\x1b", "\t1L"]
+
+test "wherever the player has got to, the keypad's Enter does just what the main one does" (
+  is_line_feed: Bool,
+  steps: [(u8, Key); 8],
+) {
+  set_time_limit(120s)
+  var main = Player([darn], (60, 20)), keypad = Player([darn], (60, 20))
+  _ = (main.wait(1s), keypad.wait(1s))
+  for (route, key) in steps {
+    keys = routes[route % routes.size]
+    _ = (main.take_step(key), keypad.take_step(key))
+    _ = (main.press(keys + "\r"), keypad.press(keys + if is_line_feed { "\n" } else { "\x1bOM" }))
+    expect main.frame().runs() == keypad.frame().runs()
+    expect main.session.has_quit() == keypad.session.has_quit()
   }
 }
 
