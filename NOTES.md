@@ -21,6 +21,7 @@ None.
 15. Comparing never changes my cursor, zoom, marks or chalk.
 16. I offer exactly the whole pounds that the field shows. Pence never join them, and old digits join new ones only if I'm editing the old amount.
 17. Moving the cursor or zooming never loses my place in Tab's tour.
+18. The keypad's Enter does just what the main one does.
 
 ## Other rules that a player would notice
 - The warp runs from left to right. A cloth has 144 ends and 288 picks.
@@ -46,6 +47,7 @@ None.
 - While the clock runs in the guide, it's shown in the top right corner. If it runs out there, the guide closes, and the time is up just as at the table.
 - When the time is up, the player can still make an offer or pass. The offer waits for `o`, so that a late mark isn't taken as a digit. After the deal she can look for as long as she likes.
 - There's no purse, so the profit can be negative.
+- A line feed counts as Enter, and so does Ctrl-J, which sends one.
 - Alt-Backspace is read as Esc and then Backspace, so it leaves the offer.
 - A bundle's number always deals the same cloths, flaws and sellers, from one version to the next. Dealing depends on the dyes' colors and on the gloss, so a change to those has to keep it so.
 - Enter at the ledger deals the bundle with the next number. Nothing is saved, and quitting prints the profit, with the pieces, and the bundle's number.

@@ -11,7 +11,7 @@ import ./paint { Scene }
 import ./review { how_to_tell }
 import ./sheen
 import ./tailor { Order }
-import ./widgets { is_typed, key_hints, kind_badge, pounds }
+import ./widgets { is_enter_pressed, is_typed, key_hints, kind_badge, pounds }
 import ./zoom { Zoom }
 
 // Every screen fits in a window of this size.
@@ -51,7 +51,7 @@ pub fn show(edit state: App, palette: ColorSupport) {
   if ui.is_pressed(:right) or is_typed("l") { state.guide = state.guide.turned(1) }
   if ui.is_pressed(:left) or is_typed("h") { state.guide = state.guide.turned(-1) }
   if state.guide.can_compare() and is_typed("c") { state.toggle_comparing() }
-  if ui.is_pressed(:enter) or ui.is_pressed(:escape) or is_typed("?") { state.show_table() }
+  if is_enter_pressed() or ui.is_pressed(:escape) or is_typed("?") { state.show_table() }
 }
 
 // These are labels with no padding, so that they fit in 50 columns, and paragraphs give way first.

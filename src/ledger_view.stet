@@ -4,7 +4,7 @@ import ./app { App }
 import ./bundle
 import ./chalk
 import ./lot { Lot }
-import ./widgets { card, key_hints, ledger_line, pounds }
+import ./widgets { card, is_enter_pressed, key_hints, ledger_line, pounds }
 
 pub fn show(edit state: App) {
   lots = state.lots_so_far()
@@ -22,7 +22,7 @@ pub fn show(edit state: App) {
   })
 
   key_hints([("Enter", "another bundle"), ("q", "quit")])
-  if ui.is_pressed(:enter) { state.begin_next_bundle() }
+  if is_enter_pressed() { state.begin_next_bundle() }
 }
 
 fn figures(lot: Lot) -> Text {

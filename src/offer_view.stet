@@ -7,7 +7,7 @@ import ./cause { Kind }
 import ./chalk
 import ./seller { Mood, share_of, wrong_mark_penalty }
 import ./tailor { Order }
-import ./widgets { card, is_typed, key_hints, ledger_line, pounds }
+import ./widgets { card, is_enter_pressed, is_typed, key_hints, ledger_line, pounds }
 
 pub fn show(edit state: App) {
   card("Your offer", () => {
@@ -35,7 +35,7 @@ pub fn show(edit state: App) {
     state.amount.backspace()
   }
 
-  if ui.is_pressed(:enter) { state.make_offer() }
+  if is_enter_pressed() { state.make_offer() }
   if is_typed("p") { state.pass() }
   if state.lot.can_inspect() and ui.is_pressed(:escape) { state.show_table() }
 }

@@ -7,6 +7,11 @@ import ./chalk
 // Returns true when any one of these characters is typed.
 pub fn is_typed(keys: Str) -> Bool { keys.char_list().any(key => ui.is_pressed(:char(key))) }
 
+// Under tmux, the keypad's Enter sends a line feed, which is read as Ctrl-J.
+pub fn is_enter_pressed() -> Bool {
+  ui.is_pressed(:enter) or ui.is_pressed(:char('j'), mods: :ctrl)
+}
+
 // A row of keys, each with what it does.
 pub fn key_hints(hints: [(Str, Str)]) {
   var runs = List<Run>()
