@@ -97,6 +97,16 @@ test "at 80 by 24, the first page points to the one on orders, and all of that f
   }
 }
 
+test "the guide keeps its page in the next bundle" {
+  var player = Player.with_bundle(2)
+  player.state.screen = :guide
+  expect player.press("\x1b[C".repeat(5) + each("", "c")).contains("page 6 of 12")
+  expect player.press("\r" + "opn".repeat(5)).contains("The day's takings")
+  screen = player.press("\r?")
+  expect screen.contains("bundle 3") and screen.contains("page 6 of 12")
+  expect screen.contains("in the hand") and not screen.contains("your cloth")
+}
+
 // Characters and their styles, by row and then by column.
 type Cells = List<List<(Char, Style)>>
 
