@@ -19,6 +19,9 @@ const warning_time = 20s
 // This runs again after every key or timer, so apart from keeping time, it changes the state only
 // inside a handler.
 pub fn show(edit state: App, palette: ColorSupport) {
+  // The guide's page changes only while the guide is open.
+  claim state.guide.number == old state.guide.number or old state.screen is :guide | :comparing
+
   _ = ui.every("tick", tick)  // This only makes the view run again.
   state.keep_time(ui.elapsed())
   header(state)
