@@ -41,7 +41,7 @@ None.
 - Where the cloth is larger than the window, the view goes two pixels past its edges, so that an outline there shows. Where the cloth only just fits, as it does from afar at 80 by 24, the whole cloth comes first, and a side of the outline that's beyond its edge may be out of sight.
 - After the deal, what became of the piece is said from afar only, beside the zoom's name. If several flaws spoil it, the first in Tab's order is named.
 - The page on orders is the guide's last.
-- The player's cloth stays up as the guide's pages turn. The first page and the page on orders never show it, and `c` does nothing there. The guide opens at the page where it was left, but always without her cloth.
+- The player's cloth stays up as the guide's pages turn. The first page and the page on orders never show it, and `c` does nothing there. The guide opens at the page where it was left, even in the next bundle, but always without her cloth.
 - The guide's warnings of a poor terminal are on its first page alone, and follow the window as it's resized. Both can be read in full down to 50 by 12, where other text gives way. At 80 by 24, none of the page's words do.
 - The clock runs only while the cloth is on the screen. It stops for the offer, the question about quitting, Ctrl-Z and any page of the guide that isn't showing the player's cloth.
 - While the clock runs in the guide, it's shown in the top right corner. If it runs out there, the guide closes, and the time is up just as at the table.

@@ -48,7 +48,9 @@ pub fn App.with_lots(seed: u32, take lots: List<Lot>) -> App {
   App { seed, lot, waiting }
 }
 
-pub fn App.begin_next_bundle(edit self) { self = App { ..App.new(@seed +% 1), now: @now } }
+pub fn App.begin_next_bundle(edit self) {
+  self = App { ..App.new(@seed +% 1), guide: @guide, now: @now }
+}
 
 // After the last cloth, this opens the ledger.
 pub fn App.next_cloth(edit self) {
