@@ -150,7 +150,8 @@ test "on a cloth with no flaws, only the pixels at its slubs change with the lig
 
 test reputation {
   -1, 200  => "The seller hopes that you'll call again soon."
-  0, 200   => "It covers the bus fare."
+  0, 200   => "You go home with what you came with."
+  1, 200   => "It covers the bus fare."
   50, 200  => "A fair day's trade."
   100, 200 => "You have a good eye for cloth."
   150, 200 => "No mend is invisible to you."

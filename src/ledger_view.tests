@@ -316,6 +316,19 @@ test "the perfect figure counts pieces that the player never chalked" {
   expect has_row(player.press("opn".repeat(5)), "With a perfect eye and perfect nerve £{best}")
 }
 
+// Bundle 2's third cloth is sound, and so worth £200.
+test "the ledger's remark tells breaking even from a pound gained or lost" {
+  (third_deal, profit, remark) = each(
+    ("op", "£0", "You go home with what you came with."),
+    ("o199\r", "£1", "It covers the bus fare."),
+    ("o200\r", "£0", "You go home with what you came with."),
+    ("o201\r", "-£1", "The seller hopes that you'll call again soon."),
+  )
+  var player = Player.with_bundle(2)
+  ledger = player.press("opnopn{third_deal}nopnopn")
+  expect has_row(ledger, "Your profit {profit}") and has_row(ledger, remark)
+}
+
 test "at 80 by 24, the ledger has room for the longest name and a great loss" {
   var player = Player.with_bundle(2)
   ledger = player.press("7o999\rn".repeat(5))
