@@ -114,6 +114,10 @@ fn best_fees(lots: [Lot]) -> Int {
 }
 
 pub fn reputation(made: Int, best: Int) -> Str {
+  // A loss and breaking even each have a remark of their own, so the others are only for a gain.
+  claim (result == "The seller hopes that you'll call again soon.") == (made < 0)
+  claim (result == "You go home with what you came with.") == (made == 0)
+
   if made < 0 { return "The seller hopes that you'll call again soon." }
   if made * 4 < best { return "It covers the bus fare." }
   if made * 2 < best { return "A fair day's trade." }
