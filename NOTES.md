@@ -50,4 +50,5 @@ None.
 - A line feed counts as Enter, and so does Ctrl-J, which sends one.
 - Alt-Backspace is read as Esc and then Backspace, so it leaves the offer.
 - A bundle's number always deals the same cloths, flaws and sellers, from one version to the next. Dealing depends on the dyes' colors and on the gloss, so a change to those has to keep it so.
+- At a profit of exactly £0, the ledger says "You go home with what you came with."
 - Enter at the ledger deals the bundle with the next number. Nothing is saved, and quitting prints the profit, with the pieces, and the bundle's number.

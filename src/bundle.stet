@@ -119,6 +119,7 @@ pub fn reputation(made: Int, best: Int) -> Str {
   claim (result == "You go home with what you came with.") == (made == 0)
 
   if made < 0 { return "The seller hopes that you'll call again soon." }
+  if made == 0 { return "You go home with what you came with." }
   if made * 4 < best { return "It covers the bus fare." }
   if made * 2 < best { return "A fair day's trade." }
   if made * 4 < best * 3 { return "You have a good eye for cloth." }
