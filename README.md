@@ -91,8 +91,10 @@ Money:
 - A mark names just the flaws of its kind within five threads. A new mark replaces just the marks within three threads, and erasing reaches just as far.
 - From afar, if a flaw changes a pixel in any light, a mark of its kind anywhere in that pixel names it.
 - A right mark never raises the seller's lowest price, unless it replaces another right mark. If you name every flaw and nothing else, that price is below the value of any cloth that's worth something. Its exact amount is only tested.
+- An offer is exactly the whole pounds in the field's text, and none is made if there are none. No digit after a point joins the pounds. Opening the offer keeps the old amount, and then a digit or a point starts a new one, unless Backspace came first.
 - The seller accepts an offer exactly when it reaches her lowest price. You pay what you offered, or nothing if she refuses or you pass, and a deal is final. Marking, erasing and the clock never make a deal, and a deal leaves the marks as they were.
 - Your profit is the value of the cloths that you bought, less what you paid, with the fee or the loss on each piece that was cut. Taking the next cloth loses none from the bundle, and repeats none. That the total counts every cloth so far is only tested.
+- A loss and a profit of £0 each get their own remark, and no gain gets either. Which remark a gain gets is only tested.
 
 Orders:
 - A piece lies on the cloth. It starts at the cursor, or has slid just far enough to fit. The orders' sizes and fees are only tested.
@@ -108,6 +110,7 @@ Time and secrecy:
 
 The guide:
 - The keys that turn its pages, hold your cloth up and close it never change the cursor, the zoom, the marks or the chalk. Nor does the clock. For opening the guide, and for pressing `q` there and then staying, that's only tested.
+- Its page changes only while it's open, so no new cloth or bundle loses it.
 
 ## What's only tested
 - The picture of the cloths that are dealt: that each pixel at the three closest zooms shows the thread that it should, and that the screen has that picture and no hint.
@@ -115,10 +118,11 @@ The guide:
 - The signs from afar: that wear and mends shimmer, that a stray end shows as a line, and that sound cloth with no slub stays still. That each misthreaded end and mispick shimmers is also checked on every cloth as it's dealt, and a cloth that fails is given another history.
 - That on the cloths that are dealt, a mark on any of a flaw's shimmer names it, and that the remarks reach as far as a mark does.
 - Dealing: that each flaw finds room, and that bundles 0 to 999 keep their cloths, flaws and sellers.
-- The offer and the ledger: that the digits typed are the ones shown and paid, and that the prices, verdicts, pieces and totals match books that the test keeps, over generated games. The perfect figure is compared with a search of every place for a piece, and every way to share the orders.
+- The offer and the ledger: that the field shows what the keys should leave in it, also after looking again, the end of the time or the question about quitting, that its pounds are the ones paid, and that the prices, verdicts, pieces and totals match books that the test keeps, over generated games. The perfect figure is compared with a search of every place for a piece, and every way to share the orders.
 - That a piece's outline shows at every zoom, lies just outside it and hides nothing inside, with or without colors.
 - That the seller's price is in the range that the offer screen suggests, if each mark names one flaw and no flaw is marked twice.
 - That after the deal, Tab comes to every flaw and wrong mark, and gives credit and blame rightly.
+- That a line feed and the keypad's Enter do just what the main Enter does, on every screen.
 - That the line under the cloth says that threads are gone just where the picture shows none.
 - That each of the guide's warnings shows in full just while it applies, down to 50 by 12, and that nothing is cut short without one.
 - That your cloth in the guide matches, cell for cell, what a table of the same size shows under the glass, less the cursor, marks and outlines. That it shows on just the pages where it should.

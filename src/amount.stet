@@ -29,16 +29,31 @@ pub fn Amount.offer(self) -> Offer? { Offer.of(@pounds) }
 pub fn Amount.make_old(edit self) { @is_old = true }
 
 pub fn Amount.type_digit(edit self, digit: Digit) {
+  // Old digits never join a new one, and pence never join the pounds.
+  claim not @is_old
+  claim if old @is_old {
+    @pounds == digit and not @has_point
+  } else if old @has_point or old @pounds >= 100 {
+    identical(self, old self)
+  } else {
+    @pounds == 10 * old @pounds + digit and not @has_point
+  }
+
   if @is_old { self = Amount() }
   if not @has_point and @pounds < 100 { @pounds = 10 * @pounds + digit }
 }
 
 pub fn Amount.type_point(edit self) {
+  claim @has_point and not @is_old and @pounds == if old @is_old { 0 } else { old @pounds }
+
   if @is_old { self = Amount() }
   @has_point = true
 }
 
 pub fn Amount.backspace(edit self) {
+  claim not @has_point and not @is_old
+  claim @pounds == if old @has_point { old @pounds } else { old @pounds / 10 }
+
   @is_old = false
   if @has_point { @has_point = false } else { @pounds /= 10 }
 }

@@ -178,6 +178,9 @@ pub fn App.visit_next(edit self, stops: [Spot]) {
 }
 
 pub fn App.open_offer(edit self) {
+  claim @amount.is_old and @amount.pounds == old @amount.pounds
+  claim @amount.has_point == old @amount.has_point
+
   @screen = :offer
   @amount.make_old()
 }
