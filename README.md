@@ -108,6 +108,12 @@ Time and secrecy:
 - Before the deal, the clock runs just while the cloth is in view, on the table or held up on the guide's pages 2 to 11. When it reaches zero, the cloth is put away. The clock never brings it back, or opens the offer. That the clock is kept up to date with real time is only tested.
 - Before a deal, the game has no flaws to outline. It doesn't work out the verdicts on the offer and the piece, the remarks on flaws, or Tab's tour of them. That nothing else on the screen gives a flaw away is only tested.
 
+Tab's tour:
+- Tab goes to the next stop in the order that the cursor isn't on, and round from the last to the first. It leaves the cursor where it is only if there's no other stop.
+- The keys that move and zoom change neither the stops nor your place among them. That the other screens don't is only tested.
+- Marking and erasing leave ahead of you just the marks that were, less any that they remove, and a new mark comes last.
+- The deal and the next cloth each put you back at the start.
+
 The guide:
 - The keys that turn its pages, hold your cloth up and close it never change the cursor, the zoom, the marks or the chalk. Nor does the clock. For opening the guide, and for pressing `q` there and then staying, that's only tested.
 - Its page changes only while it's open, so no new cloth or bundle loses it.

@@ -38,6 +38,9 @@ pub type App {
   claim if @lot.piece is some(piece) { times_filled(@done, piece.order) == 0 }
   claim every lot in @waiting { lot.piece is none }
 
+  // Before the deal, the tour's stops are the marks.
+  claim if @lot.outcome is none { @stops_behind <= @lot.marks.size }
+
 pub fn App.new(seed: u32) -> App { App.with_lots(seed, bundle.deal(seed)) }
 
 pub fn App.with_lots(seed: u32, take lots: List<Lot>) -> App {
@@ -61,7 +64,7 @@ pub fn App.next_cloth(edit self) {
   claim if (old @waiting).is_empty() {
     @screen is :ledger
   } else {
-    @done.size == old @done.size + 1
+    @done.size == old @done.size + 1 and @stops_behind == 0
   }
 
   if @waiting.is_empty() {
@@ -137,12 +140,25 @@ pub fn App.move_cursor(edit self, right: i8, down: i8) {
   @cursor = Spot.nearest(@cursor.pick + right * @zoom.step, @cursor.end + down * @zoom.step)
 }
 
+spec fn App.marks_ahead(self) -> [Mark] { @lot.marks[@stops_behind..] }
+
+spec fn App.marks_left_ahead(self) -> [Mark] {
+  @marks_ahead().filter(mark => survives(mark, @cursor))
+}
+
 pub fn App.mark(edit self, kind: Kind) {
+  claim if (old @lot).can_inspect() {
+    @marks_ahead() == (old self).marks_left_ahead() + [Mark { spot: @cursor, kind }]
+  }
+
   @erase()  // This keeps the tour's place if the new mark replaces any.
   @lot.mark(Mark { spot: @cursor, kind })
 }
 
 pub fn App.erase(edit self) {
+  // The marks that were ahead on the tour are still ahead, apart from any that are erased.
+  claim if (old @lot).can_inspect() { @marks_ahead() == (old self).marks_left_ahead() }
+
   if not @lot.can_inspect() { return }
   @stops_behind = @lot.marks[..@stops_behind].count(mark => survives(mark, @cursor))
   @lot.erase(@cursor)
@@ -166,6 +182,18 @@ pub fn App.rub_out(edit self) { @lot.chalk(none) }
 // Moves the cursor to the tour's next stop that it isn't already on. The first follows the last.
 pub fn App.visit_next(edit self, stops: [Spot]) {
   require @stops_behind <= stops.size
+  proved require if @lot.is_open() { stops == @lot.marks.map(mark => mark.spot) }
+  claim if stops.is_empty() {
+    identical(self, old self)
+  } else {
+    1 <= @stops_behind <= stops.size and @cursor == stops[@stops_behind - 1]
+  }
+
+  // Tab moves the cursor if it can, and passes over only the stops that the cursor was on.
+  claim @cursor != old @cursor or every stop in stops { stop == old @cursor }
+  claim every index, stop in stops {
+    stop == old @cursor or not is_between(old @stops_behind, index, @stops_behind - 1)
+  }
 
   if stops.is_empty() { return }
   index = if stops[@stops_behind..].find_where(stop => stop != @cursor) is some(skipped) {
@@ -175,6 +203,11 @@ pub fn App.visit_next(edit self, stops: [Spot]) {
   }
 
   (@cursor, @stops_behind) = (stops[index], index + 1)
+}
+
+// Whether going round from the stop `first` comes to the stop `index` before the stop `last`.
+spec fn is_between(first: Int, index: Int, last: Int) -> Bool {
+  if first <= last { first <= index < last } else { index >= first or index < last }
 }
 
 pub fn App.open_offer(edit self) {
@@ -191,6 +224,7 @@ pub fn App.make_offer(edit self) {
   claim if old @lot.outcome is none
       and (old @amount).text().trim_suffix(".").to_int() is some(typed) {
     @amount.text() == ""
+      and @stops_behind == 0
       and if typed >= (old @lot).lowest_price() {
         @lot.outcome is some(:bought(paid)) and paid == typed
       } else {
@@ -206,7 +240,7 @@ pub fn App.make_offer(edit self) {
 }
 
 pub fn App.pass(edit self) {
-  claim if old @lot.outcome is none { @lot.outcome == :passed }
+  claim if old @lot.outcome is none { @lot.outcome == :passed and @stops_behind == 0 }
 
   @lot.pass()
   @show_outcome()

@@ -168,6 +168,9 @@ fn crossing_text(crossing: Crossing, spot: Spot) -> Text {
 }
 
 fn looking_keys(edit state: App) {
+  // Moving and zooming leave Tab's tour alone: both its stops and the player's place among them.
+  claim identical(state.lot, old state.lot) and state.stops_behind == old state.stops_behind
+
   for way in Direction.all {
     if ui.is_pressed(way.arrow) or ui.is_pressed(:char(way.letter)) {
       state.move_cursor(way.right, way.down)
