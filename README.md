@@ -109,7 +109,7 @@ Time and secrecy:
 - Before a deal, the game has no flaws to outline. It doesn't work out the verdicts on the offer and the piece, the remarks on flaws, or Tab's tour of them. That nothing else on the screen gives a flaw away is only tested.
 
 Tab's tour:
-- Tab goes to the next stop in the order that the cursor isn't on, and round from the last to the first. It leaves the cursor where it is only if there's no other stop.
+- Tab goes to the next stop in the order that the cursor isn't on, and round from the last to the first. It leaves the cursor where it is only if there's no stop anywhere else.
 - The keys that move and zoom change neither the stops nor your place among them. That the other screens don't is only tested.
 - Marking and erasing leave ahead of you just the marks that were, less any that they remove, and a new mark comes last.
 - The deal and the next cloth each put you back at the start.
@@ -127,6 +127,7 @@ The guide:
 - The offer and the ledger: that the field shows what the keys should leave in it, also after looking again, the end of the time or the question about quitting, that its pounds are the ones paid, and that the prices, verdicts, pieces and totals match books that the test keeps, over generated games. The perfect figure is compared with a search of every place for a piece, and every way to share the orders.
 - That a piece's outline shows at every zoom, lies just outside it and hides nothing inside, with or without colors.
 - That the seller's price is in the range that the offer screen suggests, if each mark names one flaw and no flaw is marked twice.
+- That over generated games, each Tab goes where a plain version of the tour does.
 - That after the deal, Tab comes to every flaw and wrong mark, and gives credit and blame rightly.
 - That a line feed and the keypad's Enter do just what the main Enter does, on every screen.
 - That the line under the cloth says that threads are gone just where the picture shows none.

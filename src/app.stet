@@ -27,7 +27,7 @@ pub type App {
   pub guide: Page = Page(0),
   pub cursor: Spot = center,
   pub zoom: Zoom = :afar,
-  // How many of the stops on Tab's tour come up to and include the one that it last went to.
+  // How many of the tour's stops are behind the player, with the one that Tab last took her to.
   pub readonly stops_behind: Size = 0,
   pub amount: Amount = Amount(),
   // How long the program had run when `keep_time` was last called.
