@@ -399,3 +399,8 @@ test "Tab comes to every flaw and every wrong mark, and tells the truth about ea
 
   expect unseen == []
 }
+
+test "bundle 0 follows bundle 4294967295" {
+  var player = Player.with_bundle(4294967295)
+  expect player.press("opn".repeat(5) + "\r?").starts_with("The Invisible Mend: bundle 0\n")
+}

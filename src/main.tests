@@ -69,3 +69,13 @@ test "a seed that isn't a number from 0 to 4294967295 is refused" {
   Env.arguments = ["--seed", each("tweed", "-1", "4294967296")]
   expect main() == 2 and Terminal.mode is :normal
 }
+
+test "the number that's printed is that of the last bundle dealt" {
+  run_as_written()
+  Env.arguments = ["--seed", "4294967295"]
+  Stdin.after(1s, "\r" + "opn".repeat(5))
+  Stdin.after(2s, "\r?")
+  Stdin.after(3s, "q")
+  expect main() == 0
+  expect Stdout.out.contains("Profit: £0. To see this bundle again, pass --seed 0\n")
+}

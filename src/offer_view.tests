@@ -1,6 +1,6 @@
 // The field for the amount. Bundle 2's first cloth is worth £95, and she wants £128 for it.
 import ./lot { Outcome }
-import ./player { Player }
+import ./player { Player, prose }
 
 const escape = "\x1b"
 const backspace = "\x7f"
@@ -59,4 +59,14 @@ test "a point or a comma ends the pounds, until Backspace removes it" {
     expect player.state.lot.outcome == outcome
     if outcome == :bought(128) { expect screen.contains("so you lose £33.") }
   }
+}
+
+test "the offer screen gives the seller's mood, and the prices that go with it" {
+  (seed, keys, mood, prices) = each(
+    (1, "o", "The seller is fond of this one.", "between £150 and £170"),
+    (2, "opno", "The seller is in no hurry to sell.", "between £130 and £150"),
+  )
+  var player = Player.with_bundle(u32(seed))
+  screen = prose(player.press(keys))
+  expect screen.contains(mood) and screen.contains(prices)
 }

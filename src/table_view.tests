@@ -154,3 +154,11 @@ test "where a snag leaves one thread across a hole, the line doesn't say that bo
   expect check_readings(edit seen, spots_in(hole)) > 0
   expect check_readings(edit seen, spots_in(stretch)) == 0
 }
+
+test "= zooms in and _ zooms out, as + and - do" {
+  var player = Player.with_bundle(2)
+  expect player.press("===").contains("under the glass")
+  expect player.press("__").contains("at arm's length")
+  expect player.press("====").contains("thread by thread")
+  expect player.press("_____").contains("from afar")
+}

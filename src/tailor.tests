@@ -149,3 +149,26 @@ test "in a small window, the lines about the piece don't crowd out the offer" {
   var player = Player([], (50, each(12..24)))
   expect player.press("5o114").contains("You offer £114_")
 }
+
+test "once every order is filled, the table says so, and no key chalks a piece" {
+  var player = Player.with_bundle(2)
+  for (corner, keys, said, profit) in [
+    (some((17, 1)), "4o128\r", "The cap is clean", "-£18"),
+    (some((67, 1)), "5o142\r", "The waistcoat is clean", "-£25"),
+    (none, "6o126\r", "The skirt is clean", "£99"),
+    (some((18, 84)), "7o148\r", "The jacket is clean", "£121"),
+  ] {
+    if corner is some((end, pick)) { player.go_to(end, pick) }
+    screen = player.press(keys)
+    expect screen.contains(said) and screen.contains("profit {profit} ")
+    _ = player.press("n")
+  }
+
+  for key in ["4", "5", "6", "7"] {
+    expect player.press(key).contains("Every order is filled.") and player.state.lot.piece is none
+  }
+
+  expect player.press("op").contains("n add it all up")
+  ledger = prose(player.press("n"))
+  expect ledger.contains("Your profit £121 ") and ledger.contains("A fair day's trade.")
+}
