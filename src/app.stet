@@ -5,8 +5,9 @@ import ./bundle { times_filled }
 import ./cause { Kind }
 import ./grid { Spot, center }
 import ./guide { Page }
-import ./lot { Lot, inspection_time, survives }
+import ./lot { Lot, inspection_time }
 import ./tailor { Order, Piece }
+import ./tour { Tour }
 import ./zoom { Zoom }
 
 pub type Screen =
@@ -27,8 +28,7 @@ pub type App {
   pub guide: Page = Page(0),
   pub cursor: Spot = center,
   pub zoom: Zoom = :afar,
-  // How many of the tour's stops are behind the player, with the one that Tab last took her to.
-  pub readonly stops_behind: Size = 0,
+  pub readonly tour: Tour = Tour(),
   pub amount: Amount = Amount(),
   // How long the program had run when `keep_time` was last called.
   pub readonly now: Duration = 0s,
@@ -38,8 +38,8 @@ pub type App {
   claim if @lot.piece is some(piece) { times_filled(@done, piece.order) == 0 }
   claim every lot in @waiting { lot.piece is none }
 
-  // Before the deal, the tour's stops are the marks.
-  claim if @lot.outcome is none { @stops_behind <= @lot.marks.size }
+  // Before the deal, the player's place on the tour is among her marks.
+  claim if @lot.outcome is none { @tour.stops_behind <= @lot.marks.size }
 
 pub fn App.new(seed: u32) -> App { App.with_lots(seed, bundle.deal(seed)) }
 
@@ -64,7 +64,7 @@ pub fn App.next_cloth(edit self) {
   claim if (old @waiting).is_empty() {
     @screen is :ledger
   } else {
-    @done.size == old @done.size + 1 and @stops_behind == 0
+    @done.size == old @done.size + 1 and @tour.stops_behind == 0
   }
 
   if @waiting.is_empty() {
@@ -73,7 +73,7 @@ pub fn App.next_cloth(edit self) {
   }
 
   @done.push(replace(edit @lot, @waiting.remove(0)))
-  (@cursor, @zoom, @stops_behind) = (center, :afar, 0)
+  (@cursor, @zoom, @tour) = (center, :afar, Tour())
 }
 
 pub fn App.is_mid_bundle(self) -> Bool {
@@ -140,27 +140,23 @@ pub fn App.move_cursor(edit self, right: i8, down: i8) {
   @cursor = Spot.nearest(@cursor.pick + right * @zoom.step, @cursor.end + down * @zoom.step)
 }
 
-spec fn App.marks_ahead(self) -> [Mark] { @lot.marks[@stops_behind..] }
-
-spec fn App.marks_left_ahead(self) -> [Mark] {
-  @marks_ahead().filter(mark => survives(mark, @cursor))
-}
-
 pub fn App.mark(edit self, kind: Kind) {
   claim if (old @lot).can_inspect() {
-    @marks_ahead() == (old self).marks_left_ahead() + [Mark { spot: @cursor, kind }]
+    @tour.marks_ahead(@lot)
+      == (old @tour).marks_left_ahead(old @lot, @cursor) + [Mark { spot: @cursor, kind }]
   }
 
-  @erase()  // This keeps the tour's place if the new mark replaces any.
+  @tour.drop_stops_near(@lot, @cursor)
   @lot.mark(Mark { spot: @cursor, kind })
 }
 
 pub fn App.erase(edit self) {
   // The marks that were ahead on the tour are still ahead, apart from any that are erased.
-  claim if (old @lot).can_inspect() { @marks_ahead() == (old self).marks_left_ahead() }
+  claim if (old @lot).can_inspect() {
+    @tour.marks_ahead(@lot) == (old @tour).marks_left_ahead(old @lot, @cursor)
+  }
 
-  if not @lot.can_inspect() { return }
-  @stops_behind = @lot.marks[..@stops_behind].count(mark => survives(mark, @cursor))
+  @tour.drop_stops_near(@lot, @cursor)
   @lot.erase(@cursor)
 }
 
@@ -179,35 +175,11 @@ pub fn App.chalk(edit self, order: Order) {
 
 pub fn App.rub_out(edit self) { @lot.chalk(none) }
 
-// Moves the cursor to the tour's next stop that it isn't already on. The first follows the last.
-pub fn App.visit_next(edit self, stops: [Spot]) {
-  require @stops_behind <= stops.size
-  proved require if @lot.is_open() { stops == @lot.marks.map(mark => mark.spot) }
-  claim if stops.is_empty() {
-    identical(self, old self)
-  } else {
-    1 <= @stops_behind <= stops.size and @cursor == stops[@stops_behind - 1]
-  }
+pub fn App.visit_next(edit self) {
+  claim (@cursor, @tour) == (old @tour).next(old @lot, old @cursor)
+  claim identical(self, App { ..old self, cursor: @cursor, tour: @tour })
 
-  // Tab moves the cursor if it can, and passes over only the stops that the cursor was on.
-  claim @cursor != old @cursor or every stop in stops { stop == old @cursor }
-  claim every index, stop in stops {
-    stop == old @cursor or not is_between(old @stops_behind, index, @stops_behind - 1)
-  }
-
-  if stops.is_empty() { return }
-  index = if stops[@stops_behind..].find_where(stop => stop != @cursor) is some(skipped) {
-    @stops_behind + skipped
-  } else {
-    stops.find_where(stop => stop != @cursor) else 0
-  }
-
-  (@cursor, @stops_behind) = (stops[index], index + 1)
-}
-
-// Whether going round from the stop `first` comes to the stop `index` before the stop `last`.
-spec fn is_between(first: Int, index: Int, last: Int) -> Bool {
-  if first <= last { first <= index < last } else { index >= first or index < last }
+  (@cursor, @tour) = @tour.next(@lot, @cursor)
 }
 
 pub fn App.open_offer(edit self) {
@@ -224,7 +196,7 @@ pub fn App.make_offer(edit self) {
   claim if old @lot.outcome is none
       and (old @amount).text().trim_suffix(".").to_int() is some(typed) {
     @amount.text() == ""
-      and @stops_behind == 0
+      and @tour.stops_behind == 0
       and if typed >= (old @lot).lowest_price() {
         @lot.outcome is some(:bought(paid)) and paid == typed
       } else {
@@ -240,12 +212,12 @@ pub fn App.make_offer(edit self) {
 }
 
 pub fn App.pass(edit self) {
-  claim if old @lot.outcome is none { @lot.outcome == :passed and @stops_behind == 0 }
+  claim if old @lot.outcome is none { @lot.outcome == :passed and @tour.stops_behind == 0 }
 
   @lot.pass()
   @show_outcome()
 }
 
 fn App.show_outcome(edit self) {
-  (@screen, @zoom, @amount, @stops_behind) = (:table, :afar, Amount(), 0)
+  (@screen, @zoom, @amount, @tour) = (:table, :afar, Amount(), Tour())
 }

@@ -48,18 +48,6 @@ pub fn piece_verdict(lot: Lot, piece: Piece) -> Text {
   "The {piece.order.name} is {state}: {pounds(amount.abs())} {if amount < 0 { "less" } else { "more" }}."
 }
 
-// The places worth a second look: every flaw, and then every wrong mark.
-pub fn stops(lot: Lot) -> List<Spot> {
-  proved require not lot.is_open()
-
-  var spots = lot.cloth.flaws.map(flaw => flaw.area().middle())
-  for mark in lot.marks {
-    if not mark.is_right(lot.cloth.flaws) { spots.push_unique(mark.spot) }
-  }
-
-  spots
-}
-
 // Returns a headline and an explanation for what's at this spot.
 pub fn remarks(lot: Lot, spot: Spot) -> (Text, Text) {
   proved require not lot.is_open()

@@ -30,6 +30,7 @@ table Direction | arrow: Key | letter: Char | capital: Char | right: i8 | down: 
 pub fn show(edit state: App, palette: ColorSupport) {
   cloth_on_table(state, palette)
   looking_keys(edit state)
+  if ui.is_pressed(:tab) { state.visit_next() }
   if is_typed("?") { state.screen = :guide }
   if state.lot.outcome is some(outcome) {
     review_lines(state, outcome)
@@ -42,7 +43,6 @@ pub fn show(edit state: App, palette: ColorSupport) {
       ("?", "guide"),
       ("q", "quit"),
     ])
-    if ui.is_pressed(:tab) { state.visit_next(review.stops(state.lot)) }
     if is_typed("n") { state.next_cloth() }
   } else {
     tally(state.lot.marks)
@@ -151,7 +151,6 @@ fn marking_keys(edit state: App) {
 
   if is_typed("x") { state.erase() }
   if is_typed("0") { state.rub_out() }
-  if ui.is_pressed(:tab) { state.visit_next(state.lot.marks.map(mark => mark.spot)) }
   if is_typed("o") { state.open_offer() }
 }
 
@@ -169,7 +168,7 @@ fn crossing_text(crossing: Crossing, spot: Spot) -> Text {
 
 fn looking_keys(edit state: App) {
   // Moving and zooming leave Tab's tour alone: both its stops and the player's place among them.
-  claim identical(state.lot, old state.lot) and state.stops_behind == old state.stops_behind
+  claim identical(state.lot, old state.lot) and identical(state.tour, old state.tour)
 
   for way in Direction.all {
     if ui.is_pressed(way.arrow) or ui.is_pressed(:char(way.letter)) {

@@ -1,6 +1,5 @@
-// Tab's tour of the marks before the deal, and of the flaws and wrong marks after it.
+import ./cause { Kind }
 import ./player { Player }
-import ./review
 
 const left = "\x1b[D"
 const down = "\x1b[B"
@@ -136,7 +135,7 @@ test "whatever the player does between Tabs, each goes to the next stop in the o
         if player.state.screen is :ledger { return }
         tour = Itinerary {}
         if is_open {
-          for spot in review.stops(player.state.lot) { tour.add(spot) }
+          for spot in flaws_and_wrong_marks(player.state.lot) { tour.add(spot) }
         }
       }
     }
