@@ -1,26 +1,9 @@
 // Plays whole bundles, keeps books from the rules alone, and compares them with the screens.
-import ./appraisal { Mark }
-import ./cause { Kind }
+import ./amount { Typing, type_amount }
+import ./books { Aim, Miss, make_marks, money, names, worth_with }
 import ./cutter { Garment, Survey }
-import ./flaw { Flaw }
 import ./grid { Spot }
-import ./player { Player, prose }
-
-type Digit = Int where 0 <= it <= 9
-type Miss = Int where -7 <= it <= 7
-
-// A mark near the middle of one of the flaws. With no kind, it has that flaw's.
-data Aim { flaw: u8, right: Miss, down: Miss, kind: Kind? }
-
-type Typing =
-  | digit(Digit)
-  | point
-  | comma
-  | backspace
-  | look_again
-  | look_until_time_is_up
-  | ask_to_quit
-  | stray_key
+import ./player { Player }
 
 type Ending = offer_as_typed | offer_near_her_price(Miss) | pass
 
@@ -33,43 +16,6 @@ data Turn {
   typing: List<Typing>,
   ending: Ending,
 } where aims.size <= 5 and chalking.size <= 3 and typing.size <= 6
-
-table cost(kind: Kind) -> Int {
-  :loom_fault => 25
-  :wear       => 35
-  :mend       => 10
-}
-
-fn money(amount: Int) -> Text { "{if amount < 0 { "-" } else { "" }}£{amount.abs()}" }
-
-fn is_near(spot: Spot, first: Spot, last: Spot, threads: Int) -> Bool {
-  first.pick - threads <= spot.pick <= last.pick + threads
-    and first.end - threads <= spot.end <= last.end + threads
-}
-
-fn names(mark: Mark, flaw: Flaw) -> Bool {
-  mark.kind == flaw.kind() and is_near(mark.spot, flaw.area().first, flaw.area().last, 5)
-}
-
-fn worth_with(flaws: [Flaw]) -> Int { 200 - flaws.sum(flaw => cost(flaw.kind())) }
-
-// Returns the marks that should then be on the cloth.
-fn make_marks(edit player: Player, flaws: [Flaw], aims: [Aim]) -> List<Mark> {
-  var marks = List<Mark>()
-  for aim in aims {
-    flaw = flaws.get(aim.flaw % max(flaws.size, 1)) else Flaw.mispick(100, 0)
-    middle = flaw.area().middle()
-    spot = Spot.nearest(middle.pick + aim.right, middle.end + aim.down)
-    kind = aim.kind else flaw.kind()
-    marks.retain(mark => not is_near(mark.spot, spot, spot, 3))
-    marks.push(Mark { spot, kind })
-    player.state.cursor = spot
-    expect player.press("{Int(kind) + 1}")
-      .contains("estimate {money(200 - marks.sum(mark => cost(mark.kind)))}")
-  }
-
-  marks
-}
 
 // Returns the piece that should then be on the cloth, and whether it's clean.
 fn chalk_out(
@@ -104,47 +50,6 @@ fn chalk_out(
   }
 
   piece
-}
-
-// Returns the whole pounds that the screen then shows, or 0 if it shows none.
-fn type_amount(edit player: Player, typing: [Typing]) -> Int {
-  var field = "", has_come_back = false
-  for step in typing {
-    screen = match step {
-      :digit(_) | :point | :comma => {
-        if has_come_back { (field, has_come_back) = ("", false) }
-        key: Text = match step {
-          :digit(digit) => "{digit}"
-          :comma => ","
-          else => "."
-        }
-
-        if not field.has('.') {
-          field = if step is :digit(_) { (field + key).first_bytes(3) } else { field + "." }
-        }
-
-        if field == "0" { field = "" }
-        player.press(key)
-      }
-      :backspace => {
-        has_come_back = false
-        _ = field.pop()
-        player.press("\x7f")
-      }
-      :look_again | :look_until_time_is_up => {
-        // Once the time is up, Esc doesn't leave the offer.
-        if not player.press("\x1b").contains("You offer") { has_come_back = true }
-        if step is :look_until_time_is_up { _ = player.wait(3m) }
-        player.press("o")
-      }
-      :ask_to_quit => player.press(if player.state.is_mid_bundle() { "qn" } else { "" })
-      :stray_key => player.press("o-x\t")
-    }
-
-    expect screen.contains("You offer £{field}_")
-  }
-
-  field.trim_suffix(".").to_int() else 0
 }
 
 // Returns the offer that was made, if any, and the screen's answer.
@@ -233,28 +138,6 @@ test "what's typed is what's paid, and the ledger adds up" (seed: u32, turns: [T
   check_books(seed, turns)
 }
 
-// Each burst is some digits and then another key, so that the field is often full.
-test "whatever is typed, and however often she comes back, the offer is the pounds in the field" (
-  bursts: [([Digit; 4], u8, Typing); 6],
-) {
-  set_time_limit(120s)
-  var player = Player(), typing = List<Typing>()
-  for (digits, count, last) in bursts {
-    for digit in digits[..count % 5] { typing.push(:digit(digit)) }
-    typing.push(last)
-  }
-
-  _ = player.wait(1s)
-  _ = player.press("o")
-  amount = type_amount(edit player, typing)
-  screen = player.press("\r")
-  if amount == 0 {
-    expect player.state.lot.is_open() and screen.contains("You offer")
-  } else {
-    expect screen.contains(if amount < 120 { "refuses £{amount}," } else { "Yours for £{amount} " })
-  }
-}
-
 test "the ledger adds up a gain, a loss, a refusal, a pass and an empty offer" {
   aims = List.filled_by(5, flaw => Aim { flaw: u8(flaw), right: 0, down: 0, kind: none })
   turn = Turn {
@@ -334,70 +217,6 @@ test "at 80 by 24, the ledger has room for the longest name and a great loss" {
   ledger = player.press("7o999\rn".repeat(5))
   expect has_row(ledger, "heather and oatmeal striped hopsack 0/3 £105 £999 -£70 -£964")
   expect not ledger.contains("…")
-}
-
-// The marks are all right. The range has to hold, unless the screen's own terms let it off.
-fn check_advice(screen: Str, flaws: [Flaw], marks: [Mark], lowest: Int) {
-  (terms, some(range)) =
-    screen.cut_text(", her lowest price is between £") else panic("it suggests no price")
-  [least, most] = range.cut('.').0.split_text(" and £").filter_map(price => price.to_int())
-    else panic("the range isn't two prices")
-  asks_for_one_each = terms.ends_with("If each mark names one flaw, and no flaw is marked twice")
-  is_one_each = marks.all(mark => flaws.count(flaw => names(mark, flaw)) == 1)
-    and flaws.all(flaw => marks.count(mark => names(mark, flaw)) <= 1)
-  if is_one_each or not asks_for_one_each { expect least <= lowest <= most }
-}
-
-type Near = Int where -5 <= it <= 5
-
-test "her price is in the range that's shown, on the terms that are shown" (
-  seed: u32,
-  hits: [(u8, Near, Near); 5],
-) {
-  set_time_limit(120s)
-  var player = Player.with_bundle(seed)
-  flaws = copy player.state.lot.cloth.flaws
-  for (which, right, down) in hits {
-    flaw = flaws[which % flaws.size]
-    middle = flaw.area().middle()
-    player.state.cursor = Spot.nearest(middle.pick + right, middle.end + down)
-    screen = prose(player.press("{Int(flaw.kind()) + 1}o"))
-    check_advice(screen, flaws, player.state.lot.marks, player.state.lot.lowest_price())
-    _ = player.press("\x1b")
-  }
-}
-
-test "Tab comes to every flaw and every wrong mark, and tells the truth about each" (
-  seed: u32,
-  aims: [Aim; 5],
-) {
-  set_time_limit(120s)
-  var player = Player.with_bundle(seed, (80, 10))
-  flaws = copy player.state.lot.cloth.flaws
-  marks = make_marks(edit player, flaws, aims)
-  wrong = marks.filter(mark => not flaws.any(flaw => names(mark, flaw))).map(mark => mark.spot)
-  var unseen = flaws.map(flaw => flaw.area().middle()) + wrong
-  _ = player.press("op")
-  for _ in 0..flaws.size + wrong.size {
-    screen = player.press("\t")
-    here = player.state.cursor
-    unseen.retain(spot => spot != here)
-
-    blames_a_mark =
-      screen.contains("You marked sound cloth.") or screen.contains("this mark is wrong.")
-    expect if wrong.has(here) {
-      blames_a_mark or screen.contains("misnamed")
-    } else {
-      not blames_a_mark
-    }
-
-    if flaws.first_where(flaw => flaw.area().middle() == here) is some(flaw) {
-      expect screen.contains("this {flaw.cause().title} (")
-      expect screen.contains("You named this") == marks.any(mark => names(mark, flaw))
-    }
-  }
-
-  expect unseen == []
 }
 
 test "bundle 0 follows bundle 4294967295" {

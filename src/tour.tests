@@ -1,3 +1,4 @@
+import ./books { Aim, make_marks, names }
 import ./cause { Kind }
 import ./player { Player }
 
@@ -140,4 +141,37 @@ test "whatever the player does between Tabs, each goes to the next stop in the o
       }
     }
   }
+}
+
+test "Tab comes to every flaw and every wrong mark, and tells the truth about each" (
+  seed: u32,
+  aims: [Aim; 5],
+) {
+  set_time_limit(120s)
+  var player = Player.with_bundle(seed, (80, 10))
+  flaws = copy player.state.lot.cloth.flaws
+  marks = make_marks(edit player, flaws, aims)
+  wrong = marks.filter(mark => not flaws.any(flaw => names(mark, flaw))).map(mark => mark.spot)
+  var unseen = flaws.map(flaw => flaw.area().middle()) + wrong
+  _ = player.press("op")
+  for _ in 0..flaws.size + wrong.size {
+    screen = player.press("\t")
+    here = player.state.cursor
+    unseen.retain(spot => spot != here)
+
+    blames_a_mark =
+      screen.contains("You marked sound cloth.") or screen.contains("this mark is wrong.")
+    expect if wrong.has(here) {
+      blames_a_mark or screen.contains("misnamed")
+    } else {
+      not blames_a_mark
+    }
+
+    if flaws.first_where(flaw => flaw.area().middle() == here) is some(flaw) {
+      expect screen.contains("this {flaw.cause().title} (")
+      expect screen.contains("You named this") == marks.any(mark => names(mark, flaw))
+    }
+  }
+
+  expect unseen == []
 }

@@ -111,19 +111,6 @@ test "two right marks on one thread aren't promised a price that the seller then
   expect not screen.contains("If your marks are right, her lowest price")
 }
 
-test "an offer has up to three digits, and can't be nothing" {
-  var player = Player()
-  expect player.press("o0\r").contains("You offer £_")
-  expect player.press("10234").contains("You offer £102_")
-  expect player.press(backspace).contains("You offer £10_") and player.state.lot.is_open()
-}
-
-test "Backspace takes a digit back, whichever byte the terminal sends for it" {
-  var player = Player()
-  _ = player.press("o9{each(backspace, "\x08")}85\r")
-  expect player.state.lot.outcome == :refused(85)
-}
-
 // Under tmux, the keypad's Enter arrives as a line feed.
 test "a line feed works wherever Enter does, and does nothing at the table" {
   var player = Player.with_bundle(2)
