@@ -1,9 +1,7 @@
 // The field for the amount. Bundle 2's first cloth is worth £95, and she wants £128 for it.
+import ./keyboard { backspace, ctrl_h, escape }
 import ./lot { Outcome }
 import ./player { Player }
-
-const escape = "\x1b"
-const backspace = "\x7f"
 
 test "a digit starts a new amount when the player comes back to the offer" {
   var player = Player.with_bundle(2)
@@ -70,7 +68,7 @@ test "an offer has up to three digits, and can't be nothing" {
 
 test "Backspace takes a digit back, whichever byte the terminal sends for it" {
   var player = Player()
-  _ = player.press("o9{each(backspace, "\x08")}85\r")
+  _ = player.press("o9{each(backspace, ctrl_h)}85\r")
   expect player.state.lot.outcome == :refused(85)
 }
 
@@ -109,11 +107,11 @@ pub fn type_amount(edit player: Player, typing: [Typing]) -> Int {
       :backspace => {
         has_come_back = false
         _ = field.pop()
-        player.press("\x7f")
+        player.press(backspace)
       }
       :look_again | :look_until_time_is_up => {
         // Once the time is up, Esc doesn't leave the offer.
-        if not player.press("\x1b").contains("You offer") { has_come_back = true }
+        if not player.press(escape).contains("You offer") { has_come_back = true }
         if step is :look_until_time_is_up { _ = player.wait(3m) }
         player.press("o")
       }

@@ -1,5 +1,6 @@
 import extra/tui { Frame, Style }
 import ./grid { Spot }
+import ./keyboard { escape, right_arrow }
 import ./picture { table_top }
 import ./player { Key, Player, prose }
 
@@ -100,7 +101,7 @@ test "at 80 by 24, the first page points to the one on orders, and all of that f
 test "the guide keeps its page in the next bundle" {
   var player = Player.with_bundle(2)
   player.state.screen = :guide
-  expect player.press("\x1b[C".repeat(5) + each("", "c")).contains("page 6 of 12")
+  expect player.press(right_arrow.repeat(5) + each("", "c")).contains("page 6 of 12")
   expect player.press("\r" + "opn".repeat(5)).contains("The day's takings")
   screen = player.press("\r?")
   expect screen.contains("bundle 3") and screen.contains("page 6 of 12")
@@ -201,7 +202,7 @@ test "the cloth stays up as pages turn, but not on the first or the last, or onc
   _ = (player.press("c"), plain.press("c"))
   expect player.frame().runs() == plain.frame().runs()
   expect has_own_cloth(player.press("l")) and not has_own_cloth(plain.press("l"))
-  screen = player.press(each("\r", "\x1b", "?") + "?")
+  screen = player.press(each("\r", escape, "?") + "?")
   expect screen.contains("page 2 of 12") and not has_own_cloth(screen)
 }
 
@@ -220,7 +221,7 @@ test "after the deal, the guide shows the cloth with no outlines, and then the n
 test "the first cloth can be held up as the game starts, with or without colors" {
   var player = Player.with_bundle(11)
   (player.palette, player.state.screen) = (each(ColorSupport.all), :guide)
-  screen = player.press("\x1b[Cc")
+  screen = player.press("{right_arrow}c")
   expect has_own_cloth(screen) and player.left_picture() == player.bare_cloth(end: 73, pick: 145)
   expect screen.contains("▓") == (player.palette is not :true_color | :ansi256)
   expect player.press("\r").contains("moss and straw houndstooth")
@@ -268,7 +269,7 @@ test "when the time runs out in the guide, the cloth is folded away until the de
   _ = player.press("?lc")
   expect has_own_cloth(player.wait(2m - 1ms))
   expect player.wait(1ms).contains("Time's up")
-  for key in ["c", "l", "?", "c", "\r", "\x1b"] {
+  for key in ["c", "l", "?", "c", "\r", escape] {
     screen = player.press(key)
     expect screen.contains("Time's up") and not screen.contains("▀")
   }

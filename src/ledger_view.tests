@@ -3,6 +3,7 @@ import ./amount { Typing, type_amount }
 import ./books { Aim, Miss, make_marks, money, names, worth_with }
 import ./cutter { Garment, Survey }
 import ./grid { Spot }
+import ./keyboard { backspace }
 import ./player { Player }
 
 type Ending = offer_as_typed | offer_near_her_price(Miss) | pass
@@ -59,7 +60,7 @@ fn haggle(edit player: Player, turn: Turn, lowest: Int) -> (Int?, Text) {
   var amount = type_amount(edit player, turn.typing)
   if turn.ending is :offer_near_her_price(miss) {
     amount = lowest + miss
-    expect player.press("\x7f\x7f\x7f\x7f{amount}").contains("You offer £{amount}_")
+    expect player.press(backspace.repeat(4) + "{amount}").contains("You offer £{amount}_")
   }
 
   if turn.ending is :pass { return (none, player.press("p")) }

@@ -2,6 +2,7 @@
 import sockets { FakeSignals }
 import system { FakeEnv, FakeLog, FakeStdin, FakeStdout }
 import unix { FakeTerminal }
+import ./keyboard { escape }
 
 with Env = FakeEnv.new(),
   Log = FakeLog.new(),
@@ -60,7 +61,7 @@ test "the profit that's printed includes the piece" {
 test "Esc and a key that arrives right behind it are both read" {
   run_as_written()
   Stdin.after(1s, "\ro")
-  Stdin.after(2s, "\x1b+")
+  Stdin.after(2s, "{escape}+")
   Stdin.after(3s, "\x03")
   expect main() == 130 and Stdout.out.contains("at arm's length")
 }

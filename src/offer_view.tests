@@ -2,6 +2,7 @@
 import ./books { names }
 import ./flaw { Flaw }
 import ./grid { Spot }
+import ./keyboard { escape }
 import ./player { Player, prose }
 
 test "the offer screen gives the seller's mood, and the prices that go with it" {
@@ -41,6 +42,6 @@ test "her price is in the range that's shown, on the terms that are shown" (
     player.state.cursor = Spot.nearest(middle.pick + right, middle.end + down)
     screen = prose(player.press("{Int(flaw.kind()) + 1}o"))
     check_advice(screen, flaws, player.state.lot.marks, player.state.lot.lowest_price())
-    _ = player.press("\x1b")
+    _ = player.press(escape)
   }
 }

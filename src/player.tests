@@ -6,6 +6,7 @@ import ./app { App }
 import ./cloth { Cloth }
 import ./flaw { Flaw }
 import ./grid { Spot }
+import ./keyboard { escape }
 import ./lot { Lot }
 import ./seller { Seller }
 import ./tweeds { Tweed }
@@ -99,7 +100,7 @@ table bytes_of(key: Key) -> Str {
   :next          => "n"
   :guide         => "?"
   :compare       => "c"
-  :back          => "\x1b"
+  :back          => escape
   :quit          => "q"
   :wait_a_minute => ""
 }

@@ -1,9 +1,7 @@
 import ./books { Aim, make_marks, names }
 import ./cause { Kind }
+import ./keyboard { down_arrow, escape, left_arrow }
 import ./player { Player }
-
-const left = "\x1b[D"
-const down = "\x1b[B"
 
 // Picks and ends are numbered from 1 here, as they are on the screen.
 fn Player.spot_after(edit self, keys: Str) -> (Int, Int) {
@@ -14,14 +12,15 @@ fn Player.spot_after(edit self, keys: Str) -> (Int, Int) {
 test "Tab goes on to the next flaw after moving, zooming and the guide, until the next cloth" {
   var player = Player.with_bundle(2)
   expect player.spot_after("op+++\t\t\t") == (86, 90) and player.press("").contains("this snag")
-  expect player.spot_after("{down}\t") == (187, 64) and player.press("").contains("this darn")
-  expect player.spot_after("{left}-+??\t") == (144, 16)
+  expect player.spot_after("{down_arrow}\t") == (187, 64) and player.press("").contains("this darn")
+  expect player.spot_after("{left_arrow}-+??\t") == (144, 16)
   expect player.press("").contains("this misthreaded end")
   expect player.press("nop\t").contains("this stray end")
 }
 
 test "Tab goes on from a mark that the cursor has left, or that was erased or replaced" {
-  (keys, picks) = each((down, [157, 145, 151]), ("x", [157, 145, 157]), ("2", [157, 151, 145]))
+  (keys, picks) =
+    each((down_arrow, [157, 145, 151]), ("x", [157, 145, 157]), ("2", [157, 151, 145]))
   var player = Player.with_bundle(2)
   expect player.spot_after("+++1L1L1\t\t") == (151, 73)
   _ = player.press(keys)
@@ -129,7 +128,7 @@ test "whatever the player does between Tabs, each goes to the next stop in the o
       }
       :chalk => _ = player.press("4")
       :guide => _ = player.press("?l?")
-      :look_at_offer => _ = player.press("o\x1b")
+      :look_at_offer => _ = player.press("o{escape}")
       :ask_to_quit => _ = player.press("qn")
       :deal_or_next_cloth(is_pass) => {
         _ = player.press(if not is_open { "n" } else if is_pass { "op" } else { "o999\r" })

@@ -4,14 +4,12 @@ import tasks
 import ./cause { Cause, Kind }
 import ./flaw { Flaw }
 import ./grid { Area, Spot }
+import ./keyboard {
+  backspace, ctrl_h, down_arrow, escape, keypad_enter, left_arrow, right_arrow, shift_up_arrow,
+  up_arrow,
+}
 import ./player { Key, Keys, Player, prose }
 import ./zoom { Zoom }
-
-const right = "\x1b[C"
-const down = "\x1b[B"
-const shift_up = "\x1b[1;2A"
-const escape = "\x1b"
-const backspace = "\x7f"
 
 // This runs through the middle of the cloth, where the cursor starts.
 const misthreading = Flaw.misthreading(72, 2)
@@ -26,10 +24,10 @@ test "the screen shows the cloth and the keys" {
 
 test "the cursor takes smaller steps up close, and stays put through a zoom" {
   var player = Player()
-  _ = player.press("{right}{right}{down}")
+  _ = player.press("{right_arrow}{right_arrow}{down_arrow}")
   expect player.state.cursor == Spot { pick: 152, end: 76 }
   expect player.press("++-").contains("at arm's length")
-  _ = player.press("h{shift_up}")
+  _ = player.press("h{shift_up_arrow}")
   expect player.state.cursor == Spot { pick: 150, end: 64 }
 }
 
@@ -127,12 +125,12 @@ test "a line feed works wherever Enter does, and does nothing at the table" {
 test "a key that terminals send in two ways does the same on every screen" {
   (usual, other) = each(
     ("\r", "\n"),
-    ("\r", "\x1bOM"),
-    (backspace, "\x08"),
-    ("\x1b[A", "\x1bOA"),
-    (down, "\x1bOB"),
-    (right, "\x1bOC"),
-    ("\x1b[D", "\x1bOD"),
+    ("\r", keypad_enter),
+    (backspace, ctrl_h),
+    (up_arrow, "\x1bOA"),
+    (down_arrow, "\x1bOB"),
+    (right_arrow, "\x1bOC"),
+    (left_arrow, "\x1bOD"),
   )
   var first = Player([darn]), second = Player([darn])
   for keys in ["?", "\r1", "o123", "\r", "n"] {
@@ -142,7 +140,7 @@ test "a key that terminals send in two ways does the same on every screen" {
 }
 
 // Single keys seldom get far, so each step also takes one of these ways to some screen.
-const routes = ["?", "?lc", "o", "o150", "op", "opn", "q", "\x1b", "\t1L"]
+const routes = ["?", "?lc", "o", "o150", "op", "opn", "q", escape, "\t1L"]
 
 test "wherever the player has got to, the keypad's Enter does just what the main one does" (
   is_line_feed: Bool,
@@ -154,7 +152,10 @@ test "wherever the player has got to, the keypad's Enter does just what the main
   for (route, key) in steps {
     keys = routes[route % routes.size]
     _ = (main.take_step(key), keypad.take_step(key))
-    _ = (main.press(keys + "\r"), keypad.press(keys + if is_line_feed { "\n" } else { "\x1bOM" }))
+    _ = (
+      main.press(keys + "\r"),
+      keypad.press(keys + if is_line_feed { "\n" } else { keypad_enter }),
+    )
     expect main.frame().runs() == keypad.frame().runs()
     expect main.session.has_quit() == keypad.session.has_quit()
   }
@@ -388,7 +389,10 @@ test "the guide has a page for each flaw, and the clock waits for it" {
   var player = Player()
   _ = player.wait(10s)
   expect player.press("?").contains("three minutes with each")
-  for cause in Cause.all { expect player.press(right).contains("off: {cause.title}") }
+  for cause in Cause.all {
+    expect player.press(right_arrow).contains("off: {cause.title}")
+  }
+
   expect player.press("l").contains("A slub is no flaw")
     and player.press("l").contains("A tailor has four orders")
     and player.press("l").contains("page 1 of 12")
