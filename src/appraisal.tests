@@ -1,14 +1,11 @@
-import random
 import ./cloth { Cloth }
 import ./eye
 import ./grid { Area }
-import ./history
+import ./samples { aged, mark }
 import ./tweeds { Tweed }
 
 const patch = Area { first: Spot { pick: 100, end: 36 }, last: Spot { pick: 111, end: 45 } }
 const flaws: List<Flaw> = [:misthreading(40, 2), :moth_hole(patch)]
-
-fn mark(pick: Int, end: Int, kind: Kind) -> Mark { Mark { spot: Spot { pick, end }, kind } }
 
 test "wear costs the most, and a mend the least" {
   expect value([]) == 200
@@ -72,8 +69,7 @@ fn shimmer_of(flaw: Flaw, cloth: Cloth) -> List<(Int, Int)> {
 
 test "a mark anywhere in a pixel that a flaw makes shimmer names it" (tweed: Tweed, seed: u32) {
   set_time_limit(120s)
-  var rng = random.new(seed)
-  cloth = history.secondhand(tweed.draft(), 5, edit rng)
+  cloth = aged(tweed, 5, seed)
   for flaw in cloth.flaws {
     shimmer = shimmer_of(flaw, cloth)
     expect flaw.cause() is :stray_end or not shimmer.is_empty()

@@ -1,12 +1,12 @@
 import codec
 import sha256
 import ./appraisal { Mark }
-import ./cloth { Cloth }
 import ./cutter { Survey }
 import ./eye
 import ./flaw { Flaw }
 import ./grid { Area, End, Spot }
 import ./lot { Offer }
+import ./samples { herringbone_lot }
 
 test "a bundle has five different tweeds, each worth something" (seed: u32) {
   lots = deal(seed)
@@ -35,10 +35,8 @@ test "perfect marks, pieces and offers make the best profit" (seed: u32) {
 test "the best profit counts a piece that just fits, and not one that's a thread too wide" {
   (last_fault, fee) =
     each((97, 70), (96, 50), (89, 50), (88, 30), (73, 30), (72, 15), (57, 15), (56, 0))
-  tweed = Tweed { pattern: :herringbone, colors: :moorland }
-  var cloth = Cloth(tweed.draft())
-  for end in [0, last_fault, 100] { expect cloth.suffer(:stray_end(End(end), :rust)) }
-  expect best_fees([Lot(tweed, cloth, Seller { mood: :keen, share: 60 })]) == fee
+  lot = herringbone_lot([0, last_fault, 100].map(end => Flaw.stray_end(End(end), :rust)))
+  expect best_fees([lot]) == fee
 }
 
 test "buying without looking loses money in the long run" {

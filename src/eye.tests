@@ -3,13 +3,13 @@
 import ./fabric { Fabric }
 import ./grid { Area }
 import ./picture
+import ./samples { corner_camera }
 import ./sheen { Light }
-import ./zoom { Camera, Zoom }
+import ./zoom { Zoom }
 
 // From 0 to 255, and not rounded.
 pub fn lightness(fabric: Fabric, light: Light, x: Int, y: Int, zoom: Zoom = :afar) -> F64 {
-  camera = Camera { zoom, left: 0, top: 0, width: 0, height: 0 }
-  color = picture.pixel(fabric, camera, light, x, y)
+  color = picture.pixel(fabric, corner_camera(zoom), light, x, y)
   F64(30 * Int(color.red) + 59 * Int(color.green) + 11 * Int(color.blue)) / 100.0
 }
 

@@ -1,12 +1,8 @@
 import ./eye
 import ./picture
+import ./samples { aged, corner_camera }
 import ./tweeds { Colorway, Pattern, Tweed }
-import ./zoom { Camera, Zoom }
-
-fn aged(tweed: Tweed, count: Size, seed: u32) -> Cloth {
-  var rng = random.new(seed)
-  secondhand(tweed.draft(), count, edit rng)
-}
+import ./zoom { Zoom }
 
 test "every pattern has room for a flaw of every cause, with the loom's faults first" {
   cloth = aged(Tweed { pattern: each(Pattern.all), colors: :forest }, 9, 1)
@@ -68,7 +64,7 @@ test "a loom fault shows in every four crossings that no other flaw meets" (
 
 // Whether any pixel of the area differs between the two cloths.
 fn looks_different(a: Cloth, b: Cloth, area: Area, zoom: Zoom) -> Bool {
-  camera = Camera { zoom, left: 0, top: 0, width: 0, height: 0 }
+  camera = corner_camera(zoom)
   found = area.find(spot => {
     (left, top) = camera.locate(spot)
     (x, y) = (left + zoom.scale / 3, top + zoom.scale / 3)
@@ -114,7 +110,7 @@ test "there's a wrong color for every dye" {
 
 // The most that any of the area's pixels changes from afar as the light drifts over it.
 fn shimmer(cloth: Cloth, area: Area) -> Int {
-  camera = Camera { zoom: :afar, left: 0, top: 0, width: 0, height: 0 }
+  camera = corner_camera(:afar)
   (left, top) = camera.locate(area.first)
   (right, bottom) = camera.locate(area.last)
   var most = 0

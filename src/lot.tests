@@ -1,14 +1,10 @@
 import ./grid { Area }
+import ./samples { herringbone_lot }
 
 const on_the_fault = Mark { spot: Spot { pick: 100, end: 40 }, kind: :loom_fault }
 
 // This is worth £175. She wants £120 for it, or £105 once she's shown the fault.
-fn misthreaded() -> Lot {
-  tweed = Tweed { pattern: :herringbone, colors: :moorland }
-  var cloth = Cloth(tweed.draft())
-  expect cloth.suffer(:misthreading(40, 2))
-  Lot(tweed, cloth, Seller { mood: :keen, share: 60 })
-}
+fn misthreaded() -> Lot { herringbone_lot([:misthreading(40, 2)]) }
 
 test "she takes an offer that reaches her price, and the player pays what was offered" {
   for (offer, outcome, profit) in [
@@ -53,11 +49,8 @@ test "marks can be changed until the last moment, and an offer made after it" {
 
 // Sparing the first mark because it's right would tell the player that it is.
 test "where two flaws meet, a right mark can take the place of another, and lose its flaw" {
-  tweed = Tweed { pattern: :herringbone, colors: :moorland }
   patch = Area { first: Spot { pick: 95, end: 41 }, last: Spot { pick: 110, end: 56 } }
-  var cloth = Cloth(tweed.draft())
-  expect cloth.suffer(:misthreading(40, 2)) and cloth.suffer(:threadbare(patch))
-  var lot = Lot(tweed, cloth, Seller { mood: :keen, share: 60 })
+  var lot = herringbone_lot([:misthreading(40, 2), :threadbare(patch)])
   lot.mark(Mark { spot: Spot { pick: 100, end: 43 }, kind: :wear })
   expect lot.lowest_price() == 99
   lot.mark(on_the_fault)

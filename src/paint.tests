@@ -1,7 +1,6 @@
-import random
 import ./cause { Cause }
-import ./history
 import ./player { Player }
+import ./samples { aged }
 import ./tailor { Order, Piece }
 import ./tweeds { Colorway, Pattern, Tweed }
 
@@ -49,12 +48,8 @@ test "until the deal, the screen has the picture of the cloth, the cursor and no
 }
 
 test "thread by thread, every flaw changes the screen's characters on a terminal with no colors" {
-  var rng = random.new(1)
-  cloth = history.secondhand(
-    Tweed { pattern: each(Pattern.all), colors: each(Colorway.all) }.draft(),
-    Cause.all.size,
-    edit rng,
-  )
+  tweed = Tweed { pattern: each(Pattern.all), colors: each(Colorway.all) }
+  cloth = aged(tweed, Cause.all.size, 1)
   sound = Fabric.weave(spot => cloth.draft.crossing(spot))
   for focus in cloth.telltales {
     expect characters(cloth.fabric, focus) != characters(sound, focus)

@@ -1,7 +1,6 @@
-import random
 import ./bundle
 import ./grid { Area, center }
-import ./history
+import ./samples { aged, corner_camera }
 import ./tweeds { Pattern, Tweed }
 import ./yarn { Crossing }
 
@@ -11,12 +10,8 @@ fn sound_fabric(pattern: Pattern) -> Fabric {
 }
 
 fn flawed_fabric(pattern: Pattern) -> Fabric {
-  var rng = random.new(1)
-  history.secondhand(Tweed { pattern, colors: :coast }.draft(), 9, edit rng).fabric
+  aged(Tweed { pattern, colors: :coast }, 9, 1).fabric
 }
-
-// A window that has the cloth's top left corner in its own.
-fn corner(zoom: Zoom) -> Camera { Camera { zoom, left: 0, top: 0, width: 0, height: 0 } }
 
 fn check_averages(fabric: Fabric, light: Light) {
   for (zoom, span) in [(Zoom.afar, 4), (:arms_length, 2)] {
@@ -24,9 +19,15 @@ fn check_averages(fabric: Fabric, light: Light) {
       (x, y) = (at % (288 / span), at / (288 / span))
       near = List.filled_by(
         span * span,
-        i => pixel(fabric, corner(:in_hand), light, x * span + i % span, y * span + i / span),
+        i => pixel(
+          fabric,
+          corner_camera(:in_hand),
+          light,
+          x * span + i % span,
+          y * span + i / span,
+        ),
       )
-      far = pixel(fabric, corner(zoom), light, x, y)
+      far = pixel(fabric, corner_camera(zoom), light, x, y)
       expect far.red == near.sum(color => Int(color.red)) / near.size
       expect far.green == near.sum(color => Int(color.green)) / near.size
       expect far.blue == near.sum(color => Int(color.blue)) / near.size
@@ -41,10 +42,10 @@ test "a pixel from afar is the average of its crossings as they look in the hand
 test "the table shows all around the cloth" {
   fabric = sound_fabric(:herringbone)
   for (x, y) in [(-1, 0), (0, -1), (72, 0), (0, 36)] {
-    expect pixel(fabric, corner(:afar), 0, x, y) == table_top
+    expect pixel(fabric, corner_camera(:afar), 0, x, y) == table_top
   }
 
-  expect pixel(fabric, corner(:afar), 0, 71, 35) != table_top
+  expect pixel(fabric, corner_camera(:afar), 0, 71, 35) != table_top
 }
 
 // A red warp and a green weft, with the warp on top at just one crossing.
@@ -58,12 +59,12 @@ fn one_raised_crossing(raised: Spot) -> Fabric {
 
 // Draws the crossing's square: = for the warp, | for the weft and . for the table.
 fn sketch(fabric: Fabric, spot: Spot, zoom: Zoom) -> List<Text> {
-  (left, top) = corner(zoom).locate(spot)
+  (left, top) = corner_camera(zoom).locate(spot)
   List.filled_by(
     zoom.scale,
     y => List
       .filled_by(zoom.scale, x => {
-        color = pixel(fabric, corner(zoom), 0, left + x, top + y)
+        color = pixel(fabric, corner_camera(zoom), 0, left + x, top + y)
         if color == table_top { "." } else if color.red > color.green { "=" } else { "|" }
       })
       .join(""),
@@ -110,7 +111,7 @@ test "up close, new yarn has a twist that old yarn has lost" {
   for (condition, shades) in [(Condition.sound, 1), (:fresh, 2)] {
     thread = Thread { dye: :madder, condition }
     fabric = Fabric.weave(_ => Crossing { warp: thread, weft: thread, top: :warp })
-    along_the_top = List.filled_by(6, x => pixel(fabric, corner(:threads), 0, 60 + x, 62))
+    along_the_top = List.filled_by(6, x => pixel(fabric, corner_camera(:threads), 0, 60 + x, 62))
     expect Set.of(along_the_top).size == shades
   }
 }
@@ -155,7 +156,7 @@ fn check_threads(fabric: Fabric, areas: [Area], light: Light) {
   new_weft =
     Fabric.weave(spot => Crossing { ..fabric.at(spot), weft: redyed(fabric.at(spot).weft) })
   for zoom in [Zoom.in_hand, :glass, :threads] {
-    (camera, size) = (corner(zoom), zoom.scale)
+    (camera, size) = (corner_camera(zoom), zoom.scale)
     for area in areas {
       for y in area.first.end * size..(area.last.end + 1) * size {
         for x in area.first.pick * size..(area.last.pick + 1) * size {
@@ -197,9 +198,7 @@ test "in the hand, a float still shows its own thread in the brightest light" {
 }
 
 test "every flaw and every corner shows the same threads at the three closest zooms" {
-  var rng = random.new(1)
-  plan = Tweed { pattern: each(Pattern.all), colors: :hillside }.draft()
-  cloth = history.secondhand(plan, 9, edit rng)
+  cloth = aged(Tweed { pattern: each(Pattern.all), colors: :hillside }, 9, 1)
   corners =
     [(0, 0), (287, 0), (0, 143), (287, 143)].map(((pick, end)) => around(Spot { pick, end }))
   check_threads(cloth.fabric, cloth.flaws.map(flaw => flaw.area()) + corners, 0)

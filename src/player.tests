@@ -3,24 +3,17 @@ import colors { ColorSupport }
 import extra/term_ui as ui
 import extra/tui
 import ./app { App }
-import ./cloth { Cloth }
 import ./flaw { Flaw }
 import ./grid { Spot }
 import ./keyboard { escape }
-import ./lot { Lot }
-import ./seller { Seller }
-import ./tweeds { Tweed }
+import ./samples { herringbone_lot }
 import ./view
 
 pub data Player { state: App, session: ui.Session, palette: ColorSupport = :true_color }
 
 // The seller wants £120 for a cloth that she takes to be sound.
 pub fn Player.new(flaws: [Flaw] = [], size: (Int, Int) = (80, 24)) -> Player {
-  tweed = Tweed { pattern: :herringbone, colors: :moorland }
-  var cloth = Cloth(tweed.draft())
-  for flaw in flaws { expect cloth.suffer(flaw) }
-  lot = Lot(tweed, cloth, Seller { mood: :keen, share: 60 })
-  Player { state: App.with_lots(0, [lot]), session: ui.Session.new(size) }
+  Player { state: App.with_lots(0, [herringbone_lot(flaws)]), session: ui.Session.new(size) }
 }
 
 pub fn Player.with_bundle(seed: u32, size: (Int, Int) = (80, 24)) -> Player {

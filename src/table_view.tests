@@ -1,21 +1,18 @@
 // Until the deal, only the cloth tells what's wrong with it. These tests play the same keys over a
 // sound cloth and a flawed one, and compare all else that's on the two screens. The line under the
 // cloth counts as the cloth, so they also compare that with the picture.
-import random
 import ./cause { Cause }
 import ./grid { Area }
-import ./history
 import ./picture
 import ./player { Keys, Player }
-import ./zoom { Camera }
+import ./samples { aged, corner_camera, herringbone }
 
 const screen_size = (80, 20)
 
 // The cursor of both starts on a crossing that gives the flaw away.
 fn sound_and_flawed(cause: Cause, seed: u32) -> (Player, Player) {
-  var sound = Player([], screen_size), rng = random.new(seed)
-  flaw = history.secondhand(sound.state.lot.cloth.draft, 9, edit rng).flaws[Int(cause)]
-  var flawed = Player([flaw], screen_size)
+  flaw = aged(herringbone, 9, seed).flaws[Int(cause)]
+  var sound = Player([], screen_size), flawed = Player([flaw], screen_size)
   telltale = flawed.state.lot.cloth.telltales[0]
   (sound.state.cursor, flawed.state.cursor) = (telltale, telltale)
   (sound, flawed)
@@ -23,7 +20,7 @@ fn sound_and_flawed(cause: Cause, seed: u32) -> (Player, Player) {
 
 // Whether the picture has only the table in the square of the crossing at the cursor.
 fn shows_no_thread(state: App) -> Bool {
-  camera = Camera { zoom: state.zoom, left: 0, top: 0, width: 0, height: 0 }
+  camera = corner_camera(state.zoom)
   ((left, top), size) = (camera.locate(state.cursor), state.zoom.scale)
   square = List.filled_by(
     size * size,
@@ -131,8 +128,7 @@ test "the line says that threads are gone just where the picture has none" (
   is_after_deal: Bool,
 ) {
   set_time_limit(120s)
-  var rng = random.new(seed)
-  flaws = history.secondhand(Player().state.lot.cloth.draft, 9, edit rng).flaws
+  flaws = aged(herringbone, 9, seed).flaws
   var seen = Player(flaws, (80, 8))
   if is_after_deal { _ = seen.press("op") }
   seen.state.zoom = if is_closest { :threads } else { :glass }

@@ -1,8 +1,7 @@
 // Plays for the tailor's orders. Picks and ends are numbered from 1, as they are on the screen.
-import random
 import ./cause { Cause }
-import ./history
 import ./player { Player, prose }
+import ./samples { aged, herringbone }
 
 const all_open = "4 cap £15  5 waistcoat £30  6 skirt £50  7 jacket £70"
 
@@ -133,8 +132,7 @@ test "the offer screen gives the piece's fee and its risk, and leaves it out of 
 }
 
 test "at 80 by 24, what's said of any piece and any flaw is said in full" {
-  var rng = random.new(1)
-  flaw = history.secondhand(Player().state.lot.cloth.draft, 9, edit rng).flaws[Int(each(Cause.all))]
+  flaw = aged(herringbone, 9, 1).flaws[Int(each(Cause.all))]
   var player = Player([flaw])
   player.state.cursor = player.state.lot.cloth.telltales[0]
   order = each(Order.all)

@@ -2,18 +2,14 @@ import screen_io { ScreenIo }
 import sim
 import tasks
 import ./cause { Cause, Kind }
-import ./flaw { Flaw }
 import ./grid { Area, Spot }
 import ./keyboard {
   backspace, ctrl_h, down_arrow, escape, keypad_enter, left_arrow, right_arrow, shift_up_arrow,
   up_arrow,
 }
 import ./player { Key, Keys, Player, prose }
+import ./samples { darn, misthreading }
 import ./zoom { Zoom }
-
-// This runs through the middle of the cloth, where the cursor starts.
-const misthreading = Flaw.misthreading(72, 2)
-const darn = Flaw.darn(Area { first: Spot { pick: 20, end: 20 }, last: Spot { pick: 29, end: 29 } })
 
 test "the screen shows the cloth and the keys" {
   var player = Player()
