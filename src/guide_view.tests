@@ -1,4 +1,4 @@
-import extra/tui { Frame, Style }
+import ./frames { Cells, cells_in, painted, pixel_in }
 import ./grid { Spot }
 import ./keyboard { escape, right_arrow }
 import ./picture { table_top }
@@ -108,16 +108,6 @@ test "the guide keeps its page in the next bundle" {
   expect screen.contains("in the hand") and not screen.contains("your cloth")
 }
 
-// Characters and their styles, by row and then by column.
-type Cells = List<List<(Char, Style)>>
-
-fn cells_in(frame: Frame, columns: (Int, Int), rows: (Int, Int)) -> Cells {
-  frame.runs()[rows.0..rows.1].map(row => {
-    cells = row.flat_map(run => run.text.char_list().map(glyph => (glyph, run.style)))
-    copy cells[columns.0..columns.1]
-  })
-}
-
 // At 80 by 24, each of a specimen's pictures is 39 columns by 19 rows.
 fn Player.left_picture(edit self) -> Cells { cells_in(@frame(), (0, 39), (1, 20)) }
 
@@ -127,14 +117,7 @@ fn Player.right_picture(edit self) -> Cells { cells_in(@frame(), (41, 80), (1, 2
 fn Player.bare_cloth(self, end: Int, pick: Int) -> Cells {
   focus = Spot.at(pick - 1, end - 1) else panic("that's off the cloth")
   fabric = @state.lot.cloth.fabric
-  var frame = Frame.new((39, 19))
-  paint.draw(edit frame, Scene { fabric, zoom: :glass, focus, light: 0, palette: @palette })
-  cells_in(frame, (0, 39), (0, 19))
-}
-
-fn pixel_in(cells: Cells, x: Int, y: Int) -> tui.Color {
-  style = cells[y / 2][x].1
-  if y % 2 == 0 { style.color } else { style.background }
+  painted(Scene { fabric, zoom: :glass, focus, light: 0, palette: @palette }, 39, 19)
 }
 
 fn has_own_cloth(screen: Str) -> Bool {

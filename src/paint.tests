@@ -1,21 +1,9 @@
 import ./cause { Cause }
+import ./frames { cells_in, painted, pixel_in }
 import ./player { Player }
 import ./samples { aged }
 import ./tailor { Order, Piece }
 import ./tweeds { Colorway, Pattern, Tweed }
-
-// The pixels of the rows that the cloth is drawn on, which are all but the header and the last
-// four.
-fn pixels_on_screen(frame: Frame) -> List<List<tui.Color>> {
-  var pixels = List<List<tui.Color>>()
-  for row in frame.runs()[1..frame.rows - 4] {
-    expect row.flat_map(run => run.text.char_list()) == List.filled(frame.columns, '▀')
-    pixels.push(row.flat_map(run => List.filled(run.text.char_count(), run.style.color)))
-    pixels.push(row.flat_map(run => List.filled(run.text.char_count(), run.style.background)))
-  }
-
-  pixels
-}
 
 type Deals = Int where 0 <= it < 5
 type Columns = Int where 60 <= it <= 100
@@ -32,13 +20,17 @@ test "until the deal, the screen has the picture of the cloth, the cursor and no
   _ = player.press("opn".repeat(look.deals_done))
   (player.state.zoom, player.state.cursor) = (look.zoom, look.cursor)
   player.session.advance(200ms * look.ticks)
-  pixels = pixels_on_screen(player.frame())
 
-  camera = Camera.on(look.cursor, look.zoom, look.columns, pixels.size)
+  // The cloth is drawn on all of the rows but the header and the last four.
+  cells = cells_in(player.frame(), (0, look.columns), (1, look.rows - 4))
+  expect cells.all(row => row.all(((glyph, _)) => glyph == '▀'))
+
+  camera = Camera.on(look.cursor, look.zoom, look.columns, 2 * cells.size)
   (fabric, light) = (player.state.lot.cloth.fabric, sheen.light_at(200ms * look.ticks))
   var others = List<tui.Color>()
-  for y, row in pixels {
-    for x, color in row {
+  for y in 0..camera.height {
+    for x in 0..camera.width {
+      color = pixel_in(cells, x, y)
       if color != chalk.ink(picture.pixel(fabric, camera, light, x, y)) { others.push(color) }
     }
   }
@@ -57,18 +49,9 @@ test "thread by thread, every flaw changes the screen's characters on a terminal
 }
 
 // A window of about two crossings each way.
-fn characters(fabric: Fabric, focus: Spot) -> Text {
-  var frame = Frame.new((12, 6))
-  draw(edit frame, Scene { fabric, zoom: :threads, focus, light: 0, palette: :no_color })
-  frame.text()
-}
-
-// Each cell's character and style, by row and then by column.
-fn cells_of(scene: Scene, columns: Int, rows: Int) -> List<List<(Char, Style)>> {
-  var frame = Frame.new((columns, rows))
-  draw(edit frame, scene)
-  frame.runs()
-    .map(row => row.flat_map(run => run.text.char_list().map(glyph => (glyph, run.style))))
+fn characters(fabric: Fabric, focus: Spot) -> List<Char> {
+  cells = painted(Scene { fabric, zoom: :threads, focus, light: 0, palette: :no_color }, 12, 6)
+  cells.flat_map(row => row.map(((glyph, _)) => glyph))
 }
 
 // Whether any of the area's crossings are drawn in these pixels, which are counted on the window.
@@ -83,24 +66,19 @@ fn holds_part_of(area: Area, camera: Camera, xs: (Int, Int), ys: (Int, Int)) -> 
 fn check_outline(area: Area, focus: Spot, zoom: Zoom, palette: ColorSupport, rows: Int) {
   fabric = Player().state.lot.cloth.fabric
   scene = Scene { fabric, zoom, focus, light: 0, palette }
-  (bare, chalked) = (cells_of(scene, 80, rows), cells_of(Scene { ..scene, piece: area }, 80, rows))
+  (bare, chalked) = (painted(scene, 80, rows), painted(Scene { ..scene, piece: area }, 80, rows))
   camera = Camera.on(focus, zoom, 80, 2 * rows)
   height = if palette is :true_color | :ansi256 { 1 } else { 2 }
   for y in 0..2 * rows by height {
     for x in 0..80 {
       is_outline = holds_part_of(area, camera, (x - 1, x + 1), (y - height, y + 2 * height - 1))
         and not holds_part_of(area, camera, (x, x), (y, y + height - 1))
-      (before, after) = (bare[y / 2][x], chalked[y / 2][x])
       if height == 2 {
+        (before, after) = (bare[y / 2][x], chalked[y / 2][x])
         expect if is_outline { "┏━┓┃┗┛".char_list().has(after.0) } else { after == before }
       } else {
-        (was, now) = if y % 2 == 0 {
-          (before.1.color, after.1.color)
-        } else {
-          (before.1.background, after.1.background)
-        }
-
-        expect now == if is_outline { chalk.ink(chalk.piece) } else { was }
+        expect pixel_in(chalked, x, y)
+          == if is_outline { chalk.ink(chalk.piece) } else { pixel_in(bare, x, y) }
       }
     }
   }
