@@ -2,7 +2,7 @@ import ./frames { Cells, cells_in, painted, pixel_in }
 import ./grid { Spot }
 import ./keyboard { escape, right_arrow }
 import ./picture { table_top }
-import ./player { Key, Player, prose }
+import ./player { Key, Player, prose, spot_at }
 
 const few_colors = "Too few colors: some flaws won't show from afar."
 const small_window = "Small window: under 80 by 24, amounts may be cut."
@@ -113,10 +113,9 @@ fn Player.left_picture(edit self) -> Cells { cells_in(@frame(), (0, 39), (1, 20)
 
 fn Player.right_picture(edit self) -> Cells { cells_in(@frame(), (41, 80), (1, 20)) }
 
-// A picture of that size, of the cloth alone under the glass. Ends and picks are numbered from 1.
+// A picture of that size, of the cloth alone under the glass.
 fn Player.bare_cloth(self, end: Int, pick: Int) -> Cells {
-  focus = Spot.at(pick - 1, end - 1) else panic("that's off the cloth")
-  fabric = @state.lot.cloth.fabric
+  (fabric, focus) = (@state.lot.cloth.fabric, spot_at(end, pick))
   painted(Scene { fabric, zoom: :glass, focus, light: 0, palette: @palette }, 39, 19)
 }
 

@@ -32,10 +32,12 @@ pub fn Player.press(edit self, keys: Str) -> Text {
   @frame().text()
 }
 
-// Ends and picks are numbered from 1 here, as they are on the screen.
-pub fn Player.go_to(edit self, end: Int, pick: Int) {
-  @state.cursor = Spot.at(pick - 1, end - 1) else panic("that's off the cloth")
+// Ends and picks are numbered from 1 here, and the end comes first, as on the screen.
+pub fn spot_at(end: Int, pick: Int) -> Spot {
+  Spot.at(pick - 1, end - 1) else panic("that's off the cloth")
 }
+
+pub fn Player.go_to(edit self, end: Int, pick: Int) { @state.cursor = spot_at(end, pick) }
 
 pub fn Player.wait(edit self, time: Duration) -> Text {
   @session.advance(time)

@@ -1,19 +1,20 @@
 import ./books { Aim, make_marks, names }
 import ./cause { Kind }
 import ./keyboard { down_arrow, escape, left_arrow }
-import ./player { Player }
+import ./player { Player, spot_at }
 
-// Picks and ends are numbered from 1 here, as they are on the screen.
-fn Player.spot_after(edit self, keys: Str) -> (Int, Int) {
+fn Player.spot_after(edit self, keys: Str) -> Spot {
   _ = @press(keys)
-  (@state.cursor.pick + 1, @state.cursor.end + 1)
+  @state.cursor
 }
 
 test "Tab goes on to the next flaw after moving, zooming and the guide, until the next cloth" {
   var player = Player.with_bundle(2)
-  expect player.spot_after("op+++\t\t\t") == (86, 90) and player.press("").contains("this snag")
-  expect player.spot_after("{down_arrow}\t") == (187, 64) and player.press("").contains("this darn")
-  expect player.spot_after("{left_arrow}-+??\t") == (144, 16)
+  expect player.spot_after("op+++\t\t\t") == spot_at(end: 90, pick: 86)
+  expect player.press("").contains("this snag")
+  expect player.spot_after("{down_arrow}\t") == spot_at(end: 64, pick: 187)
+  expect player.press("").contains("this darn")
+  expect player.spot_after("{left_arrow}-+??\t") == spot_at(end: 16, pick: 144)
   expect player.press("").contains("this misthreaded end")
   expect player.press("nop\t").contains("this stray end")
 }
@@ -22,33 +23,37 @@ test "Tab goes on from a mark that the cursor has left, or that was erased or re
   (keys, picks) =
     each((down_arrow, [157, 145, 151]), ("x", [157, 145, 157]), ("2", [157, 151, 145]))
   var player = Player.with_bundle(2)
-  expect player.spot_after("+++1L1L1\t\t") == (151, 73)
+  expect player.spot_after("+++1L1L1\t\t") == spot_at(end: 73, pick: 151)
   _ = player.press(keys)
-  for pick in picks { expect player.spot_after("\t") == (pick, 73) }
+  for pick in picks {
+    expect player.spot_after("\t") == spot_at(end: 73, pick: pick)
+  }
 }
 
 test "the tour starts again at the deal" {
   var player = Player.with_bundle(2)
-  expect player.spot_after("+++1L1L1\t\t") == (151, 73)
+  expect player.spot_after("+++1L1L1\t\t") == spot_at(end: 73, pick: 151)
   expect player.press(each("op", "o1\r", "o999\r") + "\t").contains("this misthreaded end")
 }
 
 test "Tab passes over the mark that the cursor is on, unless it's the only one" {
   var player = Player.with_bundle(2)
-  expect player.spot_after("+++1\t") == (145, 73)
-  expect player.spot_after("L1\t") == (145, 73)
-  expect player.spot_after("\t") == (151, 73)
+  expect player.spot_after("+++1\t") == spot_at(end: 73, pick: 145)
+  expect player.spot_after("L1\t") == spot_at(end: 73, pick: 145)
+  expect player.spot_after("\t") == spot_at(end: 73, pick: 151)
 }
 
 test "a mark that's made after Tab has come to the last one is next" {
   var player = Player.with_bundle(2)
-  expect player.spot_after("+++1\tL1L\t") == (151, 73)
+  expect player.spot_after("+++1\tL1L\t") == spot_at(end: 73, pick: 151)
 }
 
 test "Tab gets past two flaws that have the same middle" {
   var player = Player([:misthreading(71, 2), :mispick(143, 1), :stray_end(20, :rust)])
   _ = player.press("op")
-  for end in [72, 21, 72, 21] { expect player.spot_after("\t") == (144, end) }
+  for end in [72, 21, 72, 21] {
+    expect player.spot_after("\t") == spot_at(end: end, pick: 144)
+  }
 }
 
 // A plain version of the tour. Each stop is numbered as it's made, and keeps its number.
