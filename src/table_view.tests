@@ -1,6 +1,7 @@
 // Until the deal, only the cloth tells what's wrong with it. These tests play the same keys over a
 // sound cloth and a flawed one, and compare all else that's on the two screens. The line under the
 // cloth counts as the cloth, so they also compare that with the picture.
+import extra/tui { Run }
 import ./cause { Cause }
 import ./grid { Area }
 import ./picture

@@ -6,8 +6,9 @@ import ./bundle { bundle_size }
 import ./chalk
 import ./guide_view
 import ./ledger_view
+import ./marking_view
 import ./offer_view
-import ./table_view
+import ./review_view
 import ./widgets { card, is_typed, key_hints, pounds }
 
 // How often the light and the clock move.
@@ -29,7 +30,10 @@ pub fn show(edit state: App, palette: ColorSupport) {
 
   match state.screen {
     :guide | :comparing => guide_view.show(edit state, palette)
-    :table => table_view.show(edit state, palette)
+    :table => match state.lot.outcome {
+      none => marking_view.show(edit state, palette)
+      some(outcome) => review_view.show(edit state, outcome, palette)
+    }
     :time_up => time_up_notice(edit state)
     :offer => offer_view.show(edit state)
     :ledger => ledger_view.show(edit state)
