@@ -1,22 +1,78 @@
-// Until the deal, only the cloth tells what's wrong with it. These tests play the same keys over a
-// sound cloth and a flawed one, and compare all else that's on the two screens. The line under the
-// cloth counts as the cloth, so they also compare that with the picture.
-import extra/tui { Run }
+// Looking the cloth over: the cursor, the zoom, and the line under the cloth.
 import ./cause { Cause }
 import ./grid { Area }
+import ./keyboard { down_arrow, right_arrow, shift_up_arrow }
 import ./picture
-import ./player { Keys, Player }
-import ./samples { aged, corner_camera, herringbone }
+import ./player { Player, prose }
+import ./samples { aged, corner_camera, herringbone, misthreading }
 
-const screen_size = (80, 20)
+test "the screen shows the cloth and the keys" {
+  var player = Player()
+  screen = player.press("")
+  expect screen.contains("peat and oatmeal herringbone") and screen.contains("▀▀▀▀")
+  expect screen.contains("from afar") and screen.contains("quit")
+}
 
-// The cursor of both starts on a crossing that gives the flaw away.
-fn sound_and_flawed(cause: Cause, seed: u32) -> (Player, Player) {
-  flaw = aged(herringbone, 9, seed).flaws[Int(cause)]
-  var sound = Player([], screen_size), flawed = Player([flaw], screen_size)
-  telltale = flawed.state.lot.cloth.telltales[0]
-  (sound.state.cursor, flawed.state.cursor) = (telltale, telltale)
-  (sound, flawed)
+test "the cursor takes smaller steps up close, and stays put through a zoom" {
+  var player = Player()
+  _ = player.press("{right_arrow}{right_arrow}{down_arrow}")
+  expect player.state.cursor == Spot { pick: 152, end: 76 }
+  expect player.press("++-").contains("at arm's length")
+  _ = player.press("h{shift_up_arrow}")
+  expect player.state.cursor == Spot { pick: 150, end: 64 }
+}
+
+test "the cursor stops at the cloth's edges" {
+  var player = Player()
+  _ = player.press("LLLLLLLJJJJ")
+  expect player.state.cursor == Spot { pick: 287, end: 143 }
+  _ = player.press("H".repeat(13) + "K".repeat(7))
+  expect player.state.cursor == Spot { pick: 0, end: 0 }
+}
+
+test "= zooms in and _ zooms out, as + and - do" {
+  var player = Player.with_bundle(2)
+  expect player.press("===").contains("under the glass")
+  expect player.press("__").contains("at arm's length")
+  expect player.press("====").contains("thread by thread")
+  expect player.press("_____").contains("from afar")
+}
+
+test "a screen of any size can be drawn" (columns: u8, rows: u8, zoom: Zoom, cursor: Spot) {
+  var player = Player([], (Int(columns), Int(rows)))
+  (player.state.zoom, player.state.cursor) = (zoom, cursor)
+  expect player.frame().rows == rows
+}
+
+test "a flaw shimmers as time passes" {
+  var player = Player([misthreading])
+  before = player.frame().runs()[1..]
+  player.session.advance(600ms)
+  expect player.frame().runs()[1..] != before
+}
+
+test "up close, the player can follow a thread over and under" {
+  var player = Player()
+  expect not player.press("++").contains("end 73")
+  expect player.press("+").contains("peat end 73 over oatmeal pick 145")
+  expect player.press("l").contains("peat end 73 over oatmeal pick 146")
+  expect player.press("l").contains("peat end 73 under oatmeal pick 147")
+}
+
+test "up close, the line says that a moth hole's threads are gone, but not that any are thin" {
+  var player = Player.with_bundle(1)
+  _ = player.press(each("", "op") + each("+++", "++++"))
+  player.go_to(end: 63, pick: 247)
+  expect player.press("").contains(" peat end 63 and oatmeal pick 247 are gone here\n")
+  expect player.press("hhh").contains(" peat end 63 over oatmeal pick 244\n")
+}
+
+test "at 80 columns, the line about a hole fits, even with long names and numbers" {
+  hole = Area { first: Spot { pick: 200, end: 120 }, last: Spot { pick: 206, end: 126 } }
+  var player = Player([:stray_end(123, :charcoal), :moth_hole(hole)])
+  player.go_to(end: 124, pick: 204)
+  expect prose(player.press("++++"))
+    .contains("thread by thread charcoal end 124 and oatmeal pick 204 are gone here")
 }
 
 // Whether the picture has only the table in the square of the crossing at the cursor.
@@ -31,77 +87,12 @@ fn shows_no_thread(state: App) -> Bool {
 }
 
 // All that the status line may say of a crossing. It has no word for thin, thick or new yarn.
-fn reading(state: App) -> Text {
+pub fn reading(state: App) -> Text {
   (spot, crossing) = (state.cursor, state.lot.cloth.fabric.at(state.cursor))
   end = "{crossing.warp.dye.name} end {spot.end + 1}"
   pick = "{crossing.weft.dye.name} pick {spot.pick + 1}"
   if shows_no_thread(state) { return "{end} and {pick} are gone here" }
   "{end} {if crossing.top is :warp { "over" } else { "under" }} {pick}"
-}
-
-// The screen's text and styles, without the picture's colors or a true reading of the crossing.
-fn all_but_the_cloth(edit seen: Player) -> List<List<Run>> {
-  (rows, allowed) = (seen.frame().runs(), reading(seen.state))
-  is_close = seen.state.zoom is :glass | :threads
-  rows.map(row => row.filter(run => not run.text.contains("▀")).map(run => {
-    if is_close and run.text.starts_with("●") {
-      expect run.text.ends_with(allowed)
-      Run { ..run, text: run.text.trim_suffix(allowed).trim_end() }
-    } else {
-      run
-    }
-  }))
-}
-
-fn check_nothing_tells(edit sound: Player, edit flawed: Player, keys: [player.Key]) {
-  for key in keys {
-    _ = (sound.take_step(key), flawed.take_step(key))
-    expect sound.state.lot.is_open() == flawed.state.lot.is_open()
-    if not sound.state.lot.is_open() { return }
-    expect all_but_the_cloth(edit sound) == all_but_the_cloth(edit flawed)
-    expect sound.state.cursor == flawed.state.cursor
-      and sound.state.lot.marks == flawed.state.lot.marks
-      and sound.state.lot.piece == flawed.state.lot.piece
-  }
-}
-
-test "no flaw is given away at any zoom, by any mark or piece, or on any screen" {
-  var (sound, flawed) = sound_and_flawed(each(Cause.all), 1)
-  var tour = List<player.Key>()
-  for _ in Zoom.all {
-    tour.extend([:tab, :loom, :wear, :mend, :erase, :cap, :rub_out, :closer])
-  }
-
-  for key in [player.Key.loom, :wear, :mend, :cap, :jacket] {
-    tour.extend([key, :offer, :digit, :back])
-  }
-
-  tour.extend([:left, :left, :up, :tab, :next, :guide, :left, :left, :compare, :back, :quit, :back])
-  tour.extend([:wait_a_minute, :wait_a_minute, :wait_a_minute, :back])
-  check_nothing_tells(edit sound, edit flawed, tour)
-  expect flawed.press("").contains("Time's up")
-  check_nothing_tells(edit sound, edit flawed, [:offer, :digit, :back])
-}
-
-test "no keys give a flaw away before the deal" (cause: Cause, seed: u32, zoom: Zoom, keys: Keys) {
-  set_time_limit(120s)
-  var (sound, flawed) = sound_and_flawed(cause, seed)
-  (sound.state.zoom, flawed.state.zoom) = (zoom, zoom)
-  check_nothing_tells(edit sound, edit flawed, keys)
-}
-
-test "nothing tells that a cloth has no room for a piece" {
-  var sound = Player([], screen_size)
-  var flawed = Player([:misthreading(48, 2), :stray_end(96, :rust)], screen_size)
-  check_nothing_tells(edit sound, edit flawed, [
-    :cap,
-    :offer,
-    :back,
-    :jacket,
-    :offer,
-    :back,
-    :guide,
-  ])
 }
 
 // Returns how many of these spots have no thread in the picture.
@@ -150,12 +141,4 @@ test "where a snag leaves one thread across a hole, the line doesn't say that bo
   seen.state.zoom = each(Zoom.glass, :threads)
   expect check_readings(edit seen, spots_in(hole)) > 0
   expect check_readings(edit seen, spots_in(stretch)) == 0
-}
-
-test "= zooms in and _ zooms out, as + and - do" {
-  var player = Player.with_bundle(2)
-  expect player.press("===").contains("under the glass")
-  expect player.press("__").contains("at arm's length")
-  expect player.press("====").contains("thread by thread")
-  expect player.press("_____").contains("from afar")
 }

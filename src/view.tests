@@ -2,68 +2,13 @@ import screen_io { ScreenIo }
 import sim
 import tasks
 import ./cause { Cause, Kind }
-import ./grid { Area, Spot }
+import ./grid { Spot }
 import ./keyboard {
-  backspace, ctrl_h, down_arrow, escape, keypad_enter, left_arrow, right_arrow, shift_up_arrow,
-  up_arrow,
+  backspace, ctrl_h, down_arrow, escape, keypad_enter, left_arrow, right_arrow, up_arrow,
 }
 import ./player { Key, Keys, Player, prose }
 import ./samples { darn, misthreading }
 import ./zoom { Zoom }
-
-test "the screen shows the cloth and the keys" {
-  var player = Player()
-  screen = player.press("")
-  expect screen.contains("peat and oatmeal herringbone") and screen.contains("▀▀▀▀")
-  expect screen.contains("from afar") and screen.contains("quit")
-}
-
-test "the cursor takes smaller steps up close, and stays put through a zoom" {
-  var player = Player()
-  _ = player.press("{right_arrow}{right_arrow}{down_arrow}")
-  expect player.state.cursor == Spot { pick: 152, end: 76 }
-  expect player.press("++-").contains("at arm's length")
-  _ = player.press("h{shift_up_arrow}")
-  expect player.state.cursor == Spot { pick: 150, end: 64 }
-}
-
-test "up close, the player can follow a thread over and under" {
-  var player = Player()
-  expect not player.press("++").contains("end 73")
-  expect player.press("+").contains("peat end 73 over oatmeal pick 145")
-  expect player.press("l").contains("peat end 73 over oatmeal pick 146")
-  expect player.press("l").contains("peat end 73 under oatmeal pick 147")
-}
-
-test "up close, the line says that a moth hole's threads are gone, but not that any are thin" {
-  var player = Player.with_bundle(1)
-  _ = player.press(each("", "op") + each("+++", "++++"))
-  player.go_to(end: 63, pick: 247)
-  expect player.press("").contains(" peat end 63 and oatmeal pick 247 are gone here\n")
-  expect player.press("hhh").contains(" peat end 63 over oatmeal pick 244\n")
-}
-
-test "at 80 columns, the line about a hole fits, even with long names and numbers" {
-  hole = Area { first: Spot { pick: 200, end: 120 }, last: Spot { pick: 206, end: 126 } }
-  var player = Player([:stray_end(123, :charcoal), :moth_hole(hole)])
-  player.go_to(end: 124, pick: 204)
-  expect prose(player.press("++++"))
-    .contains("thread by thread charcoal end 124 and oatmeal pick 204 are gone here")
-}
-
-test "the cursor stops at the cloth's edges" {
-  var player = Player()
-  _ = player.press("LLLLLLLJJJJ")
-  expect player.state.cursor == Spot { pick: 287, end: 143 }
-  _ = player.press("H".repeat(13) + "K".repeat(7))
-  expect player.state.cursor == Spot { pick: 0, end: 0 }
-}
-
-test "a screen of any size can be drawn" (columns: u8, rows: u8, zoom: Zoom, cursor: Spot) {
-  var player = Player([], (Int(columns), Int(rows)))
-  (player.state.zoom, player.state.cursor) = (zoom, cursor)
-  expect player.frame().rows == rows
-}
 
 test "a mark is drawn on the cloth, and lowers the estimate" {
   var player = Player()
@@ -351,13 +296,6 @@ test "the clock stands still after Ctrl-Z" {
   expect clock_text(state.lot.time_left) == "2:40"
 }
 
-test "a flaw shimmers as time passes" {
-  var player = Player([misthreading])
-  before = player.frame().runs()[1..]
-  player.session.advance(600ms)
-  expect player.frame().runs()[1..] != before
-}
-
 test "each cloth of a bundle starts afresh, and the ledger adds them up" {
   var player = Player.with_bundle(7), total = 0
   for number in 1..=5 {
@@ -436,18 +374,6 @@ test "without colors, a flaw can still be seen in the hand" {
   var sound = Player(), flawed = Player([each(misthreading, :stray_end(72, :oatmeal))])
   (sound.palette, flawed.palette) = (:no_color, :no_color)
   expect sound.press("++") != flawed.press("++")
-}
-
-// The cloth is drawn in colors alone, so a screen's text is all that it says besides the picture.
-test "until the deal, the screen's words are the same whatever the flaws are" (keys: Keys) {
-  set_time_limit(120s)
-  under_the_cursor = Area { first: Spot { pick: 130, end: 60 }, last: Spot { pick: 170, end: 80 } }
-  var sound = Player([], (80, 20)), mended = Player([:reweave(under_the_cursor)], (80, 20))
-  for key in keys {
-    (on_sound, on_mended) = (sound.take_step(key), mended.take_step(key))
-    if not sound.state.lot.is_open() { return }
-    expect on_sound == on_mended
-  }
 }
 
 test "no keys get the player more than three minutes with a cloth, or fewer" (keys: Keys) {
