@@ -4,6 +4,28 @@ import ./flaw { Flaw }
 import ./grid { Spot }
 import ./keyboard { escape }
 import ./player { Player, prose }
+import ./samples { misthreading }
+
+test "the offer screen adds up the marks, and suggests a price" {
+  var player = Player()
+  screen = player.press("1L3o")
+  expect screen.lines().any(line => line.contains("it's worth") and line.contains("£165"))
+  expect prose(screen).contains("£90 and £107") and not screen.contains("▀")
+  expect player.press(escape).contains("estimate £165")
+}
+
+test "the offer screen suggests no price for a cloth that's marked as worthless" {
+  var player = Player()
+  screen = player.press("2" + "l2".repeat(5) + "o")
+  expect screen.contains("-£10") and screen.contains("won't") and not screen.contains("between")
+}
+
+test "two right marks on one thread aren't promised a price that the seller then refuses" {
+  var player = Player([misthreading])
+  screen = prose(player.press("1L1o"))
+  expect screen.contains("between £82 and £97") and player.state.lot.lowest_price() == 105
+  expect not screen.contains("If your marks are right, her lowest price")
+}
 
 test "the offer screen gives the seller's mood, and the prices that go with it" {
   (seed, keys, mood, prices) = each(

@@ -1,7 +1,7 @@
-import ./cause { Cause }
+import ./cause { Cause, Kind }
 import ./frames { cells_in, painted, pixel_in }
 import ./player { Player }
-import ./samples { aged }
+import ./samples { aged, darn, misthreading }
 import ./tailor { Order, Piece }
 import ./tweeds { Colorway, Pattern, Tweed }
 
@@ -121,7 +121,7 @@ test "the outline shows at every zoom, before and after the deal, even in a corn
 }
 
 test "with no colors, a piece's outline is ruled and a flaw's is dotted" {
-  var player = Player([:misthreading(72, 2)])
+  var player = Player([misthreading])
   player.palette = :no_color
   player.go_to(end: 41, pick: 41)
   screen = player.press("5op")
@@ -138,4 +138,23 @@ test "at 80 by 24, the whole of a chalked cloth shows from afar, before and afte
     (x, y) = camera.locate(corner)
     expect 0 <= x < 80 and 0 <= y < 2 * rows
   }
+}
+
+fn Player.shows_color_of(edit self, kind: Kind) -> Bool {
+  color = chalk.ink(chalk.color_of(kind))
+  cloth_rows = @frame().runs().filter(row => row.any(run => run.text.contains("▀")))
+  cloth_rows.any(row => row.any(run => run.style.color == color or run.style.background == color))
+}
+
+test "flaws are outlined in their kind's color, but only after the deal" {
+  var player = Player([misthreading, darn])
+  expect not Kind.all.any(kind => player.shows_color_of(kind))
+  _ = player.press("op")
+  expect Kind.all.filter(kind => player.shows_color_of(kind)) == [:loom_fault, :mend]
+}
+
+test "without colors, a flaw can still be seen in the hand" {
+  var sound = Player(), flawed = Player([each(misthreading, :stray_end(72, :oatmeal))])
+  (sound.palette, flawed.palette) = (:no_color, :no_color)
+  expect sound.press("++") != flawed.press("++")
 }

@@ -1,7 +1,7 @@
 // Plays for the tailor's orders. Picks and ends are numbered from 1, as they are on the screen.
 import ./cause { Cause }
 import ./player { Player, prose }
-import ./samples { aged, herringbone }
+import ./samples { aged, herringbone, misthreading }
 
 const all_open = "4 cap £15  5 waistcoat £30  6 skirt £50  7 jacket £70"
 
@@ -117,7 +117,7 @@ test "of several flaws that spoil a piece, the first that Tab visits is named" {
 }
 
 test "a flaw spoils a piece even if it's marked" {
-  var player = Player([:misthreading(72, 2)])
+  var player = Player([misthreading])
   expect player.press("14o105\r").contains("The cap is spoiled by the misthreaded end: £15 less.")
 }
 

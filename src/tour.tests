@@ -2,10 +2,32 @@ import ./books { Aim, make_marks, names }
 import ./cause { Kind }
 import ./keyboard { down_arrow, escape, left_arrow }
 import ./player { Player, spot_at }
+import ./samples { darn, misthreading }
 
 fn Player.spot_after(edit self, keys: Str) -> Spot {
   _ = @press(keys)
   @state.cursor
+}
+
+test "Tab goes around the marks" {
+  var player = Player()
+  _ = player.press("\t1L2J")
+  for pick in [144, 168, 144] {
+    _ = player.press("\t")
+    expect player.state.cursor == Spot { pick, end: 72 }
+  }
+}
+
+test "after the deal, Tab visits each flaw and each wrong mark, and says what it is" {
+  var player = Player([misthreading, darn])
+  expect player.press("2J3Jop").contains("You named 0 of 2 flaws.")
+  expect player.press("\t")
+    .contains("You found but misnamed this misthreaded end (loom fault, £25 off).")
+  expect player.press("\t").contains("You missed this darn (mend, £10 off).")
+  expect player.press("").contains("over one and under one")
+  expect player.press("\t").contains("misthreaded end")
+  expect player.press("\t").contains("You marked sound cloth.")
+  expect player.press("\t").contains("misthreaded end")
 }
 
 test "Tab goes on to the next flaw after moving, zooming and the guide, until the next cloth" {

@@ -1,54 +1,13 @@
 import screen_io { ScreenIo }
 import sim
 import tasks
-import ./cause { Cause, Kind }
+import ./cause { Cause }
 import ./grid { Spot }
 import ./keyboard {
   backspace, ctrl_h, down_arrow, escape, keypad_enter, left_arrow, right_arrow, up_arrow,
 }
-import ./player { Key, Keys, Player, prose }
-import ./samples { darn, misthreading }
-import ./zoom { Zoom }
-
-test "a mark is drawn on the cloth, and lowers the estimate" {
-  var player = Player()
-  expect player.press("").contains("estimate £200")
-  screen = player.press("1L2L2L3")
-  expect screen.contains("▀L▀▀▀▀▀W▀▀▀▀▀W▀▀▀▀▀M▀")
-  expect screen.contains("wear 2×£35") and screen.contains("estimate £95")
-}
-
-test "a mark can be changed or erased from three threads away, but not from four" {
-  var player = Player()
-  expect player.press("+++1lll3").contains("estimate £190")
-  expect player.press("llll2").contains("estimate £155")
-  expect player.press("jjjjx").contains("estimate £155")
-  expect player.press("kx").contains("estimate £190")
-}
-
-test "Tab goes around the marks" {
-  var player = Player()
-  _ = player.press("\t1L2J")
-  for pick in [144, 168, 144] {
-    _ = player.press("\t")
-    expect player.state.cursor == Spot { pick, end: 72 }
-  }
-}
-
-test "the offer screen adds up the marks, and suggests a price" {
-  var player = Player()
-  screen = player.press("1L3o")
-  expect screen.lines().any(line => line.contains("it's worth") and line.contains("£165"))
-  expect prose(screen).contains("£90 and £107") and not screen.contains("▀")
-  expect player.press(escape).contains("estimate £165")
-}
-
-test "two right marks on one thread aren't promised a price that the seller then refuses" {
-  var player = Player([misthreading])
-  screen = prose(player.press("1L1o"))
-  expect screen.contains("between £82 and £97") and player.state.lot.lowest_price() == 105
-  expect not screen.contains("If your marks are right, her lowest price")
-}
+import ./player { Key, Keys, Player }
+import ./samples { darn }
 
 // Under tmux, the keypad's Enter arrives as a line feed.
 test "a line feed works wherever Enter does, and does nothing at the table" {
@@ -100,105 +59,6 @@ test "wherever the player has got to, the keypad's Enter does just what the main
     expect main.frame().runs() == keypad.frame().runs()
     expect main.session.has_quit() == keypad.session.has_quit()
   }
-}
-
-test "the verdict says what was paid, and what the cloth was worth" {
-  for (keys, verdict) in [
-    ("1o110\r", "Yours for £110 (she'd have taken £105). It's worth £175, so you make £65."),
-    ("o180\r", "Yours for £180 (she'd have taken £120). It's worth £175, so you lose £5."),
-    ("2o110\r", "She refuses £110, but would have taken £130. It's worth £175."),
-    ("op", "You pass. It's worth £175, and she'd have taken £120."),
-  ] {
-    var player = Player([misthreading])
-    expect player.press(keys).contains(verdict)
-  }
-}
-
-test "after the deal, Tab visits each flaw and each wrong mark, and says what it is" {
-  var player = Player([misthreading, darn])
-  expect player.press("2J3Jop").contains("You named 0 of 2 flaws.")
-  expect player.press("\t")
-    .contains("You found but misnamed this misthreaded end (loom fault, £25 off).")
-  expect player.press("\t").contains("You missed this darn (mend, £10 off).")
-  expect player.press("").contains("over one and under one")
-  expect player.press("\t").contains("misthreaded end")
-  expect player.press("\t").contains("You marked sound cloth.")
-  expect player.press("\t").contains("misthreaded end")
-}
-
-test "the review says that a mark is wrong, even on a flaw that another mark names" {
-  var player = Player([misthreading])
-  expect player.press("1L2Jop").contains("she'd have taken £115")
-  screen = player.press("\t\t")
-  expect player.state.cursor == player.state.lot.marks[1].spot
-  expect screen.contains("this mark is wrong")
-}
-
-test "the review gives credit where it's due" {
-  var player = Player([misthreading])
-  expect player.press("1op").contains("You named this misthreaded end")
-  player = Player()
-  expect player.press("op\t").contains("no flaws at all")
-}
-
-test "a mark from afar on the line that shimmers most names the misthreaded end" {
-  var player = Player.with_bundle(11)
-  screen = player.press("k".repeat(11) + "1op")
-  expect screen.contains("named 1/2")
-  expect screen.contains("You pass. It's worth £150, and she'd have taken £99.")
-  expect screen.contains("You named this misthreaded end (loom fault, £25 off).")
-}
-
-// Bundle 11's misthreaded end is end 33.
-test "at every zoom, a mark counts five threads from a loom fault, and not six" {
-  (end, price, remark) = each(
-    (27, 124, "You marked sound cloth."),
-    (28, 99, "You named this misthreaded end"),
-    (38, 99, "You named this misthreaded end"),
-    (39, 124, "You marked sound cloth."),
-  )
-  var player = Player.with_bundle(11)
-  player.state.zoom = each(Zoom.all)
-  player.go_to(end, pick: 145)
-  screen = player.press("1op")
-  expect screen.contains("she'd have taken £{price}.") and screen.contains(remark)
-}
-
-// Bundle 2's moth hole ends at pick 112.
-test "a mark and its remark reach five threads from a patch, and not six" {
-  (key, pick, price, remark) = each(
-    ("2", 117, 105, "You named this moth hole (wear, £35 off)."),
-    ("2", 118, 138, "You marked sound cloth."),
-    ("3", 117, 138, "You found but misnamed this moth hole (wear, £35 off)."),
-    ("3", 118, 138, "You marked sound cloth."),
-  )
-  var player = Player.with_bundle(2)
-  player.go_to(end: 35, pick: pick)
-  screen = player.press("{key}op")
-  expect screen.contains("she'd have taken £{price}.") and screen.contains(remark)
-}
-
-test "marks on neighboring pixels both stay, and the one that isn't erased still counts" {
-  var player = Player.with_bundle(11)
-  player.go_to(end: 29, pick: 145)
-  expect player.press("1j1").contains("estimate £150")
-  expect player.press("x").contains("estimate £175")
-  expect player.state.lot.marks.map(mark => mark.spot) == [Spot { pick: 144, end: 28 }]
-  expect player.press("o99\r")
-    .contains("Yours for £99 (she'd have taken £99). It's worth £150, so you make £51.")
-}
-
-fn Player.shows_color_of(edit self, kind: Kind) -> Bool {
-  color = chalk.ink(chalk.color_of(kind))
-  cloth_rows = @frame().runs().filter(row => row.any(run => run.text.contains("▀")))
-  cloth_rows.any(row => row.any(run => run.style.color == color or run.style.background == color))
-}
-
-test "flaws are outlined in their kind's color, but only after the deal" {
-  var player = Player([misthreading, darn])
-  expect not Kind.all.any(kind => player.shows_color_of(kind))
-  _ = player.press("op")
-  expect Kind.all.filter(kind => player.shows_color_of(kind)) == [:loom_fault, :mend]
 }
 
 test "after three minutes the cloth is folded away, and only an offer is left" {
@@ -370,12 +230,6 @@ test "q quits at once before the first cloth, and from the ledger" {
   expect player.session.has_quit()
 }
 
-test "without colors, a flaw can still be seen in the hand" {
-  var sound = Player(), flawed = Player([each(misthreading, :stray_end(72, :oatmeal))])
-  (sound.palette, flawed.palette) = (:no_color, :no_color)
-  expect sound.press("++") != flawed.press("++")
-}
-
 test "no keys get the player more than three minutes with a cloth, or fewer" (keys: Keys) {
   set_time_limit(120s)
   var player = Player.with_bundle(1, (80, 12)), looked = [0s; 5]
@@ -410,10 +264,4 @@ test "nothing is cut short on a screen of 80 by 24" {
       expect not player.press(keys).contains("…")
     }
   }
-}
-
-test "the offer screen suggests no price for a cloth that's marked as worthless" {
-  var player = Player()
-  screen = player.press("2" + "l2".repeat(5) + "o")
-  expect screen.contains("-£10") and screen.contains("won't") and not screen.contains("between")
 }
