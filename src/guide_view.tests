@@ -13,6 +13,34 @@ fn at_the_guide(palette: ColorSupport, size: (Int, Int)) -> Player {
   player
 }
 
+test "the guide has a page for each flaw, and the clock waits for it" {
+  var player = Player()
+  _ = player.wait(10s)
+  expect player.press("?").contains("three minutes with each")
+  for cause in Cause.all {
+    expect player.press(right_arrow).contains("off: {cause.title}")
+  }
+
+  expect player.press("l").contains("A slub is no flaw")
+    and player.press("l").contains("A tailor has four orders")
+    and player.press("l").contains("page 1 of 12")
+  expect player.press("h").contains("page 12 of 12")
+  _ = player.wait(1h)
+  expect player.press("\r").contains("2:50")
+}
+
+test "at 80 by 24, the guide's first page says to look for still lines, and all of it fits" {
+  var player = Player()
+  screen = player.press("?")
+  words = screen.words().list().join(" ")
+  expect words.contains("A flaw may shimmer, or show as a still line of the wrong color.")
+  for text in ["▀", "You've been offered", "mark flaws:", "→ shows specimens.", "page 1 of 12"] {
+    expect words.contains(text)
+  }
+
+  expect not screen.contains("…")
+}
+
 fn warnings_on(screen: Str) -> List<Str> {
   [few_colors, small_window].filter(warning => screen.contains(warning))
 }

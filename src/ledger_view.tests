@@ -224,3 +224,26 @@ test "bundle 0 follows bundle 4294967295" {
   var player = Player.with_bundle(4294967295)
   expect player.press("opn".repeat(5) + "\r?").starts_with("The Invisible Mend: bundle 0\n")
 }
+
+test "each cloth of a bundle starts afresh, and the ledger adds them up" {
+  var player = Player.with_bundle(7), total = 0
+  for number in 1..=5 {
+    screen = player.press("")
+    expect screen.contains("Cloth {number} of 5")
+      and screen.contains("profit {pounds(total)}  3:00")
+    expect screen.contains("from afar") and screen.contains("estimate £200")
+    _ = player.wait(30s)
+    total += player.state.lot.value() - 190
+
+    // The first n comes before the deal, and does nothing.
+    _ = player.press("n+L3o190\r")
+    _ = player.wait(30s)
+    _ = player.press("+n")
+  }
+
+  rows = player.press("").lines().map(line => Text(line))
+  expect rows.count(row => row.contains("£190")) == 5
+  expect rows.any(row => row.contains("Your profit") and row.contains(" {pounds(total)} "))
+  _ = player.wait(1m)
+  expect player.press("\r").contains("profit £0  3:00") and player.state.seed == 8
+}
