@@ -4,28 +4,22 @@ import ./appraisal { Mark }
 import ./bundle { times_filled }
 import ./cause { Kind }
 import ./grid { Spot, center }
-import ./guide { Page }
+import ./guide { Guide }
 import ./lot { Lot, inspection_time }
 import ./tailor { Order, Piece }
 import ./tour { Tour }
 import ./zoom { Zoom }
 
-pub type Screen =
-  | guide
-  | comparing  // This is the guide too, with the player's cloth held up beside each specimen.
-  | table
-  | time_up
-  | offer
-  | ledger
+pub type Screen = guide | table | time_up | offer | ledger
 
 pub type App {
   pub readonly seed: u32,
   pub readonly done: List<Lot> = [],
   pub readonly lot: Lot,  // This is the cloth on the table.
   pub readonly waiting: List<Lot>,
-  pub screen: Screen = :table,
+  pub readonly screen: Screen = :guide,
   pub is_leaving: Bool = false,  // The player is being asked whether she means to quit.
-  pub guide: Page = Page(0),
+  pub guide: Guide = Guide(),
   pub cursor: Spot = center,
   pub zoom: Zoom = :afar,
   pub readonly tour: Tour = Tour(),
@@ -51,8 +45,9 @@ pub fn App.with_lots(seed: u32, take lots: List<Lot>) -> App {
   App { seed, lot, waiting }
 }
 
+// Only the first bundle starts at the guide.
 pub fn App.begin_next_bundle(edit self) {
-  self = App { ..App.new(@seed +% 1), guide: @guide, now: @now }
+  self = App { ..App.new(@seed +% 1), screen: :table, guide: @guide, now: @now }
 }
 
 // After the last cloth, this opens the ledger.
@@ -84,13 +79,15 @@ pub fn App.lots_so_far(self) -> List<Lot> { @done + [@lot] }
 
 // The clock runs only while the cloth is on the screen, at the table or in the guide.
 pub fn App.is_clock_running(self) -> Bool {
-  (@screen is :table or @is_cloth_in_guide()) and not @is_leaving and @lot.is_open()
+  is_on_screen = @screen is :table or (@screen is :guide and @guide.is_cloth_held_up())
+  is_on_screen and not @is_leaving and @lot.is_open()
 }
 
 // Pages 2 to 11 are the ones with a specimen.
 spec fn App.is_cloth_in_view(self) -> Bool {
   not @is_leaving
-    and (@screen is :table or (@screen is :comparing and 2 <= @guide.number + 1 <= 11))
+    and (@screen is :table
+      or (@screen is :guide and @guide.wants_cloth and 2 <= @guide.page.number + 1 <= 11))
 }
 
 // Telling the clock the same time again does nothing.
@@ -108,8 +105,9 @@ pub fn App.keep_time(edit self, now: Duration) {
   // No cloth is left in view once its time is up, unless there's been a deal.
   claim if @is_cloth_in_view() { @lot.time_left > 0s or @lot.outcome is not none }
 
-  // The clock leaves the player's place and her chalk alone.
+  // The clock leaves the player's place, her chalk and her guide alone.
   claim @cursor == old @cursor and @zoom == old @zoom and @lot.piece == old @lot.piece
+  claim identical(@guide, old @guide)
 
   // Only the player opens the offer. If the clock did, a key that was meant for the cloth could
   // become part of the amount.
@@ -128,12 +126,11 @@ pub fn App.show_table(edit self) {
   if @lot.can_inspect() or not @lot.is_open() { @screen = :table } else { @screen = :time_up }
 }
 
-// Holds the cloth up beside the guide's specimen, or puts it down again.
-pub fn App.toggle_comparing(edit self) {
-  @screen = if @screen is :comparing { :guide } else { :comparing }
+// The guide opens at the page where it was left, but without the player's cloth.
+pub fn App.open_guide(edit self) {
+  @screen = :guide
+  @guide.put_cloth_down()
 }
-
-pub fn App.is_cloth_in_guide(self) -> Bool { @screen is :comparing and @guide.can_compare() }
 
 // Moves the cursor by a number of steps, whose length suits the zoom.
 pub fn App.move_cursor(edit self, right: i8, down: i8) {

@@ -18,6 +18,29 @@ const specimen_tweed = Tweed { pattern: :herringbone, colors: :moorland, grain: 
 // Specimens are centered here, where the twill runs one way for a while.
 const middle = Spot { pick: 100, end: 67 }
 
+pub type Guide {
+  pub readonly page: Page = Page(0),
+  // The player has asked for her cloth. That lasts over the pages that can't show it.
+  pub readonly wants_cloth: Bool = false,
+}
+
+pub fn Guide.new() -> Guide { Guide {} }
+
+// Whether the open guide shows the player's cloth beside the specimen.
+pub fn Guide.is_cloth_held_up(self) -> Bool { @wants_cloth and @page.can_compare() }
+
+// Holds the cloth up, or puts it down again. This does nothing on a page that can't show it.
+pub fn Guide.toggle_cloth(edit self) {
+  if @page.can_compare() { @wants_cloth = not @wants_cloth }
+}
+
+pub fn Guide.put_cloth_down(edit self) { @wants_cloth = false }
+
+// The last page is followed by the first.
+pub fn Guide.turn(edit self, pages: i8) {
+  @page = Page((@page.number + pages).floor_mod(topics.size))
+}
+
 // A page's specimen is woven and aged like any other cloth, so the guide can't mislead.
 pub data Page { number: Size, specimen: Frozen<Fabric>, focus: Spot } where number < topics.size
 
@@ -40,9 +63,6 @@ pub fn Page.can_compare(self) -> Bool { @topic() is :flaw(_) | :slub }
 pub fn Page.piece(self) -> Piece? {
   if @topic() is :orders { Piece(:cap, @focus) } else { none }
 }
-
-// The last page is followed by the first.
-pub fn Page.turned(self, pages: i8) -> Page { Page((@number + pages).floor_mod(topics.size)) }
 
 fn example(cause: Cause) -> Flaw {
   match cause {

@@ -33,9 +33,9 @@ pub fn show(edit state: App, palette: ColorSupport) {
   claim identical(state.lot, old state.lot)
 
   ui.with_size((columns, rows) => {
-    if state.guide.topic() is :introduction { warnings(palette, columns, header_rows + rows) }
+    if state.guide.page.topic() is :introduction { warnings(palette, columns, header_rows + rows) }
     pictures(state, palette)
-    match state.guide.topic() {
+    match state.guide.page.topic() {
       :introduction => introduction()
       :flaw(cause) => flaw_caption(cause)
       :slub => {
@@ -48,9 +48,9 @@ pub fn show(edit state: App, palette: ColorSupport) {
     line_of_keys(state)
   })
 
-  if ui.is_pressed(:right) or is_typed("l") { state.guide = state.guide.turned(1) }
-  if ui.is_pressed(:left) or is_typed("h") { state.guide = state.guide.turned(-1) }
-  if state.guide.can_compare() and is_typed("c") { state.toggle_comparing() }
+  if ui.is_pressed(:right) or is_typed("l") { state.guide.turn(1) }
+  if ui.is_pressed(:left) or is_typed("h") { state.guide.turn(-1) }
+  if is_typed("c") { state.guide.toggle_cloth() }
   if is_enter_pressed() or ui.is_pressed(:escape) or is_typed("?") { state.show_table() }
 }
 
@@ -69,7 +69,7 @@ fn warnings(palette: ColorSupport, columns: Int, rows: Int) {
 }
 
 fn pictures(state: App, palette: ColorSupport) {
-  (page, light) = (state.guide, sheen.light_at(state.now))
+  (page, light) = (state.guide.page, sheen.light_at(state.now))
   specimen = Scene {
     fabric: page.specimen.value,
     zoom: :glass,
@@ -80,7 +80,7 @@ fn pictures(state: App, palette: ColorSupport) {
   }
 
   ui.row(gap: 2, () => {
-    if state.is_cloth_in_guide() {
+    if state.guide.is_cloth_held_up() {
       fabric = state.lot.cloth.fabric
       picture(Scene { fabric, zoom: :glass, focus: state.cursor, light, palette }, "your cloth")
     } else {
@@ -99,11 +99,11 @@ fn picture(scene: Scene, label: Str) {
 }
 
 fn line_of_keys(state: App) {
-  turn = "page {state.guide.number + 1} of {topics.size}"
+  turn = "page {state.guide.page.number + 1} of {topics.size}"
   var hints: List<(Str, Str)> = [("Enter", "to the cloth"), ("← →", turn)]
-  if state.guide.can_compare() {
+  if state.guide.page.can_compare() {
     hints.push(
-      ("c", if state.is_cloth_in_guide() { "specimen again" } else { "compare with yours" })
+      ("c", if state.guide.is_cloth_held_up() { "specimen again" } else { "compare with yours" })
     )
   }
 

@@ -9,7 +9,8 @@ const small_window = "Small window: under 80 by 24, amounts may be cut."
 
 fn at_the_guide(palette: ColorSupport, size: (Int, Int)) -> Player {
   var player = Player([], size)
-  (player.palette, player.state.screen) = (palette, :guide)
+  player.palette = palette
+  player.state.open_guide()
   player
 }
 
@@ -127,8 +128,7 @@ test "at 80 by 24, the first page points to the one on orders, and all of that f
 }
 
 test "the guide keeps its page in the next bundle" {
-  var player = Player.with_bundle(2)
-  player.state.screen = :guide
+  var player = Player.at_start(2)
   expect player.press(right_arrow.repeat(5) + each("", "c")).contains("page 6 of 12")
   expect player.press("\r" + "opn".repeat(5)).contains("The day's takings")
   screen = player.press("\r?")
@@ -229,8 +229,8 @@ test "after the deal, the guide shows the cloth with no outlines, and then the n
 }
 
 test "the first cloth can be held up as the game starts, with or without colors" {
-  var player = Player.with_bundle(11)
-  (player.palette, player.state.screen) = (each(ColorSupport.all), :guide)
+  var player = Player.at_start(11)
+  player.palette = each(ColorSupport.all)
   screen = player.press("{right_arrow}c")
   expect has_own_cloth(screen) and player.left_picture() == player.bare_cloth(end: 73, pick: 145)
   expect screen.contains("▓") == (player.palette is not :true_color | :ansi256)

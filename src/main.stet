@@ -41,7 +41,6 @@ fn run_on_screen(edit state: App) -> ui.Ending {
 fn main() -> u8 {
   options = cli.read<Options>("invisible-mend") catch e { return cli.report(e) }
   var state = App.new(options.seed else u32(Random.below(random_seeds)))
-  state.screen = :guide
   ending = run_on_screen(edit state) catch e {
     return io.report(1, "invisible-mend: can't use the terminal: {e}")
   }

@@ -11,13 +11,23 @@ import ./view
 
 pub data Player { state: App, session: ui.Session, palette: ColorSupport = :true_color }
 
-// The seller wants £120 for a cloth that she takes to be sound.
+// As the game starts, with the guide open.
+pub fn Player.at_start(seed: u32) -> Player {
+  Player { state: App.new(seed), session: ui.Session.new((80, 24)) }
+}
+
+// At the table with one cloth. The seller wants £120 for it if she takes it to be sound.
 pub fn Player.new(flaws: [Flaw] = [], size: (Int, Int) = (80, 24)) -> Player {
-  Player { state: App.with_lots(0, [herringbone_lot(flaws)]), session: ui.Session.new(size) }
+  at_the_table(App.with_lots(0, [herringbone_lot(flaws)]), size)
 }
 
 pub fn Player.with_bundle(seed: u32, size: (Int, Int) = (80, 24)) -> Player {
-  Player { state: App.new(seed), session: ui.Session.new(size) }
+  at_the_table(App.new(seed), size)
+}
+
+fn at_the_table(take state: App, size: (Int, Int)) -> Player {
+  state.show_table()
+  Player { state, session: ui.Session.new(size) }
 }
 
 pub fn Player.frame(edit self) -> tui.Frame {

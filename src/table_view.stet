@@ -69,7 +69,7 @@ fn crossing_text(crossing: Crossing, spot: Spot) -> Text {
 pub fn shared_keys(edit state: App) {
   looking_keys(edit state)
   if ui.is_pressed(:tab) { state.visit_next() }
-  if is_typed("?") { state.screen = :guide }
+  if is_typed("?") { state.open_guide() }
 }
 
 fn looking_keys(edit state: App) {

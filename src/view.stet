@@ -21,7 +21,7 @@ const warning_time = 20s
 // inside a handler.
 pub fn show(edit state: App, palette: ColorSupport) {
   // The guide's page changes only while the guide is open.
-  claim state.guide.number == old state.guide.number or old state.screen is :guide | :comparing
+  claim state.guide.page.number == old state.guide.page.number or old state.screen is :guide
 
   _ = ui.every("tick", tick)  // This only makes the view run again.
   state.keep_time(ui.elapsed())
@@ -29,7 +29,7 @@ pub fn show(edit state: App, palette: ColorSupport) {
   if state.is_leaving { return leaving_question(edit state) }
 
   match state.screen {
-    :guide | :comparing => guide_view.show(edit state, palette)
+    :guide => guide_view.show(edit state, palette)
     :table => match state.lot.outcome {
       none => marking_view.show(edit state, palette)
       some(outcome) => review_view.show(edit state, outcome, palette)
@@ -61,7 +61,7 @@ fn leaving_question(edit state: App) {
 }
 
 fn header(state: App) {
-  if state.screen is :guide | :comparing | :ledger {
+  if state.screen is :guide | :ledger {
     return ui.row(gap: 2, () => {
       ui.label("The Invisible Mend: bundle {state.seed}", style: chalk.strong, width: :fill)
       if state.is_clock_running() { clock(state.lot.time_left) }

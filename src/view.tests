@@ -8,8 +8,7 @@ import ./samples { darn }
 
 // Under tmux, the keypad's Enter arrives as a line feed.
 test "a line feed works wherever Enter does, and does nothing at the table" {
-  var player = Player.with_bundle(2)
-  player.state.screen = :guide
+  var player = Player.at_start(2)
   table = player.press("\n")
   expect table.contains("Cloth 1 of 5")
   expect player.press("\n") == table and player.state.cursor == Spot { pick: 144, end: 72 }
