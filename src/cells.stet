@@ -9,19 +9,19 @@ pub type Pixel = cloth(Rgb) | chalk(Rgb)
 
 const shades = [" ", "░", "▒", "▓", "█"]
 
-pub fn cell(upper: Pixel, lower: Pixel, zoom: Zoom, palette: ColorSupport) -> (Str, Style) {
-  match palette {
-    :true_color => halves(upper.color(), lower.color())
-
-    // These colors are too far apart to show a shimmer, but the grays among them aren't.
-    :ansi256 if zoom.span > 1 => halves(upper.gray(zoom), lower.gray(zoom))
-    :ansi256 => halves(upper.color(), lower.color())
-    :ansi16 | :no_color | :plain => shaded(upper, lower, zoom)
-  }
+// With few colors, a cell can't give each of its two pixels a color of its own.
+pub table has_few_colors(palette: ColorSupport) -> Bool {
+  :true_color or :ansi256        => false
+  :ansi16 or :no_color or :plain => true
 }
 
-// Whether a cell can give each of its two pixels a color of its own.
-pub fn has_halves(palette: ColorSupport) -> Bool { palette is :true_color | :ansi256 }
+pub fn cell(upper: Pixel, lower: Pixel, zoom: Zoom, palette: ColorSupport) -> (Str, Style) {
+  if has_few_colors(palette) { return shaded(upper, lower, zoom) }
+
+  // These colors are too far apart to show a shimmer, but the grays among them aren't.
+  if palette is :ansi256 and zoom.span > 1 { return halves(upper.gray(zoom), lower.gray(zoom)) }
+  halves(upper.color(), lower.color())
+}
 
 fn halves(upper: Rgb, lower: Rgb) -> (Str, Style) {
   ("▀", Style { color: ink(upper), background: ink(lower) })

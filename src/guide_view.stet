@@ -5,6 +5,7 @@ import extra/tui { Run }
 import ./app { App }
 import ./appraisal { sound_value }
 import ./cause { Cause, Kind }
+import ./cells { has_few_colors }
 import ./chalk
 import ./guide { topics }
 import ./paint { Scene }
@@ -56,7 +57,7 @@ pub fn show(edit state: App, palette: ColorSupport) {
 
 // These are labels with no padding, so that they fit in 50 columns, and paragraphs give way first.
 fn warnings(palette: ColorSupport, columns: Int, rows: Int) {
-  if palette is :ansi16 | :no_color | :plain {
+  if has_few_colors(palette) {
     ui.label("Too few colors: some flaws won't show from afar.", style: chalk.alarm)
   }
 

@@ -4,7 +4,7 @@
 import colors { ColorSupport }
 import extra/tui { Frame, Style }
 import ./appraisal { Mark }
-import ./cells { Pixel, cell, has_halves }
+import ./cells { Pixel, cell, has_few_colors }
 import ./chalk
 import ./fabric { Fabric }
 import ./flaw { Flaw }
@@ -43,6 +43,76 @@ fn is_on_outline(inner: Bounds, x: Int, y: Int) -> Bool {
   inner.outside_by(x, y) == 1 and (x + y) % 2 == 0
 }
 
+pub data Scene {
+  fabric: read Fabric,
+  zoom: Zoom,
+  focus: Spot,
+  light: Light,
+  palette: ColorSupport,
+  has_cursor: Bool = false,  // It points at the focus.
+  marks: [Mark] = [],
+  revealed: [Flaw] = [],  // These are outlined.
+  piece: Area? = none,    // So is this, in a solid line.
+}
+
+pub fn draw(edit frame: Frame, scene: Scene) {
+  camera = Camera.on(scene.focus, scene.zoom, frame.columns, 2 * frame.rows)
+  draw_cloth(edit frame, scene, camera)
+  draw_marks(edit frame, scene, camera)
+}
+
+fn draw_cloth(edit frame: Frame, scene: Scene, camera: Camera) {
+  outline = scene.piece.map(area => around(camera, area.first, area.last))
+  for row in 0..frame.rows {
+    for column in 0..frame.columns {
+      (upper, lower) =
+        (scene.pixel(camera, column, 2 * row), scene.pixel(camera, column, 2 * row + 1))
+      (glyph, style) = match outline {
+        some(bounds) => scene.cell_with_piece(upper, lower, bounds, column, row)
+        none => cell(upper, lower, scene.zoom, scene.palette)
+      }
+
+      frame.put(column, row, glyph, style)
+    }
+  }
+}
+
+fn draw_marks(edit frame: Frame, scene: Scene, camera: Camera) {
+  for mark in scene.marks {
+    (x, y) = camera.locate(mark.spot)
+    middle = scene.zoom.scale / 2
+    frame.put(x + middle, (y + middle).floor_div(2), mark.kind.letter, chalk.mark_style(mark.kind))
+  }
+}
+
+// The cell for these pixels, with any part of the piece's outline that runs through it. That goes
+// only over cloth, so the cursor and a flaw's outline stay on top.
+fn Scene.cell_with_piece(
+  self,
+  upper: Pixel,
+  lower: Pixel,
+  outline: Bounds,
+  column: Int,
+  row: Int,
+) -> (Str, Style) {
+  if has_few_colors(@palette) {
+    is_bare = upper is :cloth(_) and lower is :cloth(_)
+    if is_bare and ruled_line(outline, column, row) is some(line) {
+      return (line, chalk.piece_style)
+    }
+
+    return cell(upper, lower, @zoom, @palette)
+  }
+
+  above = with_solid_line(upper, outline, column, 2 * row)
+  below = with_solid_line(lower, outline, column, 2 * row + 1)
+  cell(above, below, @zoom, @palette)
+}
+
+fn with_solid_line(pixel: Pixel, outline: Bounds, x: Int, y: Int) -> Pixel {
+  if pixel is :cloth(_) and outline.outside_by(x, y) == 0 { :chalk(chalk.piece) } else { pixel }
+}
+
 // With few colors, chalk takes a whole cell. So a piece's outline is ruled in the nearest cells
 // that hold none of the piece. Returns none for any other cell.
 fn ruled_line(outline: Bounds, column: Int, row: Int) -> Str? {
@@ -64,47 +134,7 @@ fn ruled_line(outline: Bounds, column: Int, row: Int) -> Str? {
   if column == box.left { left } else if column == box.right { right } else { middle }
 }
 
-pub data Scene {
-  fabric: read Fabric,
-  zoom: Zoom,
-  focus: Spot,
-  light: Light,
-  palette: ColorSupport,
-  has_cursor: Bool = false,  // It points at the focus.
-  marks: [Mark] = [],
-  revealed: [Flaw] = [],  // These are outlined.
-  piece: Area? = none,    // So is this, in a solid line.
-}
-
-pub fn draw(edit frame: Frame, scene: Scene) {
-  camera = Camera.on(scene.focus, scene.zoom, frame.columns, 2 * frame.rows)
-  for row in 0..frame.rows {
-    for column in 0..frame.columns {
-      (glyph, style) = scene.cell_at(camera, column, row)
-      frame.put(column, row, glyph, style)
-    }
-  }
-
-  for mark in scene.marks {
-    (x, y) = camera.locate(mark.spot)
-    middle = scene.zoom.scale / 2
-    frame.put(x + middle, (y + middle).floor_div(2), mark.kind.letter, chalk.mark_style(mark.kind))
-  }
-}
-
-fn Scene.cell_at(self, camera: Camera, column: Int, row: Int) -> (Str, Style) {
-  (upper, lower) = (@pixel(camera, column, 2 * row), @pixel(camera, column, 2 * row + 1))
-  if @piece is some(area)
-      and not has_halves(@palette)
-      and upper is :cloth(_)
-      and lower is :cloth(_) {
-    outline = around(camera, area.first, area.last)
-    if ruled_line(outline, column, row) is some(line) { return (line, chalk.piece_style) }
-  }
-
-  cell(upper, lower, @zoom, @palette)
-}
-
+// The cloth, unless the cursor or a flaw's outline is over it.
 fn Scene.pixel(self, camera: Camera, x: Int, y: Int) -> Pixel {
   if @has_cursor and is_cursor_tick(around(camera, @focus, @focus), x, y) {
     return :chalk(chalk.cursor)
@@ -115,10 +145,6 @@ fn Scene.pixel(self, camera: Camera, x: Int, y: Int) -> Pixel {
     if is_on_outline(around(camera, area.first, area.last), x, y) {
       return :chalk(chalk.color_of(flaw.kind()))
     }
-  }
-
-  if @piece is some(area) and has_halves(@palette) {
-    if around(camera, area.first, area.last).outside_by(x, y) == 0 { return :chalk(chalk.piece) }
   }
 
   :cloth(picture.pixel(@fabric, camera, @light, x, y))
