@@ -1,11 +1,12 @@
 // Shows two pixels in one cell, as well as the terminal's colors allow.
 import colors { ColorSupport }
 import extra/tui { Style }
-import ./chalk { ink }
 import ./rgb { Rgb }
+import ./styles { ink }
 import ./zoom { Zoom }
 
-pub type Pixel = cloth(Rgb) | chalk(Rgb)
+// An overlay is anything that's drawn over the cloth, such as the cursor or an outline.
+pub type Pixel = cloth(Rgb) | overlay(Rgb)
 
 const shades = [" ", "░", "▒", "▓", "█"]
 
@@ -29,7 +30,7 @@ fn halves(upper: Rgb, lower: Rgb) -> (Str, Style) {
 
 fn shaded(upper: Pixel, lower: Pixel, zoom: Zoom) -> (Str, Style) {
   for pixel in [upper, lower] {
-    if pixel is :chalk(color) {
+    if pixel is :overlay(color) {
       return ("+", Style { color: ink(color), background: :black, bold: true })
     }
   }
@@ -57,7 +58,7 @@ fn shade_of(color: Rgb, zoom: Zoom) -> Int {
 
 fn Pixel.color(self) -> Rgb {
   match self {
-    :cloth(color) | :chalk(color) => color
+    :cloth(color) | :overlay(color) => color
   }
 }
 

@@ -6,11 +6,11 @@ import ./app { App }
 import ./appraisal { sound_value }
 import ./cause { Cause, Kind }
 import ./cells { has_few_colors }
-import ./chalk
 import ./guide { topics }
 import ./paint { Scene }
 import ./review { how_to_tell }
 import ./sheen
+import ./styles
 import ./tailor { Order }
 import ./widgets { is_enter_pressed, is_typed, key_hints, kind_badge, pounds }
 import ./zoom { Zoom }
@@ -40,7 +40,7 @@ pub fn show(edit state: App, palette: ColorSupport) {
       :introduction => introduction()
       :flaw(cause) => flaw_caption(cause)
       :slub => {
-        ui.label("A slub is no flaw at all.", style: chalk.strong)
+        ui.label("A slub is no flaw at all.", style: styles.strong)
         ui.text("It shimmers like a snag, but it's thick, and goes over and under in turn.")
       }
       :orders => orders()
@@ -58,13 +58,13 @@ pub fn show(edit state: App, palette: ColorSupport) {
 // These are labels with no padding, so that they fit in 50 columns, and paragraphs give way first.
 fn warnings(palette: ColorSupport, columns: Int, rows: Int) {
   if has_few_colors(palette) {
-    ui.label("Too few colors: some flaws won't show from afar.", style: chalk.alarm)
+    ui.label("Too few colors: some flaws won't show from afar.", style: styles.alarm)
   }
 
   if columns < least_columns or rows < least_rows {
     ui.label(
       "Small window: under {least_columns} by {least_rows}, amounts may be cut.",
-      style: chalk.alarm,
+      style: styles.alarm,
     )
   }
 }
@@ -95,7 +95,7 @@ fn pictures(state: App, palette: ColorSupport) {
 fn picture(scene: Scene, label: Str) {
   ui.column(width: :fill, () => {
     ui.canvas((edit frame) => paint.draw(edit frame, scene))
-    ui.label(label, style: chalk.quiet, align: :right)
+    ui.label(label, style: styles.quiet, align: :right)
   })
 }
 
@@ -132,7 +132,7 @@ fn introduction() {
 
 fn flaw_caption(cause: Cause) {
   text = " {cause.kind.title}, {pounds(cause.kind.cost)} off: {cause.title}"
-  ui.styled_text([kind_badge(cause.kind), Run { text, style: chalk.strong }])
+  ui.styled_text([kind_badge(cause.kind), Run { text, style: styles.strong }])
   ui.text(how_to_tell(cause))
 }
 
@@ -145,7 +145,7 @@ fn orders() {
       for order in Order.all {
         size = "{order.picks} picks by {order.ends} ends".pad_start(20)
         ui.styled_text([
-          Run { text: " {order.key} ", style: chalk.piece_style },
+          Run { text: " {order.key} ", style: styles.piece },
           Run { text: " {order.name.pad_end(10)}  {pounds(order.fee)}  {size}" },
         ])
       }

@@ -163,7 +163,7 @@ test "c puts the player's cloth beside the specimen, under the glass, and c take
   screen = player.press("c")
   expect has_own_cloth(screen) and screen.lines()[21..23] == before.lines()[21..23]
   expect player.left_picture() == player.bare_cloth(end: 34, pick: 110)
-  expect pixel_in(player.left_picture(), 19, 19) == chalk.ink(table_top)
+  expect pixel_in(player.left_picture(), 19, 19) == styles.ink(table_top)
   expect player.right_picture() == right
 
   expect player.press("c") == before and player.left_picture() == left
@@ -191,7 +191,7 @@ test "at the cloth's corner, the guide shows two pixels of bare table" {
   var player = Player.with_bundle(1)
   player.go_to(end: 1, pick: 1)
   _ = player.press("?lc")
-  (cells, bare) = (player.left_picture(), chalk.ink(table_top))
+  (cells, bare) = (player.left_picture(), styles.ink(table_top))
   for across in 0..2 {
     for x in 0..39 { expect pixel_in(cells, x, across) == bare }
     for y in 0..38 { expect pixel_in(cells, across, y) == bare }
@@ -325,7 +325,7 @@ test "the cloth in the guide is the one under the glass at a table of that size,
   var cursor_cells = 0
   for row, cells in cells_in(player.frame(), (0, columns), (1, 1 + rows)) {
     for column, (glyph, style) in cells {
-      if [style.color, style.background].has(chalk.ink(chalk.cursor)) {
+      if [style.color, style.background].has(styles.ink(styles.cursor_color)) {
         cursor_cells += 1
       } else {
         expect held_up[row][column] == (glyph, style)

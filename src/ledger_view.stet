@@ -2,8 +2,8 @@
 import extra/term_ui as ui
 import ./app { App }
 import ./bundle
-import ./chalk
 import ./lot { Lot }
+import ./styles
 import ./widgets { card, is_enter_pressed, key_hints, ledger_line, pounds }
 
 pub fn show(edit state: App) {
@@ -11,11 +11,11 @@ pub fn show(edit state: App) {
   (made, best) = (bundle.profit(lots), bundle.best_profit(lots))
   card("The day's takings", width: 78, () => {
     ui.column(() => {
-      ledger_line("", columns(["named", "worth", "paid", "piece", "profit"]), chalk.quiet)
+      ledger_line("", columns(["named", "worth", "paid", "piece", "profit"]), styles.quiet)
       for lot in lots { ledger_line(lot.tweed.title(), figures(lot)) }
       ui.separator()
-      ledger_line("Your profit", pounds(made), chalk.strong)
-      ledger_line("With a perfect eye and perfect nerve", pounds(best), chalk.quiet)
+      ledger_line("Your profit", pounds(made), styles.strong)
+      ledger_line("With a perfect eye and perfect nerve", pounds(best), styles.quiet)
     })
 
     ui.text(bundle.reputation(made, best))

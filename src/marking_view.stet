@@ -6,7 +6,7 @@ import ./app { App }
 import ./appraisal { Mark }
 import ./bundle
 import ./cause { Kind }
-import ./chalk
+import ./styles
 import ./table_view
 import ./tailor { Order }
 import ./widgets { is_typed, key_for, key_hints, kind_badge, pounds }
@@ -43,20 +43,20 @@ fn tally(marks: [Mark]) {
     }
 
     ui.spacer()
-    ui.label("estimate {pounds(appraisal.estimate(marks))}", style: chalk.strong)
+    ui.label("estimate {pounds(appraisal.estimate(marks))}", style: styles.strong)
   })
 }
 
 // Shows each open order's key and fee, and which one is chalked.
 fn order_book(open: [Order], chalked: Order?) {
   ui.row(gap: 2, () => {
-    if open.is_empty() { ui.label("Every order is filled.", style: chalk.quiet) }
+    if open.is_empty() { ui.label("Every order is filled.", style: styles.quiet) }
     for order in open {
       text = " {order.name} {pounds(order.fee)}"
       runs: List<Run> = if chalked == order {
-        [Run { text: "{order.key}{text} (chalked)", style: chalk.piece_style }]
+        [Run { text: "{order.key}{text} (chalked)", style: styles.piece }]
       } else {
-        [Run { text: order.key, style: chalk.strong }, Run { text }]
+        [Run { text: order.key, style: styles.strong }, Run { text }]
       }
 
       ui.styled_text(runs, wraps: false)

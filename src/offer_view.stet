@@ -4,8 +4,8 @@ import extra/term_ui as ui
 import ./app { App }
 import ./appraisal { Mark, estimate, sound_value }
 import ./cause { Kind }
-import ./chalk
 import ./seller { Mood, share_of, wrong_mark_penalty }
+import ./styles
 import ./tailor { Order }
 import ./widgets { card, is_enter_pressed, is_typed, key_hints, ledger_line, pounds }
 
@@ -17,7 +17,7 @@ pub fn show(edit state: App) {
     var words = advice(state.lot.seller.mood, estimate(state.lot.marks))
     if state.lot.piece is some(piece) { words.add("\n\n{stake(piece.order)}") }
     ui.text(words)
-    ui.label("You offer £{state.amount.text()}_", style: chalk.strong)
+    ui.label("You offer £{state.amount.text()}_", style: styles.strong)
   })
 
   var hints: List<(Str, Str)> = [("0-9", "amount"), ("Enter", "offer it"), ("p", "pass")]
@@ -52,7 +52,7 @@ fn reckoning(marks: [Mark]) {
     }
 
     ui.separator()
-    ledger_line("By your marks, it's worth", pounds(estimate(marks)), chalk.strong)
+    ledger_line("By your marks, it's worth", pounds(estimate(marks)), styles.strong)
   })
 }
 

@@ -1,16 +1,16 @@
-// Puts the picture of a cloth on the terminal's cells, with the cursor and the chalk over it.
+// Puts the picture of a cloth on the terminal's cells, with the cursor, marks and outlines on it.
 //
 // A cell is twice as tall as it's wide, so it holds two pixels, one above the other.
 import colors { ColorSupport }
 import extra/tui { Frame, Style }
 import ./appraisal { Mark }
 import ./cells { Pixel, cell, has_few_colors }
-import ./chalk
 import ./fabric { Fabric }
 import ./flaw { Flaw }
 import ./grid { Area, Spot }
 import ./picture
 import ./sheen { Light }
+import ./styles
 import ./zoom { Camera, Zoom }
 
 // A rectangle of pixels, including its right and bottom edges.
@@ -81,7 +81,7 @@ fn draw_marks(edit frame: Frame, scene: Scene, camera: Camera) {
   for mark in scene.marks {
     (x, y) = camera.locate(mark.spot)
     middle = scene.zoom.scale / 2
-    frame.put(x + middle, (y + middle).floor_div(2), mark.kind.letter, chalk.mark_style(mark.kind))
+    frame.put(x + middle, (y + middle).floor_div(2), mark.kind.letter, styles.mark(mark.kind))
   }
 }
 
@@ -97,9 +97,7 @@ fn Scene.cell_with_piece(
 ) -> (Str, Style) {
   if has_few_colors(@palette) {
     is_bare = upper is :cloth(_) and lower is :cloth(_)
-    if is_bare and ruled_line(outline, column, row) is some(line) {
-      return (line, chalk.piece_style)
-    }
+    if is_bare and ruled_line(outline, column, row) is some(line) { return (line, styles.piece) }
 
     return cell(upper, lower, @zoom, @palette)
   }
@@ -110,11 +108,15 @@ fn Scene.cell_with_piece(
 }
 
 fn with_solid_line(pixel: Pixel, outline: Bounds, x: Int, y: Int) -> Pixel {
-  if pixel is :cloth(_) and outline.outside_by(x, y) == 0 { :chalk(chalk.piece) } else { pixel }
+  if pixel is :cloth(_) and outline.outside_by(x, y) == 0 {
+    :overlay(styles.piece_color)
+  } else {
+    pixel
+  }
 }
 
-// With few colors, chalk takes a whole cell. So a piece's outline is ruled in the nearest cells
-// that hold none of the piece. Returns none for any other cell.
+// With few colors, an overlay takes a whole cell. So a piece's outline is ruled in the nearest
+// cells that hold none of the piece. Returns none for any other cell.
 fn ruled_line(outline: Bounds, column: Int, row: Int) -> Str? {
   box = Bounds {
     ..outline,
@@ -137,13 +139,13 @@ fn ruled_line(outline: Bounds, column: Int, row: Int) -> Str? {
 // The cloth, unless the cursor or a flaw's outline is over it.
 fn Scene.pixel(self, camera: Camera, x: Int, y: Int) -> Pixel {
   if @has_cursor and is_cursor_tick(around(camera, @focus, @focus), x, y) {
-    return :chalk(chalk.cursor)
+    return :overlay(styles.cursor_color)
   }
 
   for flaw in @revealed {
     area = flaw.area()
     if is_on_outline(around(camera, area.first, area.last), x, y) {
-      return :chalk(chalk.color_of(flaw.kind()))
+      return :overlay(styles.color_of(flaw.kind()))
     }
   }
 

@@ -31,12 +31,12 @@ test "until the deal, the screen has the picture of the cloth, the cursor and no
   for y in 0..camera.height {
     for x in 0..camera.width {
       color = pixel_in(cells, x, y)
-      if color != chalk.ink(picture.pixel(fabric, camera, light, x, y)) { others.push(color) }
+      if color != styles.ink(picture.pixel(fabric, camera, light, x, y)) { others.push(color) }
     }
   }
 
   // The cursor is four ticks of two pixels, and at a corner two of them are out of sight.
-  expect 4 <= others.size <= 8 and others.all(color => color == chalk.ink(chalk.cursor))
+  expect 4 <= others.size <= 8 and others.all(color => color == styles.ink(styles.cursor_color))
 }
 
 test "thread by thread, every flaw changes the screen's characters on a terminal with no colors" {
@@ -78,7 +78,7 @@ fn check_outline(area: Area, focus: Spot, zoom: Zoom, palette: ColorSupport, row
         expect if is_outline { "┏━┓┃┗┛".char_list().has(after.0) } else { after == before }
       } else {
         expect pixel_in(chalked, x, y)
-          == if is_outline { chalk.ink(chalk.piece) } else { pixel_in(bare, x, y) }
+          == if is_outline { styles.ink(styles.piece_color) } else { pixel_in(bare, x, y) }
       }
     }
   }
@@ -97,7 +97,7 @@ test "a piece's outline lies just outside it, and hides nothing inside" (
 }
 
 fn Player.shows_outline(edit self) -> Bool {
-  color = chalk.ink(chalk.piece)
+  color = styles.ink(styles.piece_color)
   @frame().runs()[1..19].any(row => row.any(run => if @palette is :no_color {
     run.text.contains("┃")
   } else {
@@ -141,7 +141,7 @@ test "at 80 by 24, the whole of a chalked cloth shows from afar, before and afte
 }
 
 fn Player.shows_color_of(edit self, kind: Kind) -> Bool {
-  color = chalk.ink(chalk.color_of(kind))
+  color = styles.ink(styles.color_of(kind))
   cloth_rows = @frame().runs().filter(row => row.any(run => run.text.contains("▀")))
   cloth_rows.any(row => row.any(run => run.style.color == color or run.style.background == color))
 }

@@ -2,9 +2,9 @@
 import colors { ColorSupport }
 import extra/term_ui as ui
 import ./app { App }
-import ./chalk
 import ./lot { Outcome }
 import ./review
+import ./styles
 import ./table_view
 import ./widgets { is_typed, key_hints }
 
@@ -40,7 +40,7 @@ fn review_lines(state: App, outcome: Outcome) {
   proved require not state.lot.is_open()
 
   (headline, explanation) = review.remarks(state.lot, state.cursor)
-  ui.text(review.verdict(state.lot, outcome), style: chalk.strong)
+  ui.text(review.verdict(state.lot, outcome), style: styles.strong)
   ui.label(headline)
-  ui.label(explanation, style: chalk.quiet)
+  ui.label(explanation, style: styles.quiet)
 }

@@ -4,10 +4,10 @@ import colors { ColorSupport }
 import extra/term_ui as ui
 import extra/tui { Key }
 import ./app { App }
-import ./chalk
 import ./grid { Spot }
 import ./paint { Scene }
 import ./sheen
+import ./styles
 import ./widgets { is_typed }
 import ./yarn { Crossing }
 import ./zoom { Zoom }
@@ -49,7 +49,7 @@ pub fn status_line(state: App, note: Text? = none) {
     }
 
     if note is some(text) {
-      ui.label(text, style: chalk.strong, align: :right, width: :fill)
+      ui.label(text, style: styles.strong, align: :right, width: :fill)
     }
   })
 }

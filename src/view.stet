@@ -3,12 +3,12 @@ import colors { ColorSupport }
 import extra/term_ui as ui
 import ./app { App }
 import ./bundle { bundle_size }
-import ./chalk
 import ./guide_view
 import ./ledger_view
 import ./marking_view
 import ./offer_view
 import ./review_view
+import ./styles
 import ./widgets { card, is_typed, key_hints, pounds }
 
 // How often the light and the clock move.
@@ -63,7 +63,7 @@ fn leaving_question(edit state: App) {
 fn header(state: App) {
   if state.screen is :guide | :ledger {
     return ui.row(gap: 2, () => {
-      ui.label("The Invisible Mend: bundle {state.seed}", style: chalk.strong, width: :fill)
+      ui.label("The Invisible Mend: bundle {state.seed}", style: styles.strong, width: :fill)
       if state.is_clock_running() { clock(state.lot.time_left) }
     })
   }
@@ -71,18 +71,18 @@ fn header(state: App) {
   lot = state.lot
   ui.row(gap: 2, () => {
     title = "Cloth {state.done.size + 1} of {bundle_size}: {lot.tweed.title()}"
-    ui.label(title, style: chalk.strong, width: :fill)
+    ui.label(title, style: styles.strong, width: :fill)
     ui.label("profit {pounds(bundle.profit(state.lots_so_far()))}")
     if lot.is_open() {
       clock(lot.time_left)
     } else {
-      ui.label("named {lot.named_count()}/{lot.cloth.flaws.size}", style: chalk.strong)
+      ui.label("named {lot.named_count()}/{lot.cloth.flaws.size}", style: styles.strong)
     }
   })
 }
 
 fn clock(time_left: Duration) {
-  style = if time_left <= warning_time { chalk.alarm } else { chalk.strong }
+  style = if time_left <= warning_time { styles.alarm } else { styles.strong }
   ui.label(clock_text(time_left), style: style)
 }
 

@@ -2,7 +2,7 @@
 import extra/term_ui as ui
 import extra/tui { Run, Style }
 import ./cause { Kind }
-import ./chalk
+import ./styles
 
 // Returns true when any one of these characters is typed.
 pub fn is_typed(keys: Str) -> Bool { keys.char_list().any(key => ui.is_pressed(:char(key))) }
@@ -18,10 +18,10 @@ pub fn key_hints(hints: [(Str, Str)]) {
   for (keys, action) in hints {
     runs.push(Run {
       text: if runs.is_empty() { "{keys}" } else { "  {keys}" },
-      style: chalk.strong,
+      style: styles.strong,
     })
 
-    runs.push(Run { text: " {action}", style: chalk.quiet })
+    runs.push(Run { text: " {action}", style: styles.quiet })
   }
 
   ui.styled_text(runs, wraps: false)
@@ -30,9 +30,7 @@ pub fn key_hints(hints: [(Str, Str)]) {
 pub fn key_for(kind: Kind) -> Text { "{Int(kind) + 1}" }
 
 // The key that makes this kind of mark, in the mark's colors.
-pub fn kind_badge(kind: Kind) -> Run {
-  Run { text: " {key_for(kind)} ", style: chalk.mark_style(kind) }
-}
+pub fn kind_badge(kind: Kind) -> Run { Run { text: " {key_for(kind)} ", style: styles.mark(kind) } }
 
 // A box in the middle of the room that the other rows leave.
 pub fn card(title: Str, width: Size = 72, children: fn()) {
