@@ -180,11 +180,11 @@ pub fn App.visit_next(edit self) {
 }
 
 pub fn App.open_offer(edit self) {
-  claim @amount.is_old and @amount.pounds == old @amount.pounds
+  claim @amount.is_carried_over and @amount.pounds == old @amount.pounds
   claim @amount.has_point == old @amount.has_point
 
   @screen = :offer
-  @amount.make_old()
+  @amount.carry_over()
 }
 
 // This does nothing until some pounds have been typed.

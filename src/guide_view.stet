@@ -4,11 +4,10 @@ import extra/term_ui as ui
 import extra/tui { Run }
 import ./app { App }
 import ./appraisal { sound_value }
-import ./cause { Cause, Kind }
+import ./cause { Cause, Kind, how_to_tell }
 import ./cells { has_few_colors }
 import ./guide { topics }
 import ./paint { Scene }
-import ./review { how_to_tell }
 import ./sheen
 import ./styles
 import ./tailor { Order }

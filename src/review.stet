@@ -1,23 +1,11 @@
 // What the player is told about a cloth once the deal is over.
 import ./appraisal { Finding, finding, mark_reach }
-import ./cause { Cause }
+import ./cause { how_to_tell }
 import ./flaw { Flaw }
 import ./grid { Spot }
 import ./lot { Lot, Outcome }
 import ./tailor { Piece }
 import ./widgets { pounds }
-
-pub table how_to_tell(cause: Cause) -> Str {
-  :misthreading => "One lengthwise thread goes over and under out of turn, from edge to edge."
-  :stray_end    => "One lengthwise thread is the wrong color, from edge to edge."
-  :mispick      => "One crosswise thread goes over and under out of turn, from edge to edge."
-  :threadbare   => "The pattern is right, but the threads are thin and pale, with a ragged edge."
-  :moth_hole    => "A few threads are gone, and the ones around them are thin."
-  :snag         => "One thin thread floats over many others, and then goes back to the pattern."
-  :darn         => "A square of new yarn goes over one and under one, whatever the pattern is."
-  :inset        => "A square of new yarn has the right pattern, but is one thread out of step."
-  :reweave      => "Every crossing is right. Only the twist of the new yarn gives the square away."
-}
 
 pub fn verdict(lot: Lot, outcome: Outcome) -> Text {
   proved require not lot.is_open()

@@ -1,9 +1,9 @@
 // Judges whether a faulty thread shimmers, by drawing it from afar as the light passes.
 import ./fabric { Fabric }
-import ./grid { Area }
+import ./grid { Area, end_count, pick_count }
 import ./picture
 import ./sheen { band_spacing }
-import ./zoom { Camera }
+import ./zoom { Camera, Zoom }
 
 // A pixel shimmers if its lightness rises and falls by this many hundredths.
 const least_swing = 400
@@ -11,7 +11,14 @@ const least_swing = 400
 // The light moves this far from one look to the next. Skipping can only make a swing seem smaller.
 const light_step = 8
 
-const from_afar = Camera { zoom: :afar, left: 0, top: 0, width: 0, height: 0 }
+// A window that just holds the whole cloth.
+const from_afar = Camera {
+  zoom: :afar,
+  left: 0,
+  top: 0,
+  width: Zoom.afar.pixel_of(pick_count),
+  height: Zoom.afar.pixel_of(end_count),
+}
 
 // Whether at least half of the pixels that the thread runs through shimmer.
 pub fn shimmers(fabric: Fabric, thread: Area) -> Bool {
