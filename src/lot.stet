@@ -1,5 +1,5 @@
 // One cloth of the bundle, and the player's dealings over it.
-import ./appraisal { Mark, is_named, value, wrong_marks }
+import ./appraisal { Mark, is_named, value }
 import ./cloth { Cloth }
 import ./flaw { Flaw }
 import ./grid { Spot }

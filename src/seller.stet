@@ -44,21 +44,6 @@ fn conceded(flaws: [Flaw], marks: [Mark]) -> Int {
   flaws.sum(flaw => if is_named(flaw, marks) { Int(flaw.kind().cost) } else { 0 })
 }
 
-// One more right mark never raises her price.
-pub proof fn right_marks_never_cost(
-  seller: Seller,
-  flaws: [Flaw],
-  marks: [Mark],
-  more: [Mark],
-  mark: Mark,
-) {
-  require more == marks + [mark] and mark.is_right(flaws)
-  claim seller.lowest_price(flaws, more) <= seller.lowest_price(flaws, marks)
-
-  prove conceded(flaws, more) >= conceded(flaws, marks)
-  prove wrong_marks(flaws, more) == wrong_marks(flaws, marks)
-}
-
 // Her price doesn't rise when marks change, if no flaw is lost and no more of them are wrong.
 pub proof fn better_marks_never_cost(seller: Seller, flaws: [Flaw], marks: [Mark], better: [Mark]) {
   require every flaw in flaws { is_named(flaw, better) or not is_named(flaw, marks) }
