@@ -140,7 +140,7 @@ pub fn App.move_cursor(edit self, right: i8, down: i8) {
 pub fn App.mark(edit self, kind: Kind) {
   claim if (old @lot).can_inspect() {
     @tour.marks_ahead(@lot)
-      == (old @tour).marks_left_ahead(old @lot, @cursor) + [Mark { spot: @cursor, kind }]
+      == (old @tour).marks_left_ahead(old @lot, old @cursor) + [Mark { spot: @cursor, kind }]
   }
 
   @tour.drop_stops_near(@lot, @cursor)
@@ -150,7 +150,7 @@ pub fn App.mark(edit self, kind: Kind) {
 pub fn App.erase(edit self) {
   // The marks that were ahead on the tour are still ahead, apart from any that are erased.
   claim if (old @lot).can_inspect() {
-    @tour.marks_ahead(@lot) == (old @tour).marks_left_ahead(old @lot, @cursor)
+    @tour.marks_ahead(@lot) == (old @tour).marks_left_ahead(old @lot, old @cursor)
   }
 
   @tour.drop_stops_near(@lot, @cursor)
