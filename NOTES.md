@@ -34,7 +34,7 @@ The signs from afar, with 24-bit color:
 
 The table:
 - At the two closest zooms, a line names the dyes of the two threads at the cursor, and says which is on top, or that both are gone. That counts as the cloth itself under rule 7. It says nothing of thin, thick or new yarn.
-- A flaw counts once however often it's marked, though the estimate counts every mark.
+- The seller allows for a flaw once however often it's marked, though the estimate counts every mark.
 - Tab passes over a stop only if the cursor is on its very crossing, at any zoom. If that's the only stop, the cursor stays, and it counts as visited.
 - Chalking leaves the cursor where it is, even if the piece slides.
 - A piece's outline is pink, on the pixels next to the piece. The cursor, the marks and a flaw's dotted outline are drawn over it.
@@ -47,7 +47,7 @@ The clock:
 - When the time is up, the offer waits for `o`, so that a late mark isn't taken as a digit.
 
 The guide:
-- It opens at the page where it was left, even in the next bundle. The page on orders is its last. On that page and the first, `c` does nothing.
+- It opens at the page where it was left, even in the next bundle. The page on orders is its last. That page and the first never show the player's cloth, and `c` does nothing there, but a cloth that was up is back on the next specimen's page.
 - Its warnings of a poor terminal are on its first page alone, and follow the window as it's resized. Both can be read in full down to 50 by 12, where other text gives way. At 80 by 24, none of the page's words do.
 
 After the deal:

@@ -1,57 +1,78 @@
 # The Invisible Mend
 
-A terminal game of inspecting secondhand tweed. You're offered a bundle of five old cloths, and have three minutes with each. From afar a flaw is only a shimmer, or a still line of the wrong color. Zoom in until you can follow each thread over and under, mark what you find, chalk out a clean piece for the tailor, and make one offer.
+This is a terminal game about inspecting secondhand tweed. You're offered a bundle of five old cloths, and have three minutes with each. From afar a flaw is only a shimmer, or a still line of the wrong color. You zoom in until you can follow each thread over and under, mark what you find, chalk out a clean piece for the tailor, and make one offer. The aim is to end the bundle with as much profit as you can.
 
     stet build
     tmp/main
-    tmp/main --seed 2    # the same bundle every time
 
-It's best with 24-bit color, and with 256 colors the distant views are gray. Below either of these limits the game still plays, but the guide's first page warns you:
-- **256 colors.** With fewer, the cloth is drawn in shaded blocks, the fainter flaws are very hard to find, and some give no sign from afar.
-- **80 columns by 24 rows.** In a smaller window, amounts and other text may be cut short.
+The game looks best with 24-bit color, and with 256 colors the distant views are gray. With fewer than 256, the cloth is drawn in shaded blocks, and some flaws give no sign from afar. In a window smaller than 80 columns by 24 rows, amounts and other text may be cut short. The game still plays in both cases, and the guide's first page warns you.
+
+The lengthwise threads are called *ends*, and the crosswise ones *picks*. A *crossing* is where an end meets a pick.
+
+## An example
+A bundle's number always deals the same cloths. This plays the first cloth of bundle 11. Capital letters are typed with Shift.
+
+    tmp/main --seed 11
+
+| Press | What it does | What the screen then says |
+|-|-|-|
+| Enter | It closes the guide, and starts the clock. | `Cloth 1 of 5: moss and straw houndstooth` |
+| `KKjj+++` | It moves up to a line that shimmers, and zooms in on it. | `moss end 33 under moss pick 145` |
+| `1` | It marks that end as a loom fault. | `estimate £175` |
+| `---JJJJjj1` | It zooms out, and marks the pale line near the bottom too. | `estimate £150` |
+| `KKKKk7` | It chalks a jacket between the two faults. | `7 jacket £70 (chalked)` |
+| `o` | It opens the offer. | `her lowest price is between £82 and £97` |
+| `97` | It types the amount. | `You offer £97_` |
+
+Press Enter to make the offer. The heading says `profit £123  named 2/2`, and the verdict is under the cloth:
+
+    ●○○○○ from afar                                   The jacket is clean: £70 more.
+    Yours for £97 (she'd have taken £85). It's worth £150, so you make £53.
+
+Then `n` takes the next cloth, or `q` and `y` quit.
 
 ## How to play
 | Key | What it does |
 |-|-|
-| Arrows, or `h` `j` `k` `l` | Move, and with Shift, move faster |
-| `+` `-` | Zoom, through five levels |
-| `1` `2` `3` | Mark a loom fault, wear or a mend |
-| `x` | Erase the mark at the cursor |
-| `4` `5` `6` `7` | Chalk out a piece for an open order |
-| `0` | Rub the piece out |
-| Tab | Go to your next mark, or after the deal, to the next flaw |
-| `o` | Make an offer, or pass |
-| `n` | After the deal, take the next cloth |
-| `?` | Open the guide, which has a specimen of each flaw, and a page on orders |
-| `c` | In the guide, hold your cloth up beside a specimen, or put it down |
-| `q` | Quit |
+| Arrows, or `h` `j` `k` `l` | Move, or with Shift, move faster. In the guide, left and right turn the pages. |
+| `+` `-`, or `=` `_` | Zoom in and out, through five levels. |
+| `1` `2` `3` | Mark a loom fault, wear or a mend. |
+| `x` | Erase the marks at the cursor. |
+| `4` `5` `6` `7` | Chalk out a piece for an open order. |
+| `0` | Rub the piece out. |
+| Tab | Go to your next mark, or after the deal, to the next flaw. |
+| `o` | Open the offer, where digits type the amount. |
+| Backspace | In the offer, take back a digit or the point. |
+| Enter | Make the offer, close the guide, or at the ledger, deal another bundle. |
+| Esc | Leave the offer to look again, close the guide, or stay when you're asked about quitting. |
+| `p` | In the offer, or once the time is up, pass on the cloth. |
+| `n` | After the deal, take the next cloth. The ledger follows the last one. |
+| `?` | Open or close the guide, which has a specimen of each flaw, and a page on orders. |
+| `c` | In the guide, hold your cloth up beside a specimen, or put it down. |
+| `q` | Quit. In the middle of a bundle you're asked first, and `y` leaves or `n` stays. |
 
-A sound length resells for £200, and each flaw takes something off.
+### Flaws and marks
+A sound length resells for £200. A cloth has up to five flaws, or none, and each takes something off.
 
 | Kind | Costs | How to tell |
 |-|-|-|
-| Loom fault: a misthreaded end, a stray end or a mispick | £25 | It runs along one sound thread, from edge to edge |
-| Wear: a threadbare patch, a moth hole or a snag | £35 | Threads are thin and pale, or gone |
-| Mend: a darn, an inset or an invisible mend | £10 | It's a neat square of new yarn, with a clear twist |
+| Loom fault: a misthreaded end, a stray end or a mispick | £25 | It runs along one sound thread, from edge to edge. |
+| Wear: a threadbare patch, a moth hole or a snag | £35 | Threads are thin and pale, or gone. |
+| Mend: a darn, an inset or an invisible mend | £10 | It's a neat square of new yarn, with a clear twist. |
 
-A stray end never shimmers. From afar it's a still line of the wrong color, so look for lines too. Slubs, the thick places in the yarn, shimmer too, but they aren't flaws.
+A stray end never shimmers, so look for still lines too. Slubs, the thick places in the yarn, do shimmer, but they aren't flaws.
 
-The seller takes each cloth to be sound, and wants 55% to 85% of its worth, according to her mood. She allows once for each flaw that you name rightly, and adds £10 for each wrong mark. Your profit is what the cloth is really worth, less what you paid, with the fee or the loss on any piece.
+At any zoom, a mark names every flaw of its kind within five threads, and it's wrong if it names none. A new mark replaces any within three threads, and erasing reaches as far.
 
-### Tab's tour
-Before the deal, the stops are your marks, in the order that you made them, so a mark that replaces another comes last. After it, they're the flaws and then your wrong marks.
-
-Tab goes to the stop after the one that it last took you to, wherever you've moved since, and from the last to the first. If that mark has since been erased or replaced, Tab goes on from where it stood in the order. It passes over a stop that the cursor is already on. The tour starts from the first stop with each new cloth, and again at the deal.
+### The clock
+The clock runs only while your cloth is on the screen. When the time is up, the cloth is folded away, but you can still make an offer or pass. That settles the *deal*, and then you're shown the flaws, for as long as you like.
 
 ### The offer
-Type the amount in whole pounds, from £1 to £999. A leading zero and a fourth digit are ignored. A point or a comma ends the pounds: the field shows a point, and takes nothing more until Backspace removes it. Enter offers the whole pounds, and does nothing if there are none.
+The seller takes each cloth to be sound, and wants 55% to 85% of its worth, according to her mood. She allows for each flaw that you name, and adds £10 for each wrong mark. She hears only one offer. Your profit is what the cloth is really worth, less what you paid, with the fee or the loss on any piece.
 
-Esc lets you look again. When you come back, even after the time is up, the old amount still shows, and Enter offers it. Press Backspace first to edit it. If you type a digit, a point or a comma first, that starts a new amount. Being asked whether to quit, and staying, isn't coming back.
+Type the amount in whole pounds, from £1 to £999. A leading zero and a fourth digit are ignored. A point or a comma ends the pounds: the field shows a point, and takes nothing more until Backspace removes it. Enter does nothing if there are no pounds.
 
-### Comparing
-On the guide's pages 2 to 11, `c` puts your cloth in place of the left picture, and `c` again brings the specimen back. It's shown under the glass, centered on the cursor, with no cursor, marks or outlines. It stays up as you turn pages, until you close the guide.
-
-The guide stops the clock, except while it shows your cloth. Before the deal, that counts toward your three minutes.
+If you look again and come back, even after the time is up, the old amount still shows, and Enter offers it. Press Backspace first to edit it. If you type a digit, a point or a comma first, that starts a new amount. Being asked whether to quit, and staying, isn't coming back.
 
 ### Orders
 Every bundle starts with four orders open.
@@ -67,84 +88,67 @@ While you can mark, an open order's key chalks its piece with the top left cross
 
 If you buy the cloth, the piece is cut. It's spoiled if any flaw, marked or not, has changed a crossing inside it. Mends count, but slubs and the sound corners of a worn patch don't. A clean piece earns its fee, and fills its order for the rest of the bundle. A spoiled one loses as much, and the order stays open. If you pass or she refuses, nothing is cut. The cloth's worth, your estimate and her price leave the piece out.
 
-The ledger's perfect figure includes the most that clean pieces could have earned, with at most one from each cloth and one for each order.
+The ledger gives a perfect figure beside your profit. It includes the most that clean pieces could have earned, with at most one from each cloth and one for each order.
+
+### Tab's tour
+Before the deal, the stops are your marks, in the order that you made them, so a mark that replaces another comes last. After it, they're the flaws and then your wrong marks.
+
+Tab goes to the stop after the one that it last took you to, wherever you've moved since, and from the last to the first. If that mark has since been erased or replaced, Tab goes on from where it stood in the order. It passes over a stop that the cursor is already on. The tour starts from the first stop with each new cloth, and again at the deal.
+
+### Comparing
+On the guide's pages 2 to 11, `c` puts your cloth in place of the left picture. It's shown under the glass, centered on the cursor, with no cursor, marks or outlines. It stays up as you turn those pages, until you press `c` again or close the guide. Before the deal, that counts toward your three minutes.
 
 ## What's proved
-The proofs are about the game's rules, and about actions such as marking, chalking and making an offer. That each key does the right action at the cursor, and that the screens show the right pictures, words and totals, is only tested.
+These hold for every cloth and every way to play. They're about the game's rules and actions, and not about what reaches the terminal.
 
-A *crossing* is where two threads meet. A cloth's *draft* is the plan that it's woven from, which has slubs but no flaws.
-
-The cloth:
-- A misthreaded end, a stray end and a mispick each run from edge to edge, except where another flaw meets them. A stray end shows wherever it's on top, and the other two show in every repeat of the weave. That they show in every four crossings is only tested.
-- A mend changes no crossing outside its patch, and every crossing that no flaw covers is just as the draft says. What wear and mends do inside their patches is only tested.
-- Each flaw that you're scored on changes what shows at a crossing that no other flaw covers: which thread is on top, or its dye or condition. That's checked whenever a flaw is added, and one that wouldn't show is left out.
-- A bundle has five cloths. Each has at most five flaws, and is worth something.
-
-The picture, in 24-bit color and before it's put on the terminal:
-- At the two farthest zooms, each pixel is the average of its crossings as they look in the hand, wherever the light and the window are. The light's share of a crossing's color is always less than 100%. The rest of how a crossing looks in the hand is only tested.
-- At the two closest zooms, the middle of each crossing has the color of its upper thread, shaded, unless that thread is gone. Before shading, sound yarn's color is within a tenth of its dye's. The color of slubs, worn yarn and new yarn, and the rest of the square, are only tested.
-- At those two zooms, a crossing's square is all bare table just when both of its threads are gone.
-- At the closest zoom, each flaw changes at least one pixel from what sound cloth would have. How plainly it shows is only tested.
-
-Money:
-- A cloth's value is £200, less the cost of each flaw in the table above. Marks, offers and the clock don't change the cloth.
-- A mark names just the flaws of its kind within five threads. A new mark replaces just the marks within three threads, and erasing reaches just as far.
-- From afar, if a flaw changes a pixel in any light, a mark of its kind anywhere in that pixel names it.
-- A right mark never raises the seller's lowest price, unless it replaces another right mark. If you name every flaw and nothing else, that price is below the value of any cloth that's worth something. Its exact amount is only tested.
-- An offer is exactly the whole pounds in the field's text, and none is made if there are none. No digit after a point joins the pounds. Opening the offer keeps the old amount, and then a digit or a point starts a new one, unless Backspace came first.
-- The seller accepts an offer exactly when it reaches her lowest price. You pay what you offered, or nothing if she refuses or you pass, and a deal is final. Marking, erasing and the clock never make a deal, and a deal leaves the marks as they were.
-- Your profit is the value of the cloths that you bought, less what you paid, with the fee or the loss on each piece that was cut. Taking the next cloth loses none from the bundle, and repeats none. That the total counts every cloth so far is only tested.
-- A loss and a profit of £0 each get their own remark, and no gain gets either. Which remark a gain gets is only tested.
-
-Orders:
-- A piece lies on the cloth. It starts at the cursor, or has slid just far enough to fit. The orders' sizes and fees are only tested.
-- Chalking an open order puts its piece on the cloth, until the deal or the end of the time. Chalking a filled one does nothing. Once there's a deal or the time is up, the chalk can't change. Chalk and marks never change each other, and a cloth is dealt with no chalk.
-- A piece earns its fee exactly when its cloth was bought, and every crossing inside it is as the draft says. Any other piece on a cloth that was bought loses as much. Which flaw is blamed is only tested.
-- No order is filled twice in a bundle.
-- A bundle's profit is never above the perfect figure. That perfect play reaches it is only tested.
-
-Time and secrecy:
-- A cloth is dealt with three minutes on its clock, which never gains time. Marking and erasing take none, and the clock leaves the marks alone. Once it has run out, they can't change.
-- Before the deal, the clock runs just while the cloth is in view, on the table or held up on the guide's pages 2 to 11. When it reaches zero, the cloth is put away. The clock never brings it back, or opens the offer. That the clock is kept up to date with real time is only tested.
-- Before a deal, the game has no flaws to outline. It doesn't work out the verdicts on the offer and the piece, the remarks on flaws, or Tab's tour of them. That nothing else on the screen gives a flaw away is only tested.
-
-Tab's tour:
-- Tab goes to the next stop in the order that the cursor isn't on, and round from the last to the first. It leaves the cursor where it is only if there's no stop anywhere else.
-- The keys that move and zoom change neither the stops nor your place among them. That the other screens don't is only tested.
-- Marking and erasing leave ahead of you just the marks that were, less any that they remove, and a new mark comes last.
-- The deal and the next cloth each put you back at the start.
-
-The guide:
-- The keys that turn its pages, hold your cloth up and close it never change the cursor, the zoom, the marks or the chalk. Nor does the clock. For opening the guide, and for pressing `q` there and then staying, that's only tested.
-- Its page changes only while it's open, so no new cloth or bundle loses it.
+- **The cloth.** A loom fault runs from edge to edge, except where another flaw meets it. A mend stays within its patch, and there's no damage outside the flaws that you're scored on. Each flaw changes at least one pixel at the closest zoom, since every flaw is checked as it's added, and one that wouldn't show is left out.
+- **The picture.** At the two farthest zooms, each pixel is the average of its crossings. At the two closest, a crossing's middle has the color of its upper thread unless that's gone, and its square is all bare just when both threads are gone.
+- **Marks.** They name, replace and erase just as far as this page says. From afar, a mark of the right kind anywhere in a pixel that a flaw changes names that flaw.
+- **Money.** A cloth's value is £200 less the cost of its flaws, and nothing that you do changes it. A right mark never raises the seller's price, unless it replaces another right one. She accepts just the offers that reach her price, you pay what you offered, and a deal is final.
+- **The amount.** You offer exactly the whole pounds in the field. Pence never join them, and nor do old digits unless Backspace came first.
+- **Orders.** A piece starts at the cursor, or slides just far enough to fit. On a cloth that you buy, it earns its fee if it's clean, and otherwise loses as much. No order pays twice, and no profit beats the perfect figure.
+- **Time.** Each cloth starts with three minutes, and never gains any. Before the deal, the clock runs just while the cloth is in view. Once it has run out, the marks and the chalk can't change.
+- **Secrecy.** Before the deal, no flaw is given to the screen to outline, no verdict or remark is worked out, and Tab's stops are just your marks.
+- **Tab.** It goes to the next stop that the cursor isn't on. Moving, zooming, marking and erasing keep your place, and the deal and the next cloth start it again.
+- **The guide.** The keys that turn its pages, hold your cloth up and close it never change your cursor, zoom, marks or chalk. Its page changes only while it's open.
 
 ## What's only tested
-- The picture of the cloths that are dealt: that each pixel at the three closest zooms shows the thread that it should, and that the screen has that picture and no hint.
-- How plainly flaws show: at each of the four closer zooms, a quarter of a flaw's pixels change in lightness by 4 or more. With no colors, each flaw changes the characters at the closest zoom.
-- The signs from afar: that wear and mends shimmer, that a stray end shows as a line, and that sound cloth with no slub stays still. That each misthreaded end and mispick shimmers is also checked on every cloth as it's dealt, and a cloth that fails is given another history.
-- That on the cloths that are dealt, a mark on any of a flaw's shimmer names it, and that the remarks reach as far as a mark does.
-- Dealing: that each flaw finds room, and that bundles 0 to 999 keep their cloths, flaws and sellers.
-- The offer and the ledger: that the field shows what the keys should leave in it, also after looking again, the end of the time or the question about quitting, that its pounds are the ones paid, and that the prices, verdicts, pieces and totals match books that the test keeps, over generated games. The perfect figure is compared with a search of every place for a piece, and every way to share the orders.
-- That a piece's outline shows at every zoom, lies just outside it and hides nothing inside, with or without colors.
-- That the seller's price is in the range that the offer screen suggests, if each mark names one flaw and no flaw is marked twice.
-- That over generated games, each Tab goes where a plain version of the tour does.
-- That after the deal, Tab comes to every flaw and wrong mark, and gives credit and blame rightly.
-- That a line feed and the keypad's Enter do just what the main Enter does, on every screen.
-- That the line under the cloth says that threads are gone just where the picture shows none.
-- That each of the guide's warnings shows in full just while it applies, down to 50 by 12, and that nothing is cut short without one.
-- That your cloth in the guide matches, cell for cell, what a table of the same size shows under the glass, less the cursor, marks and outlines. That it shows on just the pages where it should.
-- That the clock runs just while the cloth is in view, and stops for Ctrl-Z.
-- That before the deal, no word or style on the screen depends on any of the nine flaws, with or without a piece over it, apart from the line that names the threads at the cursor. That's tried on one pattern.
+Everything else rests on tests, many of which compare generated games with a plain version of the rules. These are the main things.
 
-Indexes and arithmetic that the compiler can't prove safe are checked at run time.
+- Each key does the right action, the clock keeps up with real time, and the screens show the right pictures and words, with nothing cut short at 80 by 24.
+- Nothing else on the screen gives a flaw away before the deal. That's tried on one pattern.
+- Wear and mends look as they should, and every flaw gives its sign from afar and is plain to see up close. That misthreaded ends and mispicks shimmer is also checked as each cloth is dealt.
+- Bundles 0 to 999 keep their cloths, flaws and sellers.
+- The seller's exact price, the range that the offer suggests, the orders' sizes and fees, and the ledger's rows and totals are right. Perfect play reaches the perfect figure.
+- After the deal, Tab comes to every flaw and wrong mark, and the right flaw gets the credit or the blame.
+- Your cloth in the guide matches the one under the glass at the table.
 
-## The code
-| In src/ | What it has |
+Indexes and arithmetic that the compiler can't prove safe are checked at run time. To check everything, run `stet prove --thorough`, and then `stet test --thorough --scripts`.
+
+## The files
+SPEC.md is the brief, and NOTES.md has the rules that must always hold, with the small ones that this page leaves out. AGENTS.md has advice on working here, and CLAUDE.md points to it. package.stet limits what the program may access, and .ci/run checks a change.
+
+| Module in src/ | What it has |
 |-|-|
-| grid, yarn, draft, tweeds | Threads, crossings, and the patterns that they're woven in |
-| cause, flaw, cloth, history | What can go wrong, the rules that every cloth keeps, and the dealing of flaws |
+| grid, yarn, draft, tweeds | Places on the cloth, threads, and the patterns that they're woven in |
+| cause, flaw, cloth, history | What can go wrong and how to tell, the rules that every cloth keeps, and the dealing of flaws |
 | fabric, zoom, picture, sheen, shimmer | The crossings, how they look from each distance, and whether a fault shimmers |
-| appraisal, seller, tailor, lot, bundle | Marks, value, haggling, orders and the clock |
-| app, amount, guide, review | The state of the interface, and what it explains |
-| view, the other views, paint, cells | The screens and their keys |
-| proofs/ | The terms and lemmas for the claims about the picture and the perfect figure |
+| rgb, noise | Colors, and irregularity that repeats |
+| appraisal, seller, tailor, lot, bundle | Marks and value, the seller's price, orders, the dealings over one cloth, and a bundle's profit |
+| app, amount, tour, guide | The state of the interface, the offer's field, Tab's tour, and the guide's pages |
+| review | The verdicts and remarks after the deal |
+| main, view | The command line, and the choice of screen, with the heading and the two notices |
+| marking_view, review_view, table_view | The table before the deal, the table after it, and what they share |
+| guide_view, offer_view, ledger_view | The other screens, with their keys |
+| paint, cells, styles, widgets | Drawing the cloth on the terminal, the interface's colors, and small parts of screens |
+| proofs/bundle, proofs/picture, proofs/squares | The terms and lemmas for the claims about the perfect figure and the picture |
+
+A module's tests are beside it, as in tour.tests, and a few short ones are in the module itself. These files belong to no one module.
+
+| File | What it has |
+|-|-|
+| src/clock.tests, secrecy.tests, readme.tests | Tests of the three minutes, of what the screen keeps secret, and of the example above |
+| src/player.tests, keyboard.tests, frames.tests, samples.tests | Helpers that play with no terminal, name the special keys, read what was drawn, and build cloths |
+| src/books.tests, cutter.tests, eye.tests | Models of the money, the orders and what can be seen, which are kept apart from the code that they check |
+| test/run.stet | A script that plays the built program on a terminal |
+| proofs/found/ | Proofs that `stet prove` saved, since they took a long search |
