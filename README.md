@@ -65,7 +65,7 @@ A stray end never shimmers, so look for still lines too. Slubs, the thick places
 At any zoom, a mark names every flaw of its kind within five threads, and it's wrong if it names none. A new mark replaces any within three threads, and erasing reaches as far.
 
 ### The clock
-The clock runs only while your cloth is on the screen. When the time is up, the cloth is folded away, but you can still make an offer or pass. That settles the *deal*, and then you're shown the flaws, for as long as you like.
+The clock runs only while your cloth is on the screen. When the time is up, the cloth is folded away, but you can still make an offer or pass. Whenever you do either, that's the *deal*, and after it you can look at the flaws for as long as you like.
 
 ### The offer
 The seller takes each cloth to be sound, and wants 55% to 85% of its worth, according to her mood. She allows for each flaw that you name, and adds £10 for each wrong mark. She hears only one offer. Your profit is what the cloth is really worth, less what you paid, with the fee or the loss on any piece.
@@ -88,7 +88,7 @@ While you can mark, an open order's key chalks its piece with the top left cross
 
 If you buy the cloth, the piece is cut. It's spoiled if any flaw, marked or not, has changed a crossing inside it. Mends count, but slubs and the sound corners of a worn patch don't. A clean piece earns its fee, and fills its order for the rest of the bundle. A spoiled one loses as much, and the order stays open. If you pass or she refuses, nothing is cut. The cloth's worth, your estimate and her price leave the piece out.
 
-The ledger gives a perfect figure beside your profit. It includes the most that clean pieces could have earned, with at most one from each cloth and one for each order.
+The ledger gives a perfect figure under your profit. It includes the most that clean pieces could have earned, with at most one from each cloth and one for each order.
 
 ### Tab's tour
 Before the deal, the stops are your marks, in the order that you made them, so a mark that replaces another comes last. After it, they're the flaws and then your wrong marks.
